@@ -1,0 +1,74 @@
+// The adults' side of a night, and the rule for who goes to the baby.
+import ./night { Baby, Night }
+import ./row { Quarter, quarters }
+
+pub type Adult = first | second
+
+pub fn Adult.other(self) -> Adult {
+  if self is :first { :second } else { :first }
+}
+
+// Something that each adult has one of.
+pub data Pair<T> { first: T, second: T }
+
+pub fn Pair.of(self, adult: Adult) -> edit T {
+  if adult is :first { @first } else { @second }
+}
+
+pub type Place = up | in_bed | away
+
+// Who is on duty in each quarter hour, if anyone is.
+pub type Duty = [Adult?; quarters]
+
+pub data Plan {
+  duty: Duty,
+  places: Pair<[Place; quarters]>,
+  // The only adult who can give a feed in each quarter hour. It's none when either can.
+  only_feeder: [Adult?; quarters],
+}
+
+pub fn Plan.is_away(self, adult: Adult, quarter: Quarter) -> Bool {
+  @places.of(adult)[quarter] is :away
+}
+
+// What happens when a plan meets a quarter hour of a night.
+pub type Care = not_needed | given(Adult) | uncovered
+
+// A feed that only one adult can give falls to them, and anything else falls to whoever is on duty.
+// If that's nobody, or they're away, it's uncovered. It isn't quietly passed to the other adult,
+// since that would hide a hole in the plan.
+pub fn Plan.care_at(self, baby: Baby, quarter: Quarter) -> Care {
+  spec is_reserved = baby is :feeding and @only_feeder[quarter] is not none
+  spec asked = if is_reserved { @only_feeder[quarter] } else { @duty[quarter] }
+  claim (result is :not_needed) == (baby is :asleep)
+  claim every adult: Adult {
+    (result == :given(adult))
+      == (baby is not :asleep and asked == adult and not @is_away(adult, quarter))
+  }
+
+  if baby is :asleep { return :not_needed }
+  feeder = if baby is :feeding { @only_feeder[quarter] } else { none }
+  adult = feeder else @duty[quarter] else return :uncovered
+  if @is_away(adult, quarter) { :uncovered } else { :given(adult) }
+}
+
+pub fn Plan.care_through(self, night: Night) -> [Care; quarters] {
+  claim every quarter in 0..quarters { result[quarter] == @care_at(night.baby[quarter], quarter) }
+
+  // Every waking quarter hour is given to an adult, or is uncovered.
+  claim every quarter in 0..quarters {
+    night.baby[quarter] is :asleep or result[quarter] is :given(_) | :uncovered
+  }
+
+  // The baby is never left to someone who isn't there, or who can't give the feed.
+  claim every quarter in 0..quarters {
+    if result[quarter] is :given(adult) {
+      (if adult is :first { @places.first } else { @places.second })[quarter] is not :away
+        and not (night.baby[quarter] is :feeding and @only_feeder[quarter] == adult.other())
+    }
+  }
+
+  var care = [Care.not_needed; quarters]
+  for quarter in 0..quarters { care[quarter] = @care_at(night.baby[quarter], quarter) }
+  care
+}
