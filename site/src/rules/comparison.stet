@@ -1,0 +1,89 @@
+// Replays the recorded nights under a plan, and compares how the two adults slept.
+import ./night { Night }
+import ./plan { Adult, Care, Pair, Plan }
+import ./row { quarters }
+import ./sleep { Settling, Stretch }
+
+// The two ways to measure a night's sleep.
+pub type Measure = longest | total
+
+pub data Replay { care: [Care; quarters], slept: Pair<List<Stretch>> }
+
+pub fn replay(night: Night, plan: Plan, settling: Pair<Settling>) -> Replay {
+  care = plan.care_through(night)
+  first = sleep.stretches(:first, care, plan.places.first, settling.first)
+  second = sleep.stretches(:second, care, plan.places.second, settling.second)
+  Replay { care, slept: Pair { first, second } }
+}
+
+pub fn Replay.minutes(self, adult: Adult, measure: Measure) -> Int {
+  match measure {
+    :longest => sleep.longest(@slept.of(adult))
+    :total => sleep.total(@slept.of(adult))
+  }
+}
+
+pub fn Replay.uncovered(self) -> Int { @care.count(care => care is :uncovered) }
+
+// One adult's minutes of sleep in an average night.
+pub data Rest { longest: Int, total: Int }
+
+// `uncovered` counts quarter hours, over all of the nights.
+pub data Comparison { nights: Int, rest: Pair<Rest>, uncovered: Int }
+
+// There's no comparison until a night has been recorded.
+pub fn compare(nights: [Night?], plan: Plan, settling: Pair<Settling>) -> Comparison? {
+  claim (result is none) == nights.all(night => night is none)
+  claim if result is some(found) { found.nights == nights.count(night => night is not none) }
+
+  replays = nights.filter_map(night => night).map(night => replay(night, plan, settling))
+  if replays.is_empty() { return none }
+  Comparison {
+    nights: replays.size,
+    rest: Pair { first: average_rest(replays, :first), second: average_rest(replays, :second) },
+    uncovered: replays.sum(it => it.uncovered()),
+  }
+}
+
+// An unrecorded night changes no figure, wherever it falls among the others.
+pub proof fn unrecorded_nights_are_left_out(
+  earlier: [Night?],
+  later: [Night?],
+  with_gap: [Night?],
+  without_gap: [Night?],
+  plan: Plan,
+  settling: Pair<Settling>,
+) {
+  require identical(with_gap, earlier + [none] + later) and identical(without_gap, earlier + later)
+  claim compare(with_gap, plan, settling) == compare(without_gap, plan, settling)
+}
+
+fn average_rest(replays: [Replay], adult: Adult) -> Rest {
+  Rest {
+    longest: rounded_average(replays.sum(it => it.minutes(adult, :longest)), replays.size),
+    total: rounded_average(replays.sum(it => it.minutes(adult, :total)), replays.size),
+  }
+}
+
+fn rounded_average(sum: Int, count: Int) -> Int { (sum + count / 2) / count }
+
+pub fn Comparison.minutes(self, adult: Adult, measure: Measure) -> Int {
+  rest = @rest.of(adult)
+  if measure is :longest { rest.longest } else { rest.total }
+}
+
+// What the worse-off adult gets.
+pub fn Comparison.least(self, measure: Measure) -> Int {
+  min(@minutes(:first, measure), @minutes(:second, measure))
+}
+
+// It's none if they get exactly the same.
+pub fn Comparison.worse_off(self, measure: Measure) -> Adult? {
+  claim every adult: Adult {
+    (result == adult) == (@minutes(adult, measure) < @minutes(adult.other(), measure))
+  }
+
+  (first, second) = (@minutes(:first, measure), @minutes(:second, measure))
+  if first == second { return none }
+  if first < second { Adult.first } else { Adult.second }
+}

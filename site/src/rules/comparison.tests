@@ -1,0 +1,71 @@
+import ./samples { NightSketch, PlanSketch, all_on, hours, night_of }
+
+const settling = Pair<Settling> { first: 20, second: 10 }
+
+test "the figures are averages of the recorded nights alone" {
+  // The first adult sleeps for 3h and then 5h 10m, and on the peaceful night for 9h.
+  nights = [some(night_of([(hours(100, 130), :feeding)])), none, some(Night.slept_through())]
+  found = compare(nights, all_on(:first), settling) else panic("two nights are recorded")
+  expect found.nights == 2
+  expect found.rest.first == Rest { longest: 425, total: 515 }
+  expect found.rest.second == Rest { longest: 540, total: 540 }
+  expect (found.worse_off(:longest), found.least(:longest)) == (some(Adult.first), 425)
+}
+
+test "there is nothing to compare until a night is recorded" {
+  expect compare([], all_on(:first), settling) is none
+  expect compare([none, none], all_on(:first), settling) is none
+}
+
+test "uncovered quarter hours are added up over the nights" {
+  woke = some(night_of([(hours(100, 145), :awake)]))
+  expect compare([woke, woke], all_on(none), settling)?.uncovered == 6
+}
+
+// A model that lives through the night a minute at a time, and shares no code with the rules.
+// It returns the longest stretch and the total.
+fn live_through(night: Night, rota: Plan, adult: Adult, time_to_settle: Int) -> (Int, Int) {
+  places = if adult is :first { rota.places.first } else { rota.places.second }
+  var longest = 0, total = 0, so_far = 0, still_settling = 0
+  for minute in 0..14 * 60 {
+    quarter = minute / 15
+    is_theirs = match night.baby[quarter] {
+      :asleep => false
+      :feeding if rota.only_feeder[quarter] is not none => rota.only_feeder[quarter] == adult
+      else => rota.duty[quarter] == adult
+    }
+
+    if is_theirs and places[quarter] is not :away {
+      (so_far, still_settling) = (0, time_to_settle)
+    } else if still_settling > 0 {
+      still_settling -= 1
+    } else if places[quarter] is :in_bed {
+      so_far += 1
+      total += 1
+      longest = max(longest, so_far)
+    } else {
+      so_far = 0
+    }
+  }
+
+  (longest, total)
+}
+
+test "the figures agree with living through each night" (
+  sketches: List<NightSketch?>,
+  sketch: PlanSketch,
+  times: Pair<Settling>,
+) {
+  nights = sketches.map(it => it.map(recorded => recorded.night()))
+  found = compare(nights, sketch.plan(), times) else {
+    expect sketches.all(it => it is none)
+    return
+  }
+
+  for (adult, time) in [(Adult.first, times.first), (Adult.second, times.second)] {
+    lived = sketches.filter_map(it => live_through((try it).night(), sketch.plan(), adult, time))
+    count = F64(lived.size)
+    expect F64(found.minutes(adult, :longest)) == (F64(lived.sum(it => it.0)) / count).round()
+    expect F64(found.minutes(adult, :total)) == (F64(lived.sum(it => it.1)) / count).round()
+  }
+}
