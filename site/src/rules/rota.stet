@@ -1,0 +1,61 @@
+// A simple way to share a night, which is the only kind that the page ever suggests.
+import ./night { Baby }
+import ./plan { Adult, Duty, Plan }
+import ./row { Quarter, Span, quarters }
+
+// One adult takes a shift, and the other takes the rest of the night.
+pub data Rota { adult: Adult, shift: Span }
+
+// How many quarter hours into the night a handover comes. At the very end, there's no handover.
+pub type Handover = Int where 1 <= it <= quarters
+
+pub fn Rota.starting_with(adult: Adult, handover: Handover) -> Rota {
+  Rota { adult, shift: Span { from: 0, to: handover } }
+}
+
+// Whoever is at home stands in for someone who's away.
+fn Rota.on_duty(self, plan: Plan, quarter: Quarter) -> Adult? {
+  adult = if @shift.has(quarter) { @adult } else { @adult.other() }
+  if not plan.is_away(adult, quarter) { return adult }
+  if not plan.is_away(adult.other(), quarter) { return adult.other() }
+  none
+}
+
+// Nobody is on duty while they're away, and somebody is whenever anyone is at home.
+pub spec fn is_staffed(duty: Duty, plan: Plan) -> Bool {
+  every quarter in 0..quarters {
+    match duty[quarter] {
+      some(:first) => plan.places.first[quarter] is not :away
+      some(:second) => plan.places.second[quarter] is not :away
+      none => plan.places.first[quarter] is :away and plan.places.second[quarter] is :away
+    }
+  }
+}
+
+// Returns the plan with this rota's duty hours in place of its own.
+pub fn Rota.applied_to(self, plan: Plan) -> Plan {
+  claim is_staffed(result.duty, plan)
+  claim identical(result, Plan { ..plan, duty: result.duty })
+  claim every quarter in 0..quarters { result.duty[quarter] == @on_duty(plan, quarter) }
+
+  var duty: Duty = [none; quarters]
+  for quarter in 0..quarters { duty[quarter] = @on_duty(plan, quarter) }
+  Plan { ..plan, duty }
+}
+
+// A rota never wins anyone sleep by leaving the baby alone: whatever a plan covered, it covers.
+pub proof fn nothing_is_newly_uncovered(rota: Rota, plan: Plan, baby: Baby, quarter: Quarter) {
+  claim if rota.applied_to(plan).care_at(baby, quarter) is :uncovered {
+    plan.care_at(baby, quarter) is :uncovered
+  }
+}
+
+// The quarter hours at which one adult takes over from the other.
+pub fn handovers(duty: Duty) -> List<Int> {
+  var found = List<Int>()
+  for quarter in 1..quarters {
+    if duty[quarter] is some(adult) and duty[quarter - 1] == adult.other() { found.push(quarter) }
+  }
+
+  found
+}

@@ -1,0 +1,81 @@
+import ./night { Baby }
+import ./plan { Place }
+import ./samples { NightSketch, PlanSketch, all_on, at, hours, night_of }
+
+// The baby feeds at midnight and at 4 am, and each adult takes a quarter of an hour to settle.
+fn two_feeds(on: Plan) -> Evidence {
+  feeds = night_of([(hours(0, 30), :feeding), (hours(400, 430), :feeding)])
+  Evidence { nights: [feeds, none], plan: on, settling: Pair { first: 15, second: 15 } }
+}
+
+fn advice_on(evidence: Evidence, goal: Measure) -> Advice {
+  advise(evidence, evidence.outcome() else panic("nothing is recorded"), goal)
+}
+
+test "two feeds are shared out, with the smallest change to the plan" {
+  :fairer(trials) = advice_on(two_feeds(all_on(:first)), :longest) else panic("no advice")
+  expect trials.map(it => it.rota)
+    == [Rota.starting_with(:first, at(400)), Rota.starting_with(:second, at(30))]
+
+  // One sleeps from 12:45 am to 7 am, and the other from 10 pm to 4 am.
+  expect trials[0].outcome.minutes(:first, :longest) == 375
+  expect trials[0].outcome.minutes(:second, :longest) == 360
+}
+
+test "a plan that can't be bettered is kept" {
+  shared = Rota.starting_with(:first, at(200)).applied_to(all_on(none))
+  expect advice_on(two_feeds(shared), :longest) is :keep
+  expect advice_on(two_feeds(shared), :total) is :keep
+}
+
+test "a plan that only looks good because of its holes has them filled" {
+  :fill_holes(trial) = advice_on(two_feeds(all_on(none)), :longest) else panic("no advice")
+  expect (trial.outcome.uncovered, trial.outcome.least(:longest)) == (0, 360)
+}
+
+test "nothing is asked of someone who is away all night" {
+  var alone = all_on(:first)
+  alone.places.second = [Place.away; quarters]
+  expect advice_on(two_feeds(alone), :longest) is :keep
+}
+
+test "a second handover is suggested when it does better than one" {
+  wakings = night_of([
+    (hours(2300, 2330), Baby.awake),
+    (hours(200, 315), Baby.awake),
+    (hours(600, 630), Baby.awake),
+  ])
+  trials = advice_on(Evidence { ..two_feeds(all_on(:first)), nights: [wakings] }, :total).trials()
+
+  // Taking the long waking or the two short ones costs 90 minutes. Splitting it costs someone 105.
+  expect trials.map(it => (rota.handovers(it.duty).size, it.outcome.least(:total)))
+    == [(1, 435), (1, 435), (2, 450)]
+}
+
+test "no single handover does better than the advice, whose figures are its own" (
+  sketches: (NightSketch, NightSketch?),
+  sketch: PlanSketch,
+  settling: Pair<Settling>,
+  goal: Measure,
+) {
+  nights: List<Night?> = [sketches.0.night(), sketches.1.map(it => it.night())]
+  evidence = Evidence { nights, plan: sketch.plan(), settling }
+  now = evidence.outcome() else panic("a night is recorded")
+  advice = advise(evidence, now, goal)
+  for trial in advice.trials() {
+    expect compare(nights, Plan { ..sketch.plan(), duty: trial.duty }, settling) == trial.outcome
+  }
+
+  to_beat = if advice is :fairer(trials) {
+    trials.map(it => it.outcome.least(goal)).max() else 0
+  } else {
+    now.least(goal) + 9
+  }
+
+  for starter in Adult.all {
+    for handover in 1..=quarters {
+      changed = Rota.starting_with(starter, handover).applied_to(sketch.plan())
+      expect (compare(nights, changed, settling)?.least(goal) else 0) <= to_beat
+    }
+  }
+}
