@@ -1,0 +1,37 @@
+// Which nights the page is about. A night is known by the date of its evening.
+import time { Date }
+
+pub const nights_compared = 14
+
+// `tonight` is the night that's under way, if one is. It can be painted, but it isn't compared
+// until it's over, since its last hours would look peaceful.
+pub data Fortnight { last_night: Date, tonight: Date? }
+
+// `today` and `hour` are what the calendar and the clock on the wall say.
+pub fn Fortnight.at(today: Date, hour: Int) -> Fortnight {
+  if hour < 9 {
+    return Fortnight { last_night: shifted(today, -2), tonight: shifted(today, -1) }
+  }
+
+  Fortnight { last_night: shifted(today, -1), tonight: if hour >= 19 { today } else { none } }
+}
+
+// The nights that are over, from the earliest to the latest.
+pub fn Fortnight.finished(self) -> List<Date> {
+  shifted(@last_night, 1 - nights_compared).through(@last_night)
+}
+
+fn shifted(date: Date, days: Int) -> Date {
+  date.plus_days(days) else panic("the device's clock is thousands of years out")
+}
+
+test "a night joins the fortnight at 9 am, and the next one begins at 7 pm" {
+  [third, fourth, fifth] = [3, 4, 5].map(day => Date { year: 2027, month: 3, day }) else return
+  expect Fortnight.at(fifth, 8) == Fortnight { last_night: third, tonight: fourth }
+  expect Fortnight.at(fifth, 9) == Fortnight { last_night: fourth, tonight: none }
+  expect Fortnight.at(fifth, 18) == Fortnight { last_night: fourth, tonight: none }
+  expect Fortnight.at(fifth, 19) == Fortnight { last_night: fourth, tonight: fifth }
+
+  dates = Fortnight.at(fifth, 12).finished()
+  expect (dates.size, "{dates[0]}", dates[13]) == (14, "2027-02-19", fourth)
+}

@@ -1,0 +1,80 @@
+// Everything that a family tells the page, and each way in which they can change it.
+import json { Json }
+import time { Date }
+import ./calendar { Fortnight }
+import ./night { Baby, Night }
+import ./plan { Adult, Pair, Place, Plan }
+import ./rota { Rota }
+import ./row { Span, quarters }
+import ./sleep { Settling }
+import ./suggestions { Evidence }
+
+pub data Family { baby: Text, names: Pair<Text>, settling: Pair<Settling> }
+
+// A date that isn't in `nights` is unrecorded.
+pub data Household { family: Family, nights: Map<Date, Night>, plan: Plan, is_example: Bool }
+
+pub Household is Json
+
+// There are no nights yet and nobody is on duty. Both adults are in bed from 10 pm to 7 am.
+pub fn Household.new(family: Family) -> Household {
+  var places = [Place.up; quarters]
+  row.paint(edit places, Span { from: 12, to: 48 }, :in_bed)
+  plan = Plan {
+    duty: [none; quarters],
+    places: Pair { first: places, second: places },
+    only_feeder: [none; quarters],
+  }
+
+  Household { family, nights: Map(), plan, is_example: false }
+}
+
+pub fn Household.evidence(self, fortnight: Fortnight) -> Evidence {
+  nights: List<Night?> = fortnight.finished().map(date => @nights.get(date))
+  Evidence { nights, plan: @plan, settling: @family.settling }
+}
+
+// What a stroke paints, and on which row.
+pub type Ink = baby(Date, Baby) | duty(Adult?) | place(Adult, Place) | only_feeder(Adult?)
+
+pub type Change =
+  | paint(Span, Ink)
+  | mark_slept_through(Date)
+  | forget_night(Date)
+  | follow(Rota)
+  | set_family(Family)
+
+pub spec fn Household.is_peaceful(self, date: Date) -> Bool {
+  @nights.get(date) is some(night) and night.is_peaceful()
+}
+
+pub fn Household.apply(edit self, change: Change) {
+  // A night is only ever peaceful because somebody said that it was.
+  claim every date: Date {
+    if @is_peaceful(date) {
+      (old self).is_peaceful(date) or change == :mark_slept_through(date)
+    }
+  }
+
+  // Taking a suggestion changes only the duty hours, and puts nobody on duty while they're away.
+  claim if change is :follow(_) {
+    rota.is_staffed(@plan.duty, @plan)
+      and identical(self, Household { ..old self, plan: Plan { ..old @plan, duty: @plan.duty } })
+  }
+
+  match change {
+    :paint(span, :baby(date, baby)) =>
+      @set_night(date, night.painted(@nights.get(date), span, baby))
+    :paint(span, :duty(adult)) => row.paint(edit @plan.duty, span, adult)
+    :paint(span, :place(adult, place)) => row.paint(edit @plan.places.of(adult), span, place)
+    :paint(span, :only_feeder(adult)) => row.paint(edit @plan.only_feeder, span, adult)
+    :mark_slept_through(date) => @set_night(date, Night.slept_through())
+    :forget_night(date) => @set_night(date, none)
+    :follow(rota) => @plan = rota.applied_to(@plan)
+    :set_family(family) => @family = family
+  }
+}
+
+fn Household.set_night(edit self, date: Date, take night: Night?) {
+  if night is some(recorded) { @nights[date] = recorded } else { @nights.swap_remove(date) }
+}
