@@ -1,0 +1,28 @@
+// The household, and what the page works out from it.
+import locale
+import time
+import ./rules/calendar { Fortnight }
+import ./rules/example
+import ./rules/plan { Adult }
+
+pub var fortnight = fortnight_now()
+
+pub var household = example.household(@fortnight)
+pub live family = @household.family
+pub live plan = @household.plan
+
+pub fn name(adult: Adult) -> Text { @family.names.of(adult) }
+
+fn fortnight_now() -> Fortnight {
+  now = Clock.now()
+  on_the_wall = now + (locale.utc_offset(now) else 0s)
+  Fortnight.at(time.date(on_the_wall), time.time_of_day(on_the_wall).hour)
+}
+
+// A page like this one is left open by the bed, so it has to notice the nights go by.
+task follow_the_clock {
+  loop {
+    await sleep(1m)
+    @fortnight = fortnight_now()
+  }
+}

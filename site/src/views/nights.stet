@@ -1,0 +1,107 @@
+// The baby's nights, each replayed under the plan.
+import time { Date }
+import ../rules/comparison { Replay }
+import ../rules/night { Night }
+import ../rules/plan { Adult }
+import ../rules/row
+import ../rules/sleep
+import ../store
+import ../words
+import ./timeline { Bar, Block, Hours }
+
+pub view Nights() {
+  <section class="nights" aria-labelledby="nights-title">
+    <header>
+      <hgroup>
+        <h2 id="nights-title">"{store.family.baby}’s nights"</h2>
+        <p>"Drag along a night to paint it."</p>
+      </hgroup>
+    </header>
+    <div class="line"><span></span><Hours/><small class="aside">"Longest sleep"</small></div>
+    for date in store.fortnight.finished() key date { <NightLine date={date}/> }
+    if store.fortnight.tonight is some(date) {
+      <NightLine date={date} is_tonight={true} key={date}/>
+    }
+    <Legend/>
+  </section>
+}
+
+view NightLine(date: Date, is_tonight: Bool = false) {
+  live night: Night? = store.household.nights.get(date)
+  live replayed = @night.map(it => comparison.replay(it, store.plan, store.family.settling))
+
+  <div class="line night" class.unrecorded={@night is none} data-date="{date}">
+    <span class="name">
+      if is_tonight {
+        "Tonight"
+      } else {
+        <span>{words.weekday(date)}</span> " " <b>"{date.day}"</b>
+      }
+    </span>
+    <div class="track">
+      if @night is some(night) and @replayed is some(replayed) {
+        <Wakings night={night} replayed={replayed}/>
+        if not is_tonight {
+          for adult in Adult.all { <SleepLane adult={adult} replayed={replayed}/> }
+          if night.is_peaceful() { <span class="remark">"Slept through"</span> }
+        }
+      } else {
+        <span class="remark">"Not recorded"</span>
+      }
+    </div>
+    <div class="aside">
+      if is_tonight {
+        <small>"Counts from 9 am"</small>
+      } else if @replayed is some(replayed) {
+        for adult in Adult.all {
+          <span class="figure {adult.name}">
+            <span class="sr-only">"{store.name(adult)} "</span>
+            {words.length(replayed.minutes(adult, :longest))}
+          </span>
+        }
+      } else {
+        <small>"Left out"</small>
+      }
+    </div>
+  </div>
+}
+
+// Each waking is underlined in the color of whoever takes it.
+view Wakings(night: Night, replayed: Replay) {
+  for run in row.runs(night.baby) key run.span {
+    if run.value is not :asleep { <Block span={run.span} class="waking {run.value.name}"/> }
+  }
+  for run in row.runs(replayed.care) key run.span {
+    match run.value {
+      :not_needed => {}
+      :given(adult) => <Block span={run.span} class="care {adult.name}"/>
+      :uncovered => <Block span={run.span} class="uncovered"/>
+    }
+  }
+}
+
+view SleepLane(adult: Adult, replayed: Replay) {
+  slept = replayed.slept.of(adult)
+
+  for stretch in slept key stretch {
+    <Bar
+      from={stretch.from}
+      to={stretch.to}
+      class="sleep {adult.name}"
+      class.longest={stretch.minutes() == sleep.longest(slept)}
+    />
+  }
+}
+
+view Legend() {
+  <ul class="legend">
+    for adult in Adult.all {
+      <li><i class="key-care {adult.name}"></i>"{store.name(adult)} takes it"</li>
+    }
+    <li><i class="key-uncovered"></i>"Uncovered"</li>
+    for adult in Adult.all {
+      <li><i class="key-sleep {adult.name}"></i>"{store.name(adult)} asleep"</li>
+    }
+    <li>"The brightest line is the longest stretch."</li>
+  </ul>
+}

@@ -1,0 +1,47 @@
+/* The frame of the page, and what its panels have in common. */
+html { background: var(--sky); }
+
+body {
+  background: radial-gradient(70rem 26rem at 12% -8rem, #2b2d6b, transparent) no-repeat var(--sky);
+}
+
+.page {
+  max-width: 92rem;
+  margin-inline: auto;
+  padding: 1.25rem clamp(0.5rem, 2vw, 1.75rem) 3rem;
+  background: none;
+}
+
+.masthead {
+  display: flex;
+  flex-wrap: wrap;
+  align-items: center;
+  gap: 0.75rem 0.9rem;
+  margin-bottom: 1rem;
+
+  > svg { width: 2.4rem; height: 2.4rem; color: var(--feeding); stroke-width: 1.4; }
+  hgroup { flex: 1 1 16rem; }
+  h1 { font-size: clamp(1.45rem, 3vw, 1.9rem); font-weight: 500; }
+}
+
+h2 { font-family: var(--font-heading); font-size: 1.3rem; font-weight: 500; }
+hgroup p, small { color: var(--quiet); }
+hgroup p { margin: 0; font-size: 0.875rem; }
+
+main section {
+  padding: 1rem clamp(0.6rem, 1.6vw, 1.25rem);
+  border: 1px solid var(--rule);
+  border-radius: 14px;
+  background: var(--panel);
+
+  > header {
+    display: flex;
+    flex-wrap: wrap;
+    align-items: center;
+    justify-content: space-between;
+    gap: 0.5rem 1rem;
+    margin-bottom: 0.6rem;
+  }
+}
+
+.board { display: grid; grid-template-columns: minmax(0, 1fr); gap: 0.75rem; }

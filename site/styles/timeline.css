@@ -1,0 +1,37 @@
+/* Every row has a name, a track and some figures, in the same three columns. */
+.line {
+  display: grid;
+  grid-template-columns: 4.6rem minmax(0, 1fr) 7.4rem;
+  align-items: center;
+  column-gap: 0.6rem;
+
+  .name { font-size: 0.82rem; color: var(--quiet); white-space: nowrap; }
+  .name b { color: var(--foreground); font-weight: 600; }
+  .aside { font-size: 0.78rem; text-align: end; white-space: nowrap; }
+}
+
+.hours {
+  position: relative;
+  height: 1.2rem;
+  font-size: 0.68rem;
+  color: var(--quiet);
+
+  span { position: absolute; translate: -50%; white-space: nowrap; }
+}
+
+.track {
+  position: relative;
+  height: 2rem;
+  border-radius: 5px;
+  background: linear-gradient(to right, #ffffff12 1px, transparent 0) 0 0 / calc(100% / 14) var(--track);
+
+  > span { position: absolute; pointer-events: none; }
+}
+
+@media (width < 46rem) {
+  .line { grid-template-columns: 3.3rem minmax(0, 1fr); column-gap: 0.25rem; }
+  .line .name { font-size: 0.72rem; }
+  .line .aside { display: none; }
+  .hours span:not(:nth-child(3n)) { display: none; }
+  .hours span:last-child { translate: -100%; }
+}
