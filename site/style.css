@@ -2,6 +2,7 @@
 @import "./styles/page.css";
 @import "./styles/timeline.css";
 @import "./styles/nights.css";
+@import "./styles/plan.css";
 
 @palette { color: #8d8cf0 }
 

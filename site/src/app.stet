@@ -1,5 +1,6 @@
 import icons { Icon }
 import ./views/nights { Nights }
+import ./views/plan_board { PlanBoard }
 
 view Page() {
   <div class="page dark">
@@ -11,7 +12,7 @@ view Page() {
       </hgroup>
     </header>
     <main>
-      <div class="board"><Nights/></div>
+      <div class="board"><Nights/><PlanBoard/></div>
     </main>
   </div>
 }

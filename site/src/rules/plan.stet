@@ -1,6 +1,6 @@
 // The adults' side of a night, and the rule for who goes to the baby.
 import ./night { Baby, Night }
-import ./row { Quarter, quarters }
+import ./row { Quarter, Span, quarters }
 
 pub type Adult = first | second
 
@@ -71,4 +71,10 @@ pub fn Plan.care_through(self, night: Night) -> [Care; quarters] {
   var care = [Care.not_needed; quarters]
   for quarter in 0..quarters { care[quarter] = @care_at(night.baby[quarter], quarter) }
   care
+}
+
+// The hours in which the plan counts on someone who isn't there.
+pub fn Plan.on_duty_while_away(self) -> List<Span> {
+  clashes = List.filled_by(quarters, at => @duty[at] is some(adult) and @is_away(adult, at))
+  row.runs(clashes).filter(run => run.value).map(run => run.span)
 }

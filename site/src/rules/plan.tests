@@ -30,3 +30,10 @@ test "a feed is uncovered if the only one who can give it is away, whoever is on
   row.paint(edit plan.places.first, hours(0, 200), Place.away)
   expect plan.care_at(:feeding, at(100)) == :uncovered
 }
+
+test "only the hours of the adult who's on duty can clash with being away" {
+  var plan = all_on(:first)
+  row.paint(edit plan.places.first, hours(1900, 2030), Place.away)
+  row.paint(edit plan.places.second, hours(600, 900), Place.away)
+  expect plan.on_duty_while_away() == [hours(1900, 2030)]
+}
