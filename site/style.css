@@ -3,6 +3,7 @@
 @import "./styles/timeline.css";
 @import "./styles/nights.css";
 @import "./styles/plan.css";
+@import "./styles/painting.css";
 
 @palette { color: #8d8cf0 }
 

@@ -1,9 +1,10 @@
 import icons { Icon }
+import ./painting
 import ./views/nights { Nights }
 import ./views/plan_board { PlanBoard }
 
 view Page() {
-  <div class="page dark">
+  <div class="page dark" on.keydown.escape={painting.cancel()}>
     <header class="masthead">
       <Icon name={icons.moon_star}/>
       <hgroup>

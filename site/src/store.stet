@@ -1,17 +1,23 @@
 // The household, and what the page works out from it.
 import locale
+import storage
 import time
 import ./rules/calendar { Fortnight }
 import ./rules/example
+import ./rules/household { Change }
 import ./rules/plan { Adult }
 
 pub var fortnight = fortnight_now()
 
-pub var household = example.household(@fortnight)
+live saved = storage.slot("household", example.household(@fortnight))
+
+pub live household = @saved.value
 pub live family = @household.family
 pub live plan = @household.plan
 
 pub fn name(adult: Adult) -> Text { @family.names.of(adult) }
+
+pub fn make(change: Change) { @saved.change(it => it.apply(change)) }
 
 fn fortnight_now() -> Fortnight {
   now = Clock.now()

@@ -24,6 +24,11 @@
   height: 2rem;
   border-radius: 5px;
   background: linear-gradient(to right, #ffffff12 1px, transparent 0) 0 0 / calc(100% / 14) var(--track);
+  cursor: crosshair;
+  user-select: none;
+
+  /* A finger paints along a row, and scrolls across it. */
+  touch-action: pan-y pinch-zoom;
 
   > span { position: absolute; pointer-events: none; }
 }

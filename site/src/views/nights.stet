@@ -8,6 +8,7 @@ import ../rules/sleep
 import ../store
 import ../words
 import ./timeline { Bar, Block, Hours }
+import ./track { Brushes, Track }
 
 pub view Nights() {
   <section class="nights" aria-labelledby="nights-title">
@@ -16,6 +17,7 @@ pub view Nights() {
         <h2 id="nights-title">"{store.family.baby}’s nights"</h2>
         <p>"Drag along a night to paint it."</p>
       </hgroup>
+      <Brushes lane={:night(store.fortnight.last_night)} label="Brush for the baby"/>
     </header>
     <div class="line"><span></span><Hours/><small class="aside">"Longest sleep"</small></div>
     for date in store.fortnight.finished() key date { <NightLine date={date}/> }
@@ -38,7 +40,7 @@ view NightLine(date: Date, is_tonight: Bool = false) {
         <span>{words.weekday(date)}</span> " " <b>"{date.day}"</b>
       }
     </span>
-    <div class="track">
+    <Track lane={:night(date)}>
       if @night is some(night) and @replayed is some(replayed) {
         <Wakings night={night} replayed={replayed}/>
         if not is_tonight {
@@ -48,7 +50,7 @@ view NightLine(date: Date, is_tonight: Bool = false) {
       } else {
         <span class="remark">"Not recorded"</span>
       }
-    </div>
+    </Track>
     <div class="aside">
       if is_tonight {
         <small>"Counts from 9 am"</small>

@@ -4,6 +4,7 @@ import ../rules/plan { Adult }
 import ../store
 import ../words
 import ./timeline { Block, Hours }
+import ./track { Brushes, Track }
 
 pub view PlanBoard() {
   <section class="plan" aria-labelledby="plan-title">
@@ -14,27 +15,27 @@ pub view PlanBoard() {
       </hgroup>
     </header>
     <div class="line"><span></span><Hours/></div>
-    <Prompt>"Who would be on duty?"</Prompt>
+    <Prompt lane={:duty} question="Who would be on duty?"/>
     <PlanLine lane={:duty} name="On duty" id="duty"/>
-    <Prompt>"When can each of you be in bed?"</Prompt>
+    <Prompt lane={:place(:first)} question="When can each of you be in bed?"/>
     for adult in Adult.all {
       <PlanLine lane={:place(adult)} name={store.name(adult)} id="place-{adult.name}">
         <small>"Settles in {words.length(store.family.settling.of(adult))}"</small>
       </PlanLine>
     }
-    <Prompt>"Which feeds can only one of you give?"</Prompt>
+    <Prompt lane={:feeds} question="Which feeds can only one of you give?"/>
     <PlanLine lane={:feeds} name="Feeds" id="feeds"/>
   </section>
 }
 
-view Prompt(children: view()) {
-  <div class="prompt"><h3>children()</h3></div>
+view Prompt(lane: Lane, question: Str) {
+  <div class="prompt"><h3>{question}</h3><Brushes lane={lane} label={question}/></div>
 }
 
 view PlanLine(lane: Lane, name: Str, children: view(), ...div) {
   <div class="line" ...>
     <span class="name"><b>{name}</b></span>
-    <div class="track">
+    <Track lane={lane}>
       for run in lanes.runs(lane) key run.span {
         <Block span={run.span} class="block {lanes.classes(run.value)}">
           <span>{lanes.label(run.value)}</span>
@@ -43,7 +44,7 @@ view PlanLine(lane: Lane, name: Str, children: view(), ...div) {
       if lane is :duty {
         for span in store.plan.on_duty_while_away() key span { <Block span={span} class="clash"/> }
       }
-    </div>
+    </Track>
     <div class="aside">children()</div>
   </div>
 }

@@ -1,0 +1,67 @@
+// What the page tests share. Their clock starts at 9 am on Monday, March 1, 2027.
+import json
+import test_tabs { BrowserTab, css, open_blank_tab }
+import time { Date }
+import ./rules/household { Change, Family, Household }
+import ./rules/plan { Pair }
+import ./rules/samples { at, hours }
+
+pub fn february(day: time.Day) -> Date { Date { year: 2027, month: 2, day } }
+
+// Ana and Bo are in bed from 10 pm to 7 am. She takes 20 minutes to settle, and he takes 10.
+pub fn household_after(changes: [Change]) -> Household {
+  names = Pair<Text> { first: "Ana", second: "Bo" }
+  var made = Household(Family { baby: "Kit", names, settling: Pair { first: 20, second: 10 } })
+  for change in changes { made.apply(change) }
+  made
+}
+
+pub fn open_with(changes: [Change]) -> BrowserTab {
+  tab = open_blank_tab()
+  tab.store(:local, "household", json.encode(household_after(changes)))
+  tab.visit("/")
+  tab
+}
+
+// Ana is on duty throughout. Kit feeds twice on the 27th, and is awake for an hour on the 28th.
+pub fn two_nights() -> List<Change> {
+  [
+    :paint(hours(1900, 900), :duty(:first)),
+    :paint(hours(0, 30), :baby(february(27), :feeding)),
+    :paint(hours(400, 430), :baby(february(27), :feeding)),
+    :paint(hours(100, 200), :baby(february(28), :awake)),
+  ]
+}
+
+pub fn night(day: time.Day) -> Text { "[data-date=\"{february(day)}\"]" }
+
+// How many pixels along a line's track the middle of a quarter hour is.
+pub fn x_of(tab: BrowserTab, line: Str, time: Int) -> F64 {
+  tab.bounding_box(css("{line} .track")).width * (F64(at(time)) + 0.5) / 56.0
+}
+
+pub fn point(tab: BrowserTab, line: Str, time: Int) {
+  tab.point_at(css("{line} .track"), x_of(tab, line, time), 10.0)
+}
+
+// Drags from the quarter hour that starts at `first` to the one that starts at `last`.
+pub fn drag(tab: BrowserTab, line: Str, first: Int, last: Int) {
+  point(tab, line, first)
+  tab.pointer_down()
+  point(tab, line, last)
+  tab.pointer_up()
+}
+
+// Measures what's drawn on a line, and gives each piece's times, as in "0:30-4:00".
+pub fn drawn(tab: BrowserTab, line: Str, piece: Str) -> List<Text> {
+  track = tab.bounding_box(css("{line} .track"))
+  tab.bounding_boxes(css("{line} {piece}")).map(box => {
+    from = (box.x - track.x) / track.width
+    "{time_at(from)}-{time_at(from + box.width / track.width)}"
+  })
+}
+
+fn time_at(fraction: F64) -> Text {
+  minute = (fraction * 840.0).round().to_int_clamped(0, 840) + 19 * 60
+  "{minute / 60 % 24}:{(minute % 60).zero_pad(2)}"
+}

@@ -1,0 +1,67 @@
+// A row that takes paint, and the brushes to paint it with.
+import ../lanes { Lane }
+import ../painting
+import ../rules/row { Quarter, Span, quarters }
+import ../words
+import ./timeline { Block }
+
+pub view Track(lane: Lane, children: view()) {
+  var hovered: Quarter? = none
+
+  fn press(event: PointerEvent) {
+    if event.button == 0 { painting.begin(lane, event.id, quarter_under(event)) }
+  }
+
+  fn move(event: PointerEvent) {
+    painting.extend(event.id, quarter_under(event))
+    @hovered = if event.touch { none } else { quarter_under(event) }
+  }
+
+  <div
+    class="track"
+    on.pointerdown={press(event)}
+    on.pointermove={move(event)}
+    on.pointerup={painting.finish(event.id)}
+    on.pointercancel={painting.cancel()}
+    on.pointerleave={@hovered = none}
+  >
+    children()
+    if painting.stroke is some(stroke) {
+      if stroke.lane == lane {
+        <Block span={stroke.span()} class="wet {lanes.classes(painting.brush(lane))}"/>
+        <Readout span={stroke.span()}>{words.hours(stroke.span())}</Readout>
+      }
+    } else if @hovered is some(quarter) {
+      <Block span={Span.between(quarter, quarter)} class="nib"/>
+      <Readout span={Span.between(quarter, quarter)}>{words.clock(quarter)}</Readout>
+    }
+  </div>
+}
+
+// A drag that runs off either end of the track stays on its last quarter hour.
+fn quarter_under(event: PointerEvent) -> Quarter {
+  (event.x / event.width * F64(quarters)).floor().to_int_clamped(0, quarters - 1)
+}
+
+// It slides along its own width as it crosses the track, so that it never sticks out at an end.
+view Readout(span: Span, children: view()) {
+  across = F64(span.from + span.to) * 50.0 / F64(quarters)
+
+  <span class="readout" style.left="{across}%" style.translate="{-across}%">children()</span>
+}
+
+pub view Brushes(lane: Lane, label: Str) {
+  <div class="brushes" role="group" aria-label={label}>
+    for i, ink in lane.inks() key i {
+      <button
+        type="button"
+        class="plain"
+        aria-pressed={ink == painting.brush(lane)}
+        on.click={painting.choose_brush(lane, i)}
+      >
+        <i class={lanes.classes(ink)}></i>
+        {lanes.label(ink)}
+      </button>
+    }
+  </div>
+}
