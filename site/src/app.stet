@@ -1,19 +1,43 @@
 import icons { Icon }
+import widgets/shortcuts
+import widgets/tooltips
 import ./painting
+import ./store
+import ./views/toolbar { Toolbar }
 import ./views/nights { Nights }
 import ./views/plan_board { PlanBoard }
 
+type Action = undo | redo | cancel_stroke
+
+const commands: List<shortcuts.Command<Action>> = [
+  shortcuts.Command { id: Action.undo, label: "Undo", keys: "mod+z" },
+  shortcuts.Command { id: Action.redo, label: "Redo", keys: "mod+shift+z" },
+  shortcuts.Command { id: Action.cancel_stroke, label: "Abandon the stroke", keys: "escape" },
+]
+
+fn run(action: Action) {
+  match action {
+    :undo => store.step_back()
+    :redo => store.step_forward()
+    :cancel_stroke => painting.cancel()
+  }
+}
+
 view Page() {
-  <div class="page dark" on.keydown.escape={painting.cancel()}>
+  var listener = shortcuts.Listener()
+
+  <div class="page dark" on.keydown={if @listener.press(event, commands) is some(id) { run(id) }}>
     <header class="masthead">
       <Icon name={icons.moon_star}/>
       <hgroup>
         <h1>"Sharing the Night Shift"</h1>
         <p>"Paint the baby’s nights, see who gets unbroken sleep, and find a fairer handover."</p>
       </hgroup>
+      <Toolbar/>
     </header>
     <main>
       <div class="board"><Nights/><PlanBoard/></div>
     </main>
+    <tooltips.Tooltips/>
   </div>
 }

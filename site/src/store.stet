@@ -2,14 +2,19 @@
 import locale
 import storage
 import time
+import extra/undo
 import ./rules/calendar { Fortnight }
 import ./rules/example
-import ./rules/household { Change }
+import ./rules/household { Change, Household }
 import ./rules/plan { Adult }
 
 pub var fortnight = fortnight_now()
 
-live saved = storage.slot("household", example.household(@fortnight))
+var history = undo.History<Household>.new(max_steps: 100)
+
+// Undo would erase what another tab has just saved, so that clears the history.
+live saved =
+  storage.slot("household", example.household(@fortnight), on.outside_change: @history.clear())
 
 pub live household = @saved.value
 pub live family = @household.family
@@ -17,7 +22,28 @@ pub live plan = @household.plan
 
 pub fn name(adult: Adult) -> Text { @family.names.of(adult) }
 
-pub fn make(change: Change) { @saved.change(it => it.apply(change)) }
+pub live can_undo = @history.can_undo()
+pub live can_redo = @history.can_redo()
+
+pub fn make(change: Change) {
+  before = @saved.change(it => {
+    earlier = copy it
+    it.apply(change)
+    earlier
+  })
+
+  if before != @household { @history.record(before) }
+}
+
+pub fn step_back() {
+  var shown = copy @household
+  if @history.undo(edit shown) { @saved.set(shown) }
+}
+
+pub fn step_forward() {
+  var shown = copy @household
+  if @history.redo(edit shown) { @saved.set(shown) }
+}
 
 fn fortnight_now() -> Fortnight {
   now = Clock.now()

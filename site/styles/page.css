@@ -45,3 +45,5 @@ main section {
 }
 
 .board { display: grid; grid-template-columns: minmax(0, 1fr); gap: 0.75rem; }
+
+.toolbar { display: flex; align-items: center; gap: 0.25rem; margin-inline-start: auto; }
