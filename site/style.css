@@ -4,6 +4,7 @@
 @import "./styles/nights.css";
 @import "./styles/plan.css";
 @import "./styles/painting.css";
+@import "./styles/verdict.css";
 
 @palette { color: #8d8cf0 }
 

@@ -6,6 +6,7 @@ import ./store
 import ./views/toolbar { Toolbar }
 import ./views/nights { Nights }
 import ./views/plan_board { PlanBoard }
+import ./views/verdict { Glance, Verdict }
 
 type Action = undo | redo | cancel_stroke
 
@@ -36,7 +37,8 @@ view Page() {
       <Toolbar/>
     </header>
     <main>
-      <div class="board"><Nights/><PlanBoard/></div>
+      <div class="board"><Nights/><PlanBoard/><Glance/></div>
+      <div class="findings"><Verdict/></div>
     </main>
     <tooltips.Tooltips/>
   </div>

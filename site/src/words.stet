@@ -1,6 +1,7 @@
 // How times, dates and lengths of sleep are written.
 import locale
 import time { Date }
+import ./rules/comparison { Measure }
 import ./rules/row { Span, quarter_minutes }
 
 // The time at which a quarter hour begins, such as "1:15 am".
@@ -29,3 +30,8 @@ expect [0, 19, 20, 21, 24, 56].map(clock)
   == ["7 pm", "11:45 pm", "midnight", "12:15 am", "1 am", "9 am"]
 
 expect [0, 59, 60, 65, 615].map(length) == ["0m", "59m", "1h", "1h 05m", "10h 15m"]
+
+pub table measure(of: Measure) -> Str {
+  :longest => "Longest stretch"
+  :total   => "Total sleep"
+}

@@ -44,6 +44,19 @@ main section {
   }
 }
 
-.board { display: grid; grid-template-columns: minmax(0, 1fr); gap: 0.75rem; }
+main, .board, .findings { display: grid; grid-template-columns: minmax(0, 1fr); gap: 0.75rem; }
+
+@media (width >= 70rem) {
+  main { grid-template-columns: minmax(0, 1fr) 23rem; align-items: start; }
+
+  .findings {
+    position: sticky;
+    top: 0.75rem;
+    grid-area: 1 / 2 / span 2;
+    max-height: calc(100dvh - 1.5rem);
+    overflow-y: auto;
+    scrollbar-width: thin;
+  }
+}
 
 .toolbar { display: flex; align-items: center; gap: 0.25rem; margin-inline-start: auto; }

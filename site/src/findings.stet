@@ -1,0 +1,11 @@
+// What the page makes of the household: the comparison, and the advice that follows from it.
+import ./rules/comparison { Measure }
+import ./store
+
+// The measure by which someone counts as worse off.
+pub var goal = Measure.longest
+
+pub fn choose_goal(measure: Measure) { @goal = measure }
+
+pub live evidence = store.household.evidence(store.fortnight)
+pub live outcome = @evidence.outcome()

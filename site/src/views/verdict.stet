@@ -1,0 +1,88 @@
+// Who sleeps how much in an average night.
+import icons { Icon }
+import ../findings
+import ../rules/calendar { nights_compared }
+import ../rules/comparison { Comparison, Measure }
+import ../rules/plan { Adult }
+import ../rules/row { quarter_minutes }
+import ../rules/suggestions { worthwhile_minutes }
+import ../store
+import ../words
+
+pub view Verdict() {
+  <section id="verdict" aria-labelledby="verdict-title">
+    if findings.outcome is some(outcome) {
+      <h2 id="verdict-title" aria-live="polite">{headline(outcome, findings.goal)}</h2>
+      <p class="basis">{basis(outcome.nights)}</p>
+      for measure in Measure.all { <Bars outcome={outcome} measure={measure}/> }
+      if outcome.uncovered > 0 { <Uncovered quarters={outcome.uncovered}/> }
+    } else {
+      <h2 id="verdict-title">"No nights to compare yet"</h2>
+      <p class="basis">
+        "Paint a night that you remember, even roughly. A blank night is left out, and is never "
+        "taken for a quiet one."
+      </p>
+    }
+  </section>
+}
+
+fn headline(outcome: Comparison, goal: Measure) -> Text {
+  what = if goal is :longest { "unbroken sleep" } else { "sleep" }
+  gap = (outcome.minutes(:first, goal) - outcome.minutes(:second, goal)).abs()
+  if outcome.worse_off(goal) is some(adult) and gap >= worthwhile_minutes {
+    return "{store.name(adult)} gets {words.length(gap)} less {what} than {store.name(adult.other())}"
+  }
+
+  "You get about as much {what} as each other"
+}
+
+fn basis(recorded: Int) -> Text {
+  average = "An average night, from {recorded.with_noun("recorded night", "recorded nights")}."
+  match nights_compared - recorded {
+    0 => average
+    1 => "{average} The unrecorded one is left out."
+    else => "{average} The {nights_compared - recorded} unrecorded ones are left out."
+  }
+}
+
+// Both measures are drawn to one scale, so that a stretch can be seen as a part of the total.
+view Bars(outcome: Comparison, measure: Measure) {
+  live full = max(9 * 60, max(outcome.rest.first.total, outcome.rest.second.total))
+
+  <div class="bars" id="bars-{measure.name}">
+    <h3>{words.measure(measure)}</h3>
+    for adult in Adult.all {
+      minutes = outcome.minutes(adult, measure)
+      <div class={adult.name}>
+        <span>{store.name(adult)}</span>
+        <div class="bar"><i style.width="{F64(minutes) * 100.0 / F64(@full)}%"></i></div>
+        <b>{words.length(minutes)}</b>
+      </div>
+    }
+  </div>
+}
+
+view Uncovered(quarters: Int) {
+  <p class="shortfall">
+    <Icon name={icons.triangle_alert}/>
+    <span>
+      <b>"{words.length(quarters * quarter_minutes)} of waking is uncovered"</b>
+      " over those nights. It costs nobody any sleep in these figures, so they may look too good."
+    </span>
+  </p>
+}
+
+// On a narrow screen the verdict is far below the rows, so its figures follow the painter down.
+pub view Glance() {
+  if findings.outcome is some(outcome) {
+    <a class="glance" href="#verdict">
+      <small>{words.measure(findings.goal)}</small>
+      for adult in Adult.all {
+        <span class={adult.name}>
+          "{store.name(adult)} "
+          <b>{words.length(outcome.minutes(adult, findings.goal))}</b>
+        </span>
+      }
+    </a>
+  }
+}

@@ -1,0 +1,49 @@
+import test_tabs { BrowserTab, css, wait }
+import ../rules/samples { hours }
+import ../steps { february, open_with, two_nights }
+
+with test_tabs
+
+// Ana's and Bo's longest stretches, and then their totals.
+fn figures(tab: BrowserTab) -> List<Text> { tab.texts(css(".bars b")) }
+
+test "the verdict averages the recorded nights, and says how many it left out" {
+  // Ana sleeps for 2h, 3h 10m and 2h 10m on one night, and for 3h and 4h 40m on the other.
+  tab = open_with(two_nights())
+  expect figures(tab) == ["3h 55m", "9h", "7h 30m", "9h"]
+  expect tab.is_visible("Ana gets 5h 05m less unbroken sleep than Bo")
+  expect tab.is_visible(
+    "An average night, from 2 recorded nights. The 12 unrecorded ones are left out."
+  )
+  expect not tab.is_visible(css(".shortfall"))
+
+  widths = tab.bounding_boxes(css("#bars-total i")).map(box => box.width)
+  expect (widths[0] / widths[1] * 540.0).round() == 450.0
+  tab.resize(390, 800)
+  expect tab.texts(css(".glance span")) == ["Ana 3h 55m", "Bo 9h"]
+}
+
+test "a night counts as peaceful only when it's marked so" {
+  tab = open_with(two_nights() + [:mark_slept_through(february(26))])
+  expect figures(tab) == ["5h 37m", "9h", "8h", "9h"]
+}
+
+test "with no nights there are no figures" {
+  tab = open_with([])
+  expect tab.is_visible("No nights to compare yet") and figures(tab).is_empty()
+}
+
+test "uncovered wakings are added up, with a warning" {
+  tab = open_with(two_nights() + [:paint(hours(1900, 900), :duty(none))])
+  expect tab.texts(css(".shortfall b")) == ["2h of waking is uncovered"]
+  expect tab.is_visible("You get about as much unbroken sleep as each other")
+}
+
+test "tonight is left out until it's over" {
+  tonight = february(28).plus_days(1) else panic("March follows February")
+  tab = open_with(two_nights() + [:paint(hours(2200, 2300), :baby(tonight, :awake))])
+  wait(23h)
+  expect tab.is_visible("Counts from 9 am") and figures(tab)[0] == "3h 55m"
+  wait(61m)
+  expect figures(tab)[0] == "5h 10m"
+}

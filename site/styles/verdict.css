@@ -1,0 +1,57 @@
+/* The comparison, which stays beside the rows where there's room. */
+#verdict {
+  h2 { font-size: 1.5rem; line-height: 1.2; overflow-wrap: anywhere; }
+  .basis { margin: 0.35rem 0 0; font-size: 0.82rem; color: var(--quiet); }
+}
+
+.bars {
+  margin-top: 0.7rem;
+
+  h3 { font-size: 0.8rem; font-weight: 600; }
+  > div { display: grid; grid-template-columns: 3.6rem 1fr 4.2rem; align-items: center; gap: 0.5rem; }
+  span { overflow: hidden; text-overflow: ellipsis; white-space: nowrap; font-size: 0.85rem; }
+  b { color: var(--adult); text-align: end; font-variant-numeric: tabular-nums; white-space: nowrap; }
+  .bar { height: 0.7rem; border-radius: 1rem; background: var(--track); }
+  i { display: block; height: 100%; border-radius: inherit; background: var(--adult); }
+}
+
+@media (prefers-reduced-motion: no-preference) {
+  .bars i { transition: width 0.4s; }
+}
+
+.shortfall {
+  display: flex;
+  gap: 0.5rem;
+  margin: 0.8rem 0 0;
+  padding: 0.5rem 0.65rem;
+  border-radius: 8px;
+  background: #ff5d7a1a;
+  font-size: 0.8rem;
+
+  svg { flex: none; margin-top: 0.15rem; color: var(--uncovered); }
+}
+
+.glance {
+  position: sticky;
+  z-index: 3;
+  bottom: 0.5rem;
+  display: flex;
+  flex-wrap: wrap;
+  justify-content: center;
+  align-items: baseline;
+  gap: 0 0.9rem;
+  justify-self: center;
+  padding: 0.5rem 1rem;
+  border: 1px solid #596099;
+  border-radius: 1.4rem;
+  background: var(--sky);
+  box-shadow: 0 4px 18px #000a;
+  font-size: 0.85rem;
+  text-decoration: none;
+
+  span { color: var(--adult); }
+}
+
+@media (width >= 70rem) {
+  .glance { display: none; }
+}
