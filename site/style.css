@@ -5,6 +5,7 @@
 @import "./styles/plan.css";
 @import "./styles/painting.css";
 @import "./styles/verdict.css";
+@import "./styles/advice.css";
 
 @palette { color: #8d8cf0 }
 
@@ -19,6 +20,16 @@
   --track: #1e2346;
   --rule: #2d335e;
   --quiet: #a3a8cf;
+
+  /* Stet's own buttons, dialogs and tables are given the same night sky. */
+  --background: var(--panel);
+  --card: var(--panel);
+  --popover: #1b2042;
+  --muted: var(--track);
+  --secondary: var(--rule);
+  --accent: #383f70;
+  --border: var(--rule);
+  --muted-foreground: var(--quiet);
 
   /* Amber and blue can be told apart with any kind of color blindness. */
   --first: #f7b955;

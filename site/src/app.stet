@@ -1,6 +1,9 @@
 import icons { Icon }
 import widgets/shortcuts
+import widgets/toasts
 import widgets/tooltips
+import ./findings
+import ./views/advice { Advice }
 import ./painting
 import ./store
 import ./views/toolbar { Toolbar }
@@ -38,8 +41,12 @@ view Page() {
     </header>
     <main>
       <div class="board"><Nights/><PlanBoard/><Glance/></div>
-      <div class="findings"><Verdict/></div>
+      <div class="findings">
+        <Verdict/>
+        if findings.outcome is some(now) { <Advice now={now}/> }
+      </div>
     </main>
     <tooltips.Tooltips/>
+    <toasts.ToastList/>
   </div>
 }

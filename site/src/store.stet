@@ -3,6 +3,7 @@ import locale
 import storage
 import time
 import extra/undo
+import widgets/toasts
 import ./rules/calendar { Fortnight }
 import ./rules/example
 import ./rules/household { Change, Household }
@@ -14,7 +15,7 @@ var history = undo.History<Household>.new(max_steps: 100)
 
 // Undo would erase what another tab has just saved, so that clears the history.
 live saved =
-  storage.slot("household", example.household(@fortnight), on.outside_change: @history.clear())
+  storage.slot("household", example.household(@fortnight), on.outside_change: forget_history())
 
 pub live household = @saved.value
 pub live family = @household.family
@@ -32,12 +33,30 @@ pub fn make(change: Change) {
     earlier
   })
 
-  if before != @household { @history.record(before) }
+  if before != @household { remember(before) }
+}
+
+fn remember(before: Household) {
+  offer_undo.stop()
+  @history.record(before)
+}
+
+fn forget_history() {
+  offer_undo.stop()
+  @history.clear()
+}
+
+// Any later change takes the offer away, so that its button can't undo something else.
+pub action offer_undo(news: Text) {
+  restart if running
+
+  if await toasts.show_with_button(news, "Undo that") { step_back() }
 }
 
 pub fn step_back() {
   var shown = copy @household
   if @history.undo(edit shown) { @saved.set(shown) }
+  offer_undo.stop()
 }
 
 pub fn step_forward() {

@@ -22,6 +22,11 @@ pub fn length(minutes: Int) -> Text {
   "{minutes / 60}h {(minutes % 60).zero_pad(2)}m"
 }
 
+pub fn difference(minutes: Int) -> Text {
+  if minutes == 0 { return "no change" }
+  "{if minutes > 0 { "+" } else { "−" }}{length(minutes.abs())}"
+}
+
 pub fn weekday(date: Date) -> Text { locale.date(date, :short_weekday) }
 
 pub fn day(date: Date) -> Text { "{weekday(date)}, {locale.date(date, :month_and_day)}" }

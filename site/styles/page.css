@@ -24,6 +24,7 @@ body {
   h1 { font-size: clamp(1.45rem, 3vw, 1.9rem); font-weight: 500; }
 }
 
+h2, h3 { margin: 0; }
 h2 { font-family: var(--font-heading); font-size: 1.3rem; font-weight: 500; }
 hgroup p, small { color: var(--quiet); }
 hgroup p { margin: 0; font-size: 0.875rem; }

@@ -60,8 +60,8 @@ fn Evidence.with_two_handovers(self) -> List<Trial> {
   trials
 }
 
-// The best trial leaves the worse-off adult with the most. Ties go to the one that's kinder by the
-// other measure, then to more sleep between them, fewer handovers and the smallest change.
+// The best trial leaves the worse-off adult with the most. Ties go to the one that's best for the
+// other adult, then to the kinder by the other measure, fewer handovers and the smallest change.
 fn best(trials: [Trial], current: Duty, goal: Measure) -> Trial? {
   claim (result is none) == trials.is_empty()
   claim if result is some(chosen) {
@@ -73,8 +73,8 @@ fn best(trials: [Trial], current: Duty, goal: Measure) -> Trial? {
     outcome = trial.outcome
     (
       outcome.least(goal),
-      outcome.least(if goal is :longest { :total } else { :longest }),
       outcome.minutes(:first, goal) + outcome.minutes(:second, goal),
+      outcome.least(if goal is :longest { :total } else { :longest }),
       -rota.handovers(trial.duty).size,
       quarters_in_common(trial.duty, current),
     )

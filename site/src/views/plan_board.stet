@@ -17,6 +17,9 @@ pub view PlanBoard() {
     <div class="line"><span></span><Hours/></div>
     <Prompt lane={:duty} question="Who would be on duty?"/>
     <PlanLine lane={:duty} name="On duty" id="duty"/>
+    for span in store.plan.on_duty_while_away() key span {
+      <p class="clash-remark">"Whoever is on duty from {words.hours(span)} is away."</p>
+    }
     <Prompt lane={:place(:first)} question="When can each of you be in bed?"/>
     for adult in Adult.all {
       <PlanLine lane={:place(adult)} name={store.name(adult)} id="place-{adult.name}">

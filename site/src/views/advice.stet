@@ -1,0 +1,111 @@
+// The suggested handovers, each with what it would do for both adults.
+import locale
+import ../findings
+import ../lanes
+import ../rules/comparison { Comparison, Measure }
+import ../rules/plan { Adult, Duty }
+import ../rules/row
+import ../rules/suggestions { Trial, worthwhile_minutes }
+import ../store
+import ../words
+import ./timeline { Block }
+
+pub view Advice(now: Comparison) {
+  live advice = suggestions.advise(findings.evidence, now, findings.goal)
+
+  <section id="advice" aria-labelledby="advice-title" tabindex="-1">
+    <header>
+      <h2 id="advice-title">"A fairer handover"</h2>
+      <GoalChoice/>
+    </header>
+    match @advice {
+      :fairer(_) => {}
+      :fill_holes(_) => <p class="remark">
+        "Your plan leaves wakings to nobody. This is the fairest way found to cover them, and the "
+        "sleep that it takes away was never really there."
+      </p>
+      :keep => <p class="remark">
+        "Keep your duty hours. No handover that was tried leaves the worse-off of you "
+        "{worthwhile_minutes} minutes a night better off."
+      </p>
+    }
+    for i, trial in @advice.trials() key trial.rota {
+      <Suggestion trial={trial} now={now} is_foremost={i == 0}/>
+    }
+  </section>
+}
+
+view GoalChoice() {
+  <div class="segmented" role="group" aria-label="What to even out">
+    for measure in Measure.all {
+      <button
+        class="small"
+        aria-pressed={findings.goal == measure}
+        on.click={findings.choose_goal(measure)}
+      >
+        {words.measure(measure)}
+      </button>
+    }
+  </div>
+}
+
+view Suggestion(trial: Trial, now: Comparison, is_foremost: Bool) {
+  <article class="suggestion">
+    <header>
+      <h3>{describe(trial.duty)}</h3>
+      <button
+        class="small"
+        class.primary={is_foremost}
+        aria-label="Use this: {describe(trial.duty)}"
+        on.click={follow(trial)}
+      >
+        "Use this"
+      </button>
+    </header>
+    <div class="strip" aria-hidden="true">
+      for run in row.runs(trial.duty) key run.span {
+        <Block span={run.span} class="block {lanes.classes(:duty(run.value))}">
+          <span>{lanes.label(:duty(run.value))}</span>
+        </Block>
+      }
+    </div>
+    <Gains before={now} after={trial.outcome}/>
+  </article>
+}
+
+pub fn follow(trial: Trial) {
+  store.make(:follow(trial.rota))
+  store.offer_undo("The duty hours have changed.")
+}
+
+// Such as "Sam until 2 am, then Maya". A busier night is told by whoever has fewer shifts in it.
+fn describe(duty: Duty) -> Text {
+  runs = row.runs(duty)
+  if runs is [early, late] and early.value is some(starter) and late.value is some(finisher) {
+    return "{store.name(starter)} until {words.clock(late.span.from)}, then {store.name(finisher)}"
+  }
+
+  working = Adult.all.filter(adult => duty.has(adult))
+  adult = working.min_by(it => runs.count(run => run.value == it)) else return "Nobody is at home"
+  shifts = runs.filter(run => run.value == adult).map(run => words.hours(run.span))
+  "{store.name(adult)} takes {locale.list(shifts)}"
+}
+
+// What each adult would get by both measures, so that nobody's loss is hidden.
+pub view Gains(before: Comparison, after: Comparison) {
+  <div class="gains">
+    for adult in Adult.all {
+      <dl class={adult.name}>
+        <dt>{store.name(adult)}</dt>
+        for measure in Measure.all {
+          minutes = after.minutes(adult, measure)
+          <dd>
+            <b>{words.length(minutes)}</b>
+            if measure is :longest { " unbroken " } else { " in all " }
+            <small>{words.difference(minutes - before.minutes(adult, measure))}</small>
+          </dd>
+        }
+      </dl>
+    }
+  </div>
+}
