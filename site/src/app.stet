@@ -7,6 +7,7 @@ import ./views/advice { Advice }
 import ./painting
 import ./store
 import ./views/toolbar { Toolbar }
+import ./views/lane_editor { LaneEditor }
 import ./views/nights { Nights }
 import ./views/plan_board { PlanBoard }
 import ./views/verdict { Glance, Verdict }
@@ -46,6 +47,7 @@ view Page() {
         if findings.outcome is some(now) { <Advice now={now}/> }
       </div>
     </main>
+    <LaneEditor/>
     <tooltips.Tooltips/>
     <toasts.ToastList/>
   </div>

@@ -20,8 +20,9 @@
   button[aria-pressed="true"] { border-color: var(--feeding); background: var(--rule); color: white; }
   i { flex: none; width: 0.85rem; height: 0.85rem; border-radius: 4px; }
   .in-bed { --adult: white; }
-  .blank { border: 1px solid #596099; }
 }
+
+i.blank, i.away { border: 1px solid #6b72ad; }
 
 .wet, .nib { inset-block: 0; border-radius: 4px; outline: 2px solid white; }
 .wet:is(.blank, .nobody) { background: #1e2346d9; }

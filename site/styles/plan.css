@@ -1,8 +1,5 @@
 /* The adults' rows, and the inks that they're painted in. */
-.plan {
-  .line { margin-block: 3px; }
-  .name { overflow: hidden; text-overflow: ellipsis; }
-}
+.plan .line { margin-block: 3px; }
 
 .prompt {
   display: flex;

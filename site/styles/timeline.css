@@ -5,7 +5,23 @@
   align-items: center;
   column-gap: 0.6rem;
 
-  .name { font-size: 0.82rem; color: var(--quiet); white-space: nowrap; }
+  .name {
+    display: block;
+    height: 1.9rem;
+    min-height: 0;
+    padding: 0 0.3rem;
+    overflow: hidden;
+    border-radius: 5px;
+    color: var(--quiet);
+    font-size: 0.82rem;
+    text-align: start;
+    text-overflow: ellipsis;
+    text-decoration: underline dotted #6b72ad;
+    text-underline-offset: 4px;
+    white-space: nowrap;
+  }
+
+  .name:hover { background: var(--rule); }
   .name b { color: var(--foreground); font-weight: 600; }
   .aside { font-size: 0.78rem; text-align: end; white-space: nowrap; }
 }
@@ -35,7 +51,7 @@
 
 @media (width < 46rem) {
   .line { grid-template-columns: 3.3rem minmax(0, 1fr); column-gap: 0.25rem; }
-  .line .name { font-size: 0.72rem; }
+  .line .name { padding: 0; font-size: 0.72rem; }
   .line .aside { display: none; }
   .hours span:not(:nth-child(3n)) { display: none; }
   .hours span:last-child { translate: -100%; }

@@ -7,6 +7,7 @@ import ../rules/row
 import ../rules/sleep
 import ../store
 import ../words
+import ./lane_editor { LaneName }
 import ./timeline { Bar, Block, Hours }
 import ./track { Brushes, Track }
 
@@ -15,7 +16,7 @@ pub view Nights() {
     <header>
       <hgroup>
         <h2 id="nights-title">"{store.family.baby}’s nights"</h2>
-        <p>"Drag along a night to paint it."</p>
+        <p>"Drag along a night to paint it, or press its date to enter times."</p>
       </hgroup>
       <Brushes lane={:night(store.fortnight.last_night)} label="Brush for the baby"/>
     </header>
@@ -33,13 +34,13 @@ view NightLine(date: Date, is_tonight: Bool = false) {
   live replayed = @night.map(it => comparison.replay(it, store.plan, store.family.settling))
 
   <div class="line night" class.unrecorded={@night is none} data-date="{date}">
-    <span class="name">
+    <LaneName lane={:night(date)}>
       if is_tonight {
         "Tonight"
       } else {
         <span>{words.weekday(date)}</span> " " <b>"{date.day}"</b>
       }
-    </span>
+    </LaneName>
     <Track lane={:night(date)}>
       if @night is some(night) and @replayed is some(replayed) {
         <Wakings night={night} replayed={replayed}/>

@@ -3,6 +3,7 @@ import ../lanes { Lane }
 import ../rules/plan { Adult }
 import ../store
 import ../words
+import ./lane_editor { LaneName }
 import ./timeline { Block, Hours }
 import ./track { Brushes, Track }
 
@@ -37,7 +38,7 @@ view Prompt(lane: Lane, question: Str) {
 
 view PlanLine(lane: Lane, name: Str, children: view(), ...div) {
   <div class="line" ...>
-    <span class="name"><b>{name}</b></span>
+    <LaneName lane={lane}><b>{name}</b></LaneName>
     <Track lane={lane}>
       for run in lanes.runs(lane) key run.span {
         <Block span={run.span} class="block {lanes.classes(run.value)}">

@@ -1,0 +1,142 @@
+// A row in words, and a form to paint it by. It's for a keyboard, a screen reader or a small
+// screen.
+import icons { Icon }
+import time { Date }
+import widgets/dialog
+import ../lanes { Lane }
+import ../painting
+import ../rules/household { Change }
+import ../rules/night { Night }
+import ../rules/plan { Care }
+import ../rules/row { Quarter, Span, quarters }
+import ../store
+import ../words
+import ./track { Brushes }
+
+var editing: Lane? = none
+
+// A row's name, which opens its editor.
+pub view LaneName(lane: Lane, children: view()) {
+  <button class="plain name" aria-label="Edit: {lanes.title(lane)}" on.click={@editing = lane}>
+    children()
+  </button>
+}
+
+pub view LaneEditor() {
+  if @editing is some(lane) {
+    <dialog.Dialog class="lane-editor" aria-labelledby="lane-title" on.close={@editing = none}>
+      <h2 id="lane-title">{lanes.title(lane)}</h2>
+      if lane is :night(date) { <Story date={date}/> } else { <Schedule lane={lane}/> }
+      <PaintForm lane={lane}/>
+      <footer>
+        if lane is :night(date) { <WholeNight date={date}/> }
+        <button class="end" on.click={@editing = none}>"Done"</button>
+      </footer>
+    </dialog.Dialog>
+  }
+}
+
+view Schedule(lane: Lane) {
+  <ul class="entries">
+    for run in lanes.runs(lane) key run.span {
+      <li>
+        <i class={lanes.classes(run.value)}></i>
+        <span>{words.hours(run.span)}</span>
+        <b>{lanes.label(run.value)}</b>
+      </li>
+    }
+  </ul>
+}
+
+// Each waking of a night, and who takes it under the plan.
+view Story(date: Date) {
+  live night: Night? = store.household.nights.get(date)
+
+  <ul class="entries" tabindex="-1">
+    if @night is some(night) {
+      care = store.plan.care_through(night)
+      for run in row.runs(List.filled_by(quarters, at => (night.baby[at], care[at]))) key run.span {
+        (baby, carer) = run.value
+        if baby is :asleep { continue }
+        <li>
+          <i class={lanes.classes(:baby(date, baby))}></i>
+          <span>"{words.hours(run.span)}, {baby.name}"</span>
+          <Carer care={carer}/>
+          <button
+            class="ghost icon small"
+            aria-label="Rub out {words.hours(run.span)}"
+            on.click={store.make(:paint(run.span, :baby(date, :asleep)))}
+          >
+            <Icon name={icons.x}/>
+          </button>
+        </li>
+      }
+      if night.is_peaceful() { <li>"{store.family.baby} slept through."</li> }
+    } else {
+      <li>"This night isn’t recorded, so it’s left out of the comparison."</li>
+    }
+  </ul>
+}
+
+view Carer(care: Care) {
+  if care is :given(adult) {
+    <b class={adult.name}>{store.name(adult)}</b>
+  } else {
+    <b class="danger">"Uncovered"</b>
+  }
+}
+
+// It keeps a length and not an end, so that no choice of times can run backwards.
+view PaintForm(lane: Lane) {
+  var from: Quarter = 20
+  var length = 2
+  live span = Span { from: @from, to: min(@from + @length, quarters) }
+
+  <form on.submit={store.make(:paint(@span, painting.brush(lane)))}>
+    <Brushes lane={lane} label="What to paint"/>
+    <label>
+      "From"
+      <select value={edit @from}>
+        for quarter in 0..quarters { <option value={quarter}>{words.clock(quarter)}</option> }
+      </select>
+    </label>
+    <label>
+      "Until"
+      <select value={@span.to} on.change={@length = value - @from}>
+        for quarter in @from + 1..=quarters {
+          <option value={quarter}>{words.clock(quarter)}</option>
+        }
+      </select>
+    </label>
+    <button class="primary">"Paint"</button>
+  </form>
+}
+
+view WholeNight(date: Date) {
+  live night: Night? = store.household.nights.get(date)
+
+  // Nobody can know yet that the baby will sleep through tonight.
+  if date != store.fortnight.tonight {
+    <button
+      class="ghost"
+      disabled={@night?.is_peaceful() == true}
+      on.click={replace_night(:mark_slept_through(date), "Marked as slept through.")}
+    >
+      <Icon name={icons.moon}/>
+      "Slept through"
+    </button>
+  }
+  <button
+    class="ghost"
+    disabled={@night is none}
+    on.click={replace_night(:forget_night(date), "The night is left out.")}
+  >
+    "Leave out"
+  </button>
+}
+
+fn replace_night(change: Change, news: Text) {
+  store.make(change)
+  store.offer_undo(news)
+  @editing = none
+}

@@ -1,0 +1,27 @@
+/* A row's editor. */
+dialog footer { display: flex; flex-wrap: wrap; gap: 0.4rem; }
+
+.lane-editor form {
+  display: grid;
+  grid-template-columns: 1fr 1fr auto;
+  align-items: end;
+  gap: 0.6rem;
+  padding: 0.75rem;
+  border-radius: 10px;
+  background: var(--panel);
+
+  .brushes { grid-column: 1 / -1; }
+  label, > button { margin: 0; }
+}
+
+.entries {
+  padding: 0;
+  list-style: none;
+  outline: none;
+
+  li { display: flex; align-items: center; gap: 0.6rem; min-height: 2.1rem; margin: 0; }
+  li + li { border-top: 1px solid var(--rule); }
+  i { flex: none; width: 0.85rem; height: 0.85rem; border-radius: 4px; }
+  span { flex: 1; }
+  b:is(.first, .second) { color: var(--adult); }
+}
