@@ -7,6 +7,7 @@ import ./views/advice { Advice }
 import ./painting
 import ./store
 import ./views/toolbar { Toolbar }
+import ./views/family_form { ExampleBanner, FamilyDialog }
 import ./views/lane_editor { LaneEditor }
 import ./views/nights { Nights }
 import ./views/plan_board { PlanBoard }
@@ -40,6 +41,7 @@ view Page() {
       </hgroup>
       <Toolbar/>
     </header>
+    <ExampleBanner/>
     <main>
       <div class="board"><Nights/><PlanBoard/><Glance/></div>
       <div class="findings">
@@ -48,6 +50,7 @@ view Page() {
       </div>
     </main>
     <LaneEditor/>
+    <FamilyDialog/>
     <tooltips.Tooltips/>
     <toasts.ToastList/>
   </div>

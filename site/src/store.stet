@@ -36,6 +36,11 @@ pub fn make(change: Change) {
   if before != @household { remember(before) }
 }
 
+pub fn replace_all(household: Household) {
+  remember(@household)
+  @saved.set(household)
+}
+
 fn remember(before: Household) {
   offer_undo.stop()
   @history.record(before)

@@ -25,3 +25,18 @@ dialog footer { display: flex; flex-wrap: wrap; gap: 0.4rem; }
   span { flex: 1; }
   b:is(.first, .second) { color: var(--adult); }
 }
+
+/* The family's names and settling times. */
+.family fieldset {
+  display: grid;
+  grid-template-columns: 1fr 1fr;
+  align-items: end;
+  gap: 0.75rem;
+  min-width: 0;
+  padding: 0 0 0 0.75rem;
+  border: 0;
+  border-left: 4px solid var(--adult);
+  border-radius: 0;
+
+  label { min-width: 0; margin: 0; }
+}

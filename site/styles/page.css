@@ -61,3 +61,17 @@ main, .board, .findings { display: grid; grid-template-columns: minmax(0, 1fr); 
 }
 
 .toolbar { display: flex; align-items: center; gap: 0.25rem; margin-inline-start: auto; }
+
+.banner {
+  display: flex;
+  flex-wrap: wrap;
+  align-items: center;
+  justify-content: space-between;
+  gap: 0.5rem 1rem;
+  margin-bottom: 0.75rem;
+  padding: 0.5rem 0.6rem 0.5rem clamp(0.6rem, 1.6vw, 1.25rem);
+  border-radius: 14px;
+  background: #8d8cf026;
+
+  p { margin: 0; font-size: 0.9rem; }
+}

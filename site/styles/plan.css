@@ -1,6 +1,8 @@
 /* The adults' rows, and the inks that they're painted in. */
 .plan .line { margin-block: 3px; }
 
+.plan .aside button { font-size: 0.72rem; color: var(--quiet); }
+
 .prompt {
   display: flex;
   flex-wrap: wrap;

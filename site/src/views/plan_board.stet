@@ -3,6 +3,7 @@ import ../lanes { Lane }
 import ../rules/plan { Adult }
 import ../store
 import ../words
+import ./family_form
 import ./lane_editor { LaneName }
 import ./timeline { Block, Hours }
 import ./track { Brushes, Track }
@@ -24,7 +25,9 @@ pub view PlanBoard() {
     <Prompt lane={:place(:first)} question="When can each of you be in bed?"/>
     for adult in Adult.all {
       <PlanLine lane={:place(adult)} name={store.name(adult)} id="place-{adult.name}">
-        <small>"Settles in {words.length(store.family.settling.of(adult))}"</small>
+        <button class="link" on.click={family_form.amend_family()}>
+          "Asleep again in {words.length(store.family.settling.of(adult))}"
+        </button>
       </PlanLine>
     }
     <Prompt lane={:feeds} question="Which feeds can only one of you give?"/>

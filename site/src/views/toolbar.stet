@@ -1,5 +1,6 @@
 import icons { Icon }
 import ../store
+import ./family_form
 
 pub view Toolbar() {
   <div class="toolbar">
@@ -20,6 +21,9 @@ pub view Toolbar() {
       on.click={store.step_forward()}
     >
       <Icon name={icons.redo_2}/>
+    </button>
+    <button class="ghost" on.click={family_form.amend_family()}>
+      <Icon name={icons.users}/>"Family"
     </button>
   </div>
 }
