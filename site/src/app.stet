@@ -7,6 +7,7 @@ import ./views/advice { Advice }
 import ./painting
 import ./store
 import ./views/toolbar { Toolbar }
+import ./views/curves { Curves }
 import ./views/family_form { ExampleBanner, FamilyDialog }
 import ./views/lane_editor { LaneEditor }
 import ./views/nights { Nights }
@@ -48,6 +49,7 @@ view Page() {
         <Verdict/>
         if findings.outcome is some(now) { <Advice now={now}/> }
       </div>
+      if findings.outcome is some(now) { <div class="board"><Curves now={now}/></div> }
     </main>
     <LaneEditor/>
     <FamilyDialog/>

@@ -62,7 +62,7 @@ fn Evidence.with_two_handovers(self) -> List<Trial> {
 
 // The best trial leaves the worse-off adult with the most. Ties go to the one that's best for the
 // other adult, then to the kinder by the other measure, fewer handovers and the smallest change.
-fn best(trials: [Trial], current: Duty, goal: Measure) -> Trial? {
+pub fn best(trials: [Trial], current: Duty, goal: Measure) -> Trial? {
   claim (result is none) == trials.is_empty()
   claim if result is some(chosen) {
     trials.any(trial => identical(trial, chosen))

@@ -79,7 +79,7 @@ pub fn follow(trial: Trial) {
 }
 
 // Such as "Sam until 2 am, then Maya". A busier night is told by whoever has fewer shifts in it.
-fn describe(duty: Duty) -> Text {
+pub fn describe(duty: Duty) -> Text {
   runs = row.runs(duty)
   if runs is [early, late] and early.value is some(starter) and late.value is some(finisher) {
     return "{store.name(starter)} until {words.clock(late.span.from)}, then {store.name(finisher)}"
