@@ -10,6 +10,7 @@ import ./views/toolbar { Toolbar }
 import ./views/curves { Curves }
 import ./views/family_form { ExampleBanner, FamilyDialog }
 import ./views/lane_editor { LaneEditor }
+import ./views/night_table { NightTable }
 import ./views/nights { Nights }
 import ./views/plan_board { PlanBoard }
 import ./views/verdict { Glance, Verdict }
@@ -49,7 +50,7 @@ view Page() {
         <Verdict/>
         if findings.outcome is some(now) { <Advice now={now}/> }
       </div>
-      if findings.outcome is some(now) { <div class="board"><Curves now={now}/></div> }
+      if findings.outcome is some(now) { <div class="board"><Curves now={now}/><NightTable/></div> }
     </main>
     <LaneEditor/>
     <FamilyDialog/>

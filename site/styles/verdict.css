@@ -55,3 +55,5 @@
 @media (width >= 70rem) {
   .glance { display: none; }
 }
+
+#night-table td:is(.first, .second) { color: var(--adult); }
