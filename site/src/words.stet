@@ -2,6 +2,7 @@
 import locale
 import time { Date }
 import ./rules/comparison { Measure }
+import ./rules/household { Routine }
 import ./rules/row { Span, quarter_minutes }
 
 // The time at which a quarter hour begins, such as "1:15 am".
@@ -39,4 +40,9 @@ expect [0, 59, 60, 65, 615].map(length) == ["0m", "59m", "1h", "1h 05m", "10h 15
 pub table measure(of: Measure) -> Str {
   :longest => "Longest stretch"
   :total   => "Total sleep"
+}
+
+pub table routine(of: Routine) -> Str {
+  :work_nights => "Work nights"
+  :nights_off  => "Nights off"
 }

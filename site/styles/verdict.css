@@ -1,6 +1,7 @@
 /* The comparison, which stays beside the rows where there's room. */
 #verdict {
   h2 { font-size: 1.5rem; line-height: 1.2; overflow-wrap: anywhere; }
+  .routine { margin: 0 0 0.2rem; font-size: 0.7rem; letter-spacing: 0.08em; text-transform: uppercase; color: var(--quiet); }
   .basis { margin: 0.35rem 0 0; font-size: 0.82rem; color: var(--quiet); }
 }
 

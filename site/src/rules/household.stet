@@ -11,8 +11,19 @@ import ./suggestions { Evidence }
 
 pub data Family { baby: Text, names: Pair<Text>, settling: Pair<Settling> }
 
-// A date that isn't in `nights` is unrecorded.
-pub data Household { family: Family, nights: Map<Date, Night>, plan: Plan, is_example: Bool }
+// The adults' hours differ with their work, though the baby's don't. So there's a plan for each.
+pub type Routine = work_nights | nights_off
+
+pub data Household {
+  family: Family,
+  // A date that isn't here is unrecorded.
+  nights: Map<Date, Night>,
+  // `plan` is for the routine that's in view. The other has none until it has first been viewed.
+  routine: Routine = :work_nights,
+  plan: Plan,
+  other_plan: Plan? = none,
+  is_example: Bool,
+}
 
 pub Household is Json
 
@@ -42,6 +53,7 @@ pub type Change =
   | mark_slept_through(Date)
   | forget_night(Date)
   | follow(Rota)
+  | switch_to(Routine)
   | set_family(Family)
 
 pub spec fn Household.is_peaceful(self, date: Date) -> Bool {
@@ -71,8 +83,17 @@ pub fn Household.apply(edit self, change: Change) {
     :mark_slept_through(date) => @set_night(date, Night.slept_through())
     :forget_night(date) => @set_night(date, none)
     :follow(rota) => @plan = rota.applied_to(@plan)
+    :switch_to(routine) => @switch_to(routine)
     :set_family(family) => @family = family
   }
+}
+
+// The second plan begins as a copy of the first, since they'll mostly be alike.
+fn Household.switch_to(edit self, routine: Routine) {
+  if routine == @routine { return }
+  next = @other_plan else @plan
+  @other_plan = replace(edit @plan, next)
+  @routine = routine
 }
 
 fn Household.set_night(edit self, date: Date, take night: Night?) {

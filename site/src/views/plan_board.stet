@@ -1,4 +1,6 @@
 // The adults' rows, which are painted beneath the baby's.
+import widgets/tabs
+import ../rules/household { Routine }
 import ../lanes { Lane }
 import ../rules/plan { Adult }
 import ../store
@@ -13,26 +15,39 @@ pub view PlanBoard() {
     <header>
       <hgroup>
         <h2 id="plan-title">"Your plan"</h2>
-        <p>"It’s replayed against every recorded night."</p>
+        <p>"The plan in view is replayed against every recorded night."</p>
       </hgroup>
+      <tabs.Tabs
+        id="routines"
+        aria-label="Which plan"
+        items={Routine.all}
+        selected={store.household.routine}
+        on.select={store.make(:switch_to(value))}
+      >
+        view label(routine) { {words.routine(routine)} }
+      </tabs.Tabs>
     </header>
-    <div class="line"><span></span><Hours/></div>
-    <Prompt lane={:duty} question="Who would be on duty?"/>
-    <PlanLine lane={:duty} name="On duty" id="duty"/>
-    for span in store.plan.on_duty_while_away() key span {
-      <p class="clash-remark">"Whoever is on duty from {words.hours(span)} is away."</p>
-    }
-    <Prompt lane={:place(:first)} question="When can each of you be in bed?"/>
-    for adult in Adult.all {
-      <PlanLine lane={:place(adult)} name={store.name(adult)} id="place-{adult.name}">
-        <button class="link" on.click={family_form.amend_family()}>
-          "Asleep again in {words.length(store.family.settling.of(adult))}"
-        </button>
-      </PlanLine>
-    }
-    <Prompt lane={:feeds} question="Which feeds can only one of you give?"/>
-    <PlanLine lane={:feeds} name="Feeds" id="feeds"/>
+    <tabs.Panel id="routines"><PlanRows/></tabs.Panel>
   </section>
+}
+
+view PlanRows() {
+  <div class="line"><span></span><Hours/></div>
+  <Prompt lane={:duty} question="Who would be on duty?"/>
+  <PlanLine lane={:duty} name="On duty" id="duty"/>
+  for span in store.plan.on_duty_while_away() key span {
+    <p class="clash-remark">"Whoever is on duty from {words.hours(span)} is away."</p>
+  }
+  <Prompt lane={:place(:first)} question="When can each of you be in bed?"/>
+  for adult in Adult.all {
+    <PlanLine lane={:place(adult)} name={store.name(adult)} id="place-{adult.name}">
+      <button class="link" on.click={family_form.amend_family()}>
+        "Asleep again in {words.length(store.family.settling.of(adult))}"
+      </button>
+    </PlanLine>
+  }
+  <Prompt lane={:feeds} question="Which feeds can only one of you give?"/>
+  <PlanLine lane={:feeds} name="Feeds" id="feeds"/>
 }
 
 view Prompt(lane: Lane, question: Str) {

@@ -12,6 +12,7 @@ import ../words
 pub view Verdict() {
   <section id="verdict" aria-labelledby="verdict-title">
     if findings.outcome is some(outcome) {
+      <p class="routine">{words.routine(store.household.routine)}</p>
       <h2 id="verdict-title" aria-live="polite">{headline(outcome, findings.goal)}</h2>
       <p class="basis">{basis(outcome.nights)}</p>
       for measure in Measure.all { <Bars outcome={outcome} measure={measure}/> }
