@@ -1,4 +1,5 @@
 import icons { Icon }
+import widgets/dialog
 import widgets/shortcuts
 import widgets/toasts
 import widgets/tooltips
@@ -9,6 +10,7 @@ import ./store
 import ./views/toolbar { Toolbar }
 import ./views/curves { Curves }
 import ./views/family_form { ExampleBanner, FamilyDialog }
+import ./views/keeping { Keeping, UnreadableNotice }
 import ./views/lane_editor { LaneEditor }
 import ./views/night_table { NightTable }
 import ./views/nights { Nights }
@@ -43,6 +45,7 @@ view Page() {
       </hgroup>
       <Toolbar/>
     </header>
+    <UnreadableNotice/>
     <ExampleBanner/>
     <main>
       <div class="board"><Nights/><PlanBoard/><Glance/></div>
@@ -52,8 +55,10 @@ view Page() {
       </div>
       if findings.outcome is some(now) { <div class="board"><Curves now={now}/><NightTable/></div> }
     </main>
+    <Keeping/>
     <LaneEditor/>
     <FamilyDialog/>
+    <dialog.ConfirmDialog/>
     <tooltips.Tooltips/>
     <toasts.ToastList/>
   </div>

@@ -18,6 +18,7 @@ live saved =
   storage.slot("household", example.household(@fortnight), on.outside_change: forget_history())
 
 pub live household = @saved.value
+pub live is_unreadable = @saved.is_unreadable
 pub live family = @household.family
 pub live plan = @household.plan
 

@@ -75,3 +75,15 @@ main, .board, .findings { display: grid; grid-template-columns: minmax(0, 1fr); 
 
   p { margin: 0; font-size: 0.9rem; }
 }
+
+.page > .alert { margin-bottom: 0.75rem; }
+
+.keeping {
+  display: flex;
+  flex-wrap: wrap;
+  align-items: center;
+  gap: 0.25rem;
+  margin-top: 1rem;
+
+  p { flex: 1 1 20rem; margin: 0 0.6rem; font-size: 0.85rem; color: var(--quiet); }
+}

@@ -1,0 +1,73 @@
+// Saving a copy, opening one on another device, and erasing it all.
+import browser
+import icons { Icon }
+import json
+import uploads
+import widgets/dialog
+import widgets/toasts
+import ../rules/example
+import ../rules/household { Household }
+import ../store
+
+// A browser couldn't keep more than this, so a larger file isn't worth reading.
+const max_file_bytes = 5_000_000
+
+pub view Keeping() {
+  <footer class="keeping">
+    <p>"Your nights stay in this browser, and are sent nowhere. To share them, save a copy."</p>
+    <button class="ghost" on.click={save_copy()}><Icon name={icons.download}/>"Save a copy"</button>
+    <uploads.FileButton
+      class="ghost"
+      accept=".json"
+      multiple={false}
+      on.files={for file in value { open_copy(file) }}
+    >
+      <Icon name={icons.folder_open}/>
+      "Open a copy"
+    </uploads.FileButton>
+    <button class="ghost" disabled={store.household.is_example} on.click={erase()}>
+      <Icon name={icons.eraser}/>
+      "Erase everything"
+    </button>
+  </footer>
+}
+
+pub view UnreadableNotice() {
+  if store.is_unreadable {
+    <p class="alert warning" role="alert">
+      "What was saved in this browser couldn’t be read, so the example is shown in its place."
+    </p>
+  }
+}
+
+fn save_copy() {
+  name = "night-shift-{store.fortnight.last_night}.json"
+  Files.download(File([json.encode(store.household)], name))
+}
+
+action open_copy(file: File) {
+  skip if running
+
+  text = if Files.size(file) <= max_file_bytes { await Files.read_text(file) } else { none }
+  opened = json.try_decode<Household>(text else "") else {
+    toasts.show("That file isn’t a copy from this page, so nothing has changed.", kind: :error)
+    return
+  }
+
+  if store.household.is_example or await may_replace("Open this copy?", "Replace") {
+    store.replace_all(opened)
+  }
+}
+
+action erase() {
+  skip if running
+
+  if await may_replace("Erase everything?", "Erase") {
+    store.replace_all(example.household(store.fortnight))
+  }
+}
+
+fn may_replace(question: Str, accept: Str) -> Bool {
+  detail = "{store.family.baby}’s nights and your plans will be gone from this browser."
+  await dialog.confirm(question, detail: detail, accept: accept, is_destructive: true)
+}

@@ -1,0 +1,61 @@
+import json
+import test_tabs { BrowserTab, css, open_blank_tab, open_tab }
+import ../steps { household_after, open_with, two_nights }
+
+with test_tabs
+
+fn open_file(tab: BrowserTab, contents: [u8]) {
+  tab.add_file("copy.json", "application/json", contents)
+  tab.type(css("input[type=file]"), "copy.json")
+}
+
+test "a copy that's saved on one device opens on another" {
+  laptop = open_with(two_nights())
+  laptop.click("Save a copy")
+  saved = laptop.downloads()[0]
+  expect saved.name == "night-shift-2027-02-28.json"
+
+  phone = open_tab("/", browser: "phone")
+  open_file(phone, saved.body)
+  expect phone.texts(css(".bars b")) == ["3h 55m", "9h", "7h 30m", "9h"]
+}
+
+test "a family's own nights are only replaced if they agree" {
+  tab = open_with(two_nights())
+  empty = json.encode(household_after([]))
+  open_file(tab, empty)
+  tab.click("Cancel")
+  expect tab.count(css(".waking")) == 3
+  open_file(tab, empty)
+  tab.click("Replace")
+  expect tab.count(css(".waking")) == 0
+}
+
+test "a file that isn't a whole copy changes nothing" {
+  whole = json.encode(household_after(two_nights()))
+  for damaged in [
+    "hello",
+    whole.replace(`"feeding",`, ""),
+    whole.replace(`"first":20`, `"first":-5`),
+  ] {
+    tab = open_with(two_nights())
+    open_file(tab, damaged)
+    expect tab.is_visible("That file isn’t a copy from this page, so nothing has changed.")
+    expect tab.count(css(".waking")) == 3
+  }
+}
+
+test "erasing asks first, and leaves nothing of the family behind" {
+  tab = open_with(two_nights())
+  tab.click("Erase everything")
+  tab.click("Erase")
+  expect tab.is_visible("Juno’s nights")
+  expect tab.stored_keys(:local).all(key => not (tab.stored(:local, key) else "").contains("Kit"))
+}
+
+test "the page says so if what was saved can't be read" {
+  tab = open_blank_tab()
+  tab.store(:local, "household", "[")
+  tab.visit("/")
+  expect tab.has_text(css(".alert"), "couldn’t be read") and tab.is_visible("Juno’s nights")
+}
