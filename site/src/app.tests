@@ -14,5 +14,5 @@ test "the example's plan is drawn beneath its nights" {
   expect tab.texts(css("#place-second .block")) == ["Away", "Up", "In bed", "Up", "Away"]
   expect tab.texts(css("#feeds .block")) == ["Either", "Only Maya"]
   expect tab.count(css("#duty .clash")) == 1
-  expect tab.is_visible("Whoever is on duty from 7 pm to 8 pm is away.")
+  expect tab.is_visible("Sam is away from 7 pm to 8 pm, but is on duty.")
 }

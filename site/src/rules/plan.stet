@@ -1,6 +1,6 @@
 // The adults' side of a night, and the rule for who goes to the baby.
 import ./night { Baby, Night }
-import ./row { Quarter, Span, quarters }
+import ./row { Quarter, Run, quarters }
 
 pub type Adult = first | second
 
@@ -73,8 +73,12 @@ pub fn Plan.care_through(self, night: Night) -> [Care; quarters] {
   care
 }
 
-// The hours in which the plan counts on someone who isn't there.
-pub fn Plan.on_duty_while_away(self) -> List<Span> {
-  clashes = List.filled_by(quarters, at => @duty[at] is some(adult) and @is_away(adult, at))
-  row.runs(clashes).filter(run => run.value).map(run => run.span)
+// The hours in which a row of the plan, such as its duty, counts on someone who isn't there.
+pub fn Plan.clashes(self, asked: [Adult?; quarters]) -> List<Run<Adult>> {
+  absent: List<Adult?> = List.filled_by(quarters, quarter => {
+    adult = try asked[quarter]
+    if @is_away(adult, quarter) { adult } else { none }
+  })
+
+  row.runs(absent).filter_map(run => Run { span: run.span, value: try run.value })
 }

@@ -35,5 +35,5 @@ test "only the hours of the adult who's on duty can clash with being away" {
   var plan = all_on(:first)
   row.paint(edit plan.places.first, hours(1900, 2030), Place.away)
   row.paint(edit plan.places.second, hours(600, 900), Place.away)
-  expect plan.on_duty_while_away() == [hours(1900, 2030)]
+  expect plan.clashes(plan.duty) == [Run { span: hours(1900, 2030), value: Adult.first }]
 }

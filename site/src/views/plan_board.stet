@@ -3,6 +3,7 @@ import widgets/tabs
 import ../rules/household { Routine }
 import ../lanes { Lane }
 import ../rules/plan { Adult }
+import ../rules/row { Run }
 import ../store
 import ../words
 import ./family_form
@@ -35,8 +36,8 @@ view PlanRows() {
   <div class="line"><span></span><Hours/></div>
   <Prompt lane={:duty} question="Who would be on duty?"/>
   <PlanLine lane={:duty} name="On duty" id="duty"/>
-  for span in store.plan.on_duty_while_away() key span {
-    <p class="clash-remark">"Whoever is on duty from {words.hours(span)} is away."</p>
+  for clash in clashes(:duty) key clash.span {
+    <p class="clash-remark">"{absence(clash)}, but is on duty."</p>
   }
   <Prompt lane={:place(:first)} question="When can each of you be in bed?"/>
   for adult in Adult.all {
@@ -48,6 +49,21 @@ view PlanRows() {
   }
   <Prompt lane={:feeds} question="Which feeds can only one of you give?"/>
   <PlanLine lane={:feeds} name="Feeds" id="feeds"/>
+  for clash in clashes(:feeds) key clash.span {
+    <p class="clash-remark">"{absence(clash)}, so no handover can cover a feed then."</p>
+  }
+}
+
+fn clashes(lane: Lane) -> List<Run<Adult>> {
+  match lane {
+    :duty => store.plan.clashes(store.plan.duty)
+    :feeds => store.plan.clashes(store.plan.only_feeder)
+    :night(_) | :place(_) => []
+  }
+}
+
+fn absence(clash: Run<Adult>) -> Text {
+  "{store.name(clash.value)} is away from {words.hours(clash.span)}"
 }
 
 view Prompt(lane: Lane, question: Str) {
@@ -63,9 +79,7 @@ view PlanLine(lane: Lane, name: Str, children: view(), ...div) {
           <span>{lanes.label(run.value)}</span>
         </Block>
       }
-      if lane is :duty {
-        for span in store.plan.on_duty_while_away() key span { <Block span={span} class="clash"/> }
-      }
+      for clash in clashes(lane) key clash.span { <Block span={clash.span} class="clash"/> }
     </Track>
     <div class="aside">children()</div>
   </div>

@@ -1,5 +1,6 @@
 import test_tabs { css, role }
-import ../steps { drawn, open_with, two_nights }
+import ../rules/samples { hours }
+import ../steps { drawn, night, open_with, two_nights }
 
 with test_tabs
 
@@ -17,4 +18,17 @@ test "nights off have a plan of their own, which begins as a copy" {
   tab.click(role(:tab, "Nights off"))
   expect drawn(tab, "#duty", ".first") == ["2:00-9:00"]
   expect tab.texts(css("#bars-longest b")) == ["7h 30m", "5h 35m"]
+}
+
+test "a feed stays uncovered while the only one who can give it is away, and the plan says why" {
+  tab = open_with(
+    two_nights() + [
+      :paint(hours(1900, 900), :only_feeder(:second)),
+      :paint(hours(300, 900), :place(:second, :away)),
+    ]
+  )
+  expect tab.is_visible("Bo is away from 3 am to 9 am, so no handover can cover a feed then.")
+  expect drawn(tab, "#feeds", ".clash") == ["3:00-9:00"]
+  expect drawn(tab, night(27), ".uncovered") == ["4:00-4:30"]
+  expect tab.texts(css(".shortfall b")) == ["30m of waking is uncovered"]
 }
