@@ -26,10 +26,10 @@
   /* Stet's own buttons, dialogs and tables are given the same night sky. */
   --background: var(--panel);
   --card: var(--panel);
-  --popover: #1b2042;
+  --popover: light-dark(white, #1b2042);
   --muted: var(--track);
   --secondary: var(--rule);
-  --accent: #383f70;
+  --accent: light-dark(#e4e6f7, #383f70);
   --border: var(--rule);
   --muted-foreground: var(--quiet);
 

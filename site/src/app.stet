@@ -4,10 +4,9 @@ import widgets/shortcuts
 import widgets/toasts
 import widgets/tooltips
 import ./findings
-import ./views/advice { Advice }
 import ./painting
 import ./store
-import ./views/toolbar { Toolbar }
+import ./views/advice { Advice }
 import ./views/curves { Curves }
 import ./views/family_form { ExampleBanner, FamilyDialog }
 import ./views/keeping { Keeping, UnreadableNotice }
@@ -15,6 +14,7 @@ import ./views/lane_editor { LaneEditor }
 import ./views/night_table { NightTable }
 import ./views/nights { Nights }
 import ./views/plan_board { PlanBoard }
+import ./views/toolbar { Toolbar }
 import ./views/verdict { Glance, Verdict }
 
 type Action = undo | redo | cancel_stroke

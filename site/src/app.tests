@@ -1,4 +1,7 @@
 import test_tabs { css, open_tab }
+import ./rules/household { Family }
+import ./rules/plan { Pair }
+import ./steps { drag, night, open_with, two_nights }
 
 with test_tabs
 
@@ -15,4 +18,21 @@ test "the example's plan is drawn beneath its nights" {
   expect tab.texts(css("#feeds .block")) == ["Either", "Only Maya"]
   expect tab.count(css("#duty .clash")) == 1
   expect tab.is_visible("Sam is away from 7 pm to 8 pm, but is on duty.")
+}
+
+test "the page fits a phone, even with the longest names" {
+  names = Pair<Text> { first: "W".repeat(20), second: "M".repeat(20) }
+  family = Family { baby: "B".repeat(20), names, settling: Pair { first: 120, second: 0 } }
+  tab = open_with(two_nights() + [:set_family(family)])
+  tab.resize(360, 740)
+  expect not tab.overflows_horizontally(css("html"))
+
+  drag(tab, night(15), 100, 100)
+  tab.click("Undo the last change")
+  expect tab.count(css("{night(15)} .waking")) == 0
+}
+
+test "random use never breaks the page" {
+  set_time_limit(120s)
+  open_tab("/").run_random_steps(80)
 }

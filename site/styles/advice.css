@@ -18,8 +18,6 @@
   header { display: flex; align-items: center; justify-content: space-between; gap: 0.5rem; }
   h3 { font-size: 0.9rem; font-weight: 600; overflow-wrap: anywhere; }
   button { flex: none; }
-  .strip { position: relative; height: 1.15rem; }
-  .block { position: absolute; font-size: 0.68rem; }
 }
 
 .gains {

@@ -54,6 +54,8 @@
     background: var(--track);
   }
 
+  .segmented { flex-wrap: wrap; max-width: 100%; }
+  .segmented button { max-width: 100%; overflow: hidden; }
   h3 { flex: 1 1 12rem; font-size: 0.95rem; font-weight: 600; }
   .gains { flex: 1 1 18rem; }
 }

@@ -1,6 +1,7 @@
-/* A row's editor. */
+dialog h2 { margin-bottom: 0.75rem; outline: none; }
 dialog footer { display: flex; flex-wrap: wrap; gap: 0.4rem; }
 
+/* A row's editor. */
 .lane-editor form {
   display: grid;
   grid-template-columns: 1fr 1fr auto;
@@ -11,7 +12,7 @@ dialog footer { display: flex; flex-wrap: wrap; gap: 0.4rem; }
   background: var(--panel);
 
   .brushes { grid-column: 1 / -1; }
-  label, > button { margin: 0; }
+  label, > button { align-self: end; margin: 0; }
 }
 
 .entries {

@@ -13,6 +13,9 @@
   .figure { display: inline-block; width: 50%; color: var(--adult); font-variant-numeric: tabular-nums; }
 }
 
+.nights .heading { padding-inline-start: 0.3rem; font-size: 0.72rem; white-space: nowrap; }
+#duty { scroll-margin-top: 10rem; }
+
 .awake { background: var(--awake); }
 .feeding { background: var(--feeding); }
 

@@ -10,6 +10,7 @@ body {
   margin-inline: auto;
   padding: 1.25rem clamp(0.5rem, 2vw, 1.75rem) 3rem;
   background: none;
+  overflow-wrap: anywhere;
 }
 
 .masthead {
@@ -86,4 +87,10 @@ main, .board, .findings { display: grid; grid-template-columns: minmax(0, 1fr); 
   margin-top: 1rem;
 
   p { flex: 1 1 20rem; margin: 0 0.6rem; font-size: 0.85rem; color: var(--quiet); }
+}
+
+/* The rows are drawn with backgrounds, which a printer would otherwise leave out. */
+@media print {
+  .page { color: white; print-color-adjust: exact; background: var(--sky); --foreground: white; }
+  .toolbar, .brushes, .banner, .glance, .keeping { display: none; }
 }

@@ -9,6 +9,7 @@
     align-items: center;
     gap: 0.4rem;
     width: auto;
+    max-width: 100%;
     padding: 0.25rem 0.7rem 0.25rem 0.5rem;
     border: 1px solid var(--rule);
     border-radius: 1rem;

@@ -34,6 +34,13 @@
   .block > span { opacity: 0; }
 }
 
+.strip {
+  position: relative;
+  height: 1.15rem;
+
+  .block { position: absolute; font-size: 0.68rem; }
+}
+
 .on-duty { background: var(--adult); color: var(--sky); }
 .nobody { border: 1px dashed var(--uncovered); color: var(--uncovered); }
 .in-bed { background: color-mix(in srgb, var(--adult, var(--quiet)) 30%, var(--track)); color: var(--adult); }

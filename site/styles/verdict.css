@@ -37,20 +37,18 @@
   z-index: 3;
   bottom: 0.5rem;
   display: flex;
-  flex-wrap: wrap;
-  justify-content: center;
-  align-items: baseline;
-  gap: 0 0.9rem;
+  align-items: center;
+  gap: 0.5rem;
   justify-self: center;
-  padding: 0.5rem 1rem;
+  padding: 0.25rem 0.4rem 0.25rem 1.1rem;
   border: 1px solid #596099;
-  border-radius: 1.4rem;
+  border-radius: 1.6rem;
   background: var(--sky);
   box-shadow: 0 4px 18px #000a;
-  font-size: 0.85rem;
-  text-decoration: none;
 
-  span { color: var(--adult); }
+  a { font-size: 0.85rem; line-height: 1.25; text-decoration: none; }
+  small { display: block; font-size: 0.68rem; }
+  span { margin-inline-end: 0.7rem; color: var(--adult); }
 }
 
 @media (width >= 70rem) {

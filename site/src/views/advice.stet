@@ -1,14 +1,13 @@
 // The suggested handovers, each with what it would do for both adults.
 import locale
 import ../findings
-import ../lanes
 import ../rules/comparison { Comparison, Measure }
 import ../rules/plan { Adult, Duty }
 import ../rules/row
 import ../rules/suggestions { Trial, worthwhile_minutes }
 import ../store
 import ../words
-import ./timeline { Block }
+import ./duty_strip { DutyStrip }
 
 pub view Advice(now: Comparison) {
   live advice = suggestions.advise(findings.evidence, now, findings.goal)
@@ -21,12 +20,12 @@ pub view Advice(now: Comparison) {
     match @advice {
       :fairer(_) => {}
       :fill_holes(_) => <p class="remark">
-        "Your plan leaves wakings to nobody. This is the fairest way found to cover them, and the "
-        "sleep that it takes away was never really there."
+        "Your plan leaves wakings to nobody, so its figures look better than they are. This is the "
+        "fairest way that was found to cover them."
       </p>
       :keep => <p class="remark">
-        "Keep your duty hours. No handover that was tried leaves the worse-off of you "
-        "{worthwhile_minutes} minutes a night better off."
+        "No handover that was tried is fairer than your plan by {worthwhile_minutes} minutes a "
+        "night. An earlier bedtime, or a feed that either of you can give, may still help."
       </p>
     }
     for i, trial in @advice.trials() key trial.rota {
@@ -62,13 +61,7 @@ view Suggestion(trial: Trial, now: Comparison, is_foremost: Bool) {
         "Use this"
       </button>
     </header>
-    <div class="strip" aria-hidden="true">
-      for run in row.runs(trial.duty) key run.span {
-        <Block span={run.span} class="block {lanes.classes(:duty(run.value))}">
-          <span>{lanes.label(:duty(run.value))}</span>
-        </Block>
-      }
-    </div>
+    <DutyStrip duty={trial.duty}/>
     <Gains before={now} after={trial.outcome}/>
   </article>
 }

@@ -18,7 +18,10 @@ test "a suggestion shows what each adult gains or loses, and taking it gives tho
   expect tab.texts(css(".suggestion:first-of-type small"))
     == ["+3h 35m", "+1h 05m", "−3h 25m", "−55m"]
 
+  expect tab.texts(css(".suggestion:first-of-type .block")) == ["Bo", "Ana"]
+
   tab.click(swap_at_two)
+  expect tab.texts(css(".nights .strip .block")) == ["Bo", "Ana"]
   expect tab.texts(css(".bars b")) == ["7h 30m", "5h 35m", "8h 35m", "8h 05m"]
   expect drawn(tab, "#duty", ".second") == ["19:00-2:00"]
   tab.click("Undo that")
@@ -33,10 +36,10 @@ test "the offer to undo a suggestion goes with the next change" {
   expect not tab.is_visible("Undo that")
 }
 
-test "once the best is taken, the advice is to keep it" {
+test "once the best is taken, nothing more is suggested" {
   tab = open_with(two_nights())
   tab.click("Use this: Ana takes 12:30 am to 4 am")
-  expect suggested(tab).is_empty() and tab.has_text(css("#advice"), "Keep your duty hours.")
+  expect suggested(tab).is_empty() and tab.has_text(css("#advice"), "No handover that was tried")
 }
 
 test "the verdict and the suggestions follow the chosen measure" {
@@ -61,7 +64,7 @@ test "no suggestion puts Bo on duty while he's away" {
 
 test "a plan with nobody on duty is offered a way to cover the wakings" {
   tab = open_with(two_nights() + [:paint(hours(1900, 900), :duty(none))])
-  expect tab.has_text(css("#advice"), "Your plan leaves wakings to nobody.")
+  expect tab.has_text(css("#advice"), "Your plan leaves wakings to nobody")
   tab.click(css(".suggestion button"))
   expect tab.count(css(".uncovered, .shortfall")) == 0
 }

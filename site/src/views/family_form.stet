@@ -25,7 +25,8 @@ pub view ExampleBanner() {
   if store.household.is_example {
     <aside class="banner">
       <p>
-        <b>"This is an example family."</b> " Paint on it, try a handover, and then make it yours."
+        <b>"This is an example family."</b>
+        " Try anything on it. Your own nights start from a blank page."
       </p>
       <button class="primary" on.click={@purpose = :start}>
         "Start with our own nights"

@@ -25,7 +25,7 @@ pub view LaneName(lane: Lane, children: view()) {
 pub view LaneEditor() {
   if @editing is some(lane) {
     <dialog.Dialog class="lane-editor" aria-labelledby="lane-title" on.close={@editing = none}>
-      <h2 id="lane-title">{lanes.title(lane)}</h2>
+      <h2 id="lane-title" tabindex="-1" autofocus>{lanes.title(lane)}</h2>
       if lane is :night(date) { <Story date={date}/> } else { <Schedule lane={lane}/> }
       <PaintForm lane={lane}/>
       <footer>

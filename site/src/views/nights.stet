@@ -7,6 +7,7 @@ import ../rules/row
 import ../rules/sleep
 import ../store
 import ../words
+import ./duty_strip { DutyStrip }
 import ./lane_editor { LaneName }
 import ./timeline { Bar, Block, Hours }
 import ./track { Brushes, Track }
@@ -20,7 +21,12 @@ pub view Nights() {
       </hgroup>
       <Brushes lane={:night(store.fortnight.last_night)} label="Brush for the baby"/>
     </header>
-    <div class="line"><span></span><Hours/><small class="aside">"Longest sleep"</small></div>
+    <div class="line"><span></span><Hours/></div>
+    <div class="line">
+      <small class="heading">"On duty"</small>
+      <a href="#duty" aria-label="Go to the duty hours"><DutyStrip duty={store.plan.duty}/></a>
+      <small class="aside">"Longest stretch"</small>
+    </div>
     for date in store.fortnight.finished() key date { <NightLine date={date}/> }
     if store.fortnight.tonight is some(date) {
       <NightLine date={date} is_tonight={true} key={date}/>

@@ -1,7 +1,7 @@
 // The adults' rows, which are painted beneath the baby's.
 import widgets/tabs
-import ../rules/household { Routine }
 import ../lanes { Lane }
+import ../rules/household { Routine }
 import ../rules/plan { Adult }
 import ../rules/row { Run }
 import ../store

@@ -73,17 +73,28 @@ view Uncovered(quarters: Int) {
   </p>
 }
 
-// On a narrow screen the verdict is far below the rows, so its figures follow the painter down.
+// On a narrow screen the verdict is far below the rows, and Undo is far above. So both follow
+// the painter down the page.
 pub view Glance() {
   if findings.outcome is some(outcome) {
-    <a class="glance" href="#verdict">
-      <small>{words.measure(findings.goal)}</small>
-      for adult in Adult.all {
-        <span class={adult.name}>
-          "{store.name(adult)} "
-          <b>{words.length(outcome.minutes(adult, findings.goal))}</b>
-        </span>
-      }
-    </a>
+    <div class="glance">
+      <a href="#verdict">
+        <small>{words.measure(findings.goal)}</small>
+        for adult in Adult.all {
+          <span class={adult.name}>
+            "{store.name(adult)} "
+            <b>{words.length(outcome.minutes(adult, findings.goal))}</b>
+          </span>
+        }
+      </a>
+      <button
+        class="ghost icon"
+        aria-label="Undo the last change"
+        disabled={not store.can_undo}
+        on.click={store.step_back()}
+      >
+        <Icon name={icons.undo_2}/>
+      </button>
+    </div>
   }
 }
