@@ -61,7 +61,8 @@ fn Evidence.with_two_handovers(self) -> List<Trial> {
 }
 
 // The best trial leaves the worse-off adult with the most. Ties go to the one that's best for the
-// other adult, then to the kinder by the other measure, fewer handovers and the smallest change.
+// other adult, then to the kinder by the other measure, no needless handovers, the smallest
+// change, and the most even hours.
 pub fn best(trials: [Trial], current: Duty, goal: Measure) -> Trial? {
   claim (result is none) == trials.is_empty()
   claim if result is some(chosen) {
@@ -75,8 +76,9 @@ pub fn best(trials: [Trial], current: Duty, goal: Measure) -> Trial? {
       outcome.least(goal),
       outcome.minutes(:first, goal) + outcome.minutes(:second, goal),
       outcome.least(if goal is :longest { :total } else { :longest }),
-      -rota.handovers(trial.duty).size,
+      -max(1, rota.handovers(trial.duty).size),
       quarters_in_common(trial.duty, current),
+      min(trial.duty.count(it => it == Adult.first), trial.duty.count(it => it == Adult.second)),
     )
   })
 }

@@ -33,6 +33,11 @@ test "a plan that only looks good because of its holes has them filled" {
   expect (trial.outcome.uncovered, trial.outcome.least(:longest)) == (0, 360)
 }
 
+test "where sleep can't decide, the hours are split evenly and not all left to one adult" {
+  evidence = Evidence { ..two_feeds(all_on(none)), nights: [night_of([(hours(0, 30), :feeding)])] }
+  expect advice_on(evidence, :longest).trials().map(it => rota.handovers(it.duty)) == [[at(200)]]
+}
+
 test "nothing is asked of someone who is away all night" {
   var alone = all_on(:first)
   alone.places.second = [Place.away; quarters]
