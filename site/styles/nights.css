@@ -28,7 +28,7 @@
 .night .uncovered { top: 1px; height: 18px; }
 
 .night.unrecorded {
-  .track { background: none; outline: 1px dashed #454c80; outline-offset: -1px; }
+  .track { background-color: transparent; outline: 1px dashed #454c80; outline-offset: -1px; }
   .remark { top: 50%; translate: 0 -50%; }
 }
 

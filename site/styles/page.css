@@ -92,5 +92,5 @@ main, .board, .findings { display: grid; grid-template-columns: minmax(0, 1fr); 
 /* The rows are drawn with backgrounds, which a printer would otherwise leave out. */
 @media print {
   .page { color: white; print-color-adjust: exact; background: var(--sky); --foreground: white; }
-  .toolbar, .brushes, .banner, .glance, .keeping { display: none; }
+  .page :is(.toolbar, .brushes, .banner, .glance, .keeping) { display: none; }
 }

@@ -28,11 +28,16 @@
 
 .hours {
   position: relative;
+  container-type: inline-size;
   height: 1.2rem;
   font-size: 0.68rem;
   color: var(--quiet);
 
   span { position: absolute; translate: -50%; white-space: nowrap; }
+}
+
+@container (width < 35rem) {
+  .hours span:not(:nth-child(3n)) { display: none; }
 }
 
 .track {
@@ -53,6 +58,5 @@
   .line { grid-template-columns: 3.3rem minmax(0, 1fr); column-gap: 0.25rem; }
   .line .name { padding: 0; font-size: 0.72rem; }
   .line .aside { display: none; }
-  .hours span:not(:nth-child(3n)) { display: none; }
   .hours span:last-child { translate: -100%; }
 }

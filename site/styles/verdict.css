@@ -2,6 +2,7 @@
 #verdict {
   h2 { font-size: 1.5rem; line-height: 1.2; overflow-wrap: anywhere; }
   .routine { margin: 0 0 0.2rem; font-size: 0.7rem; letter-spacing: 0.08em; text-transform: uppercase; color: var(--quiet); }
+  .steps { margin-block: 0.7rem; font-size: 0.9rem; }
   .basis { margin: 0.35rem 0 0; font-size: 0.82rem; color: var(--quiet); }
 }
 
@@ -48,6 +49,7 @@
 
   a { font-size: 0.85rem; line-height: 1.25; text-decoration: none; }
   small { display: block; font-size: 0.68rem; }
+  em { font-style: normal; color: #ff9aac; }
   span { margin-inline-end: 0.7rem; color: var(--adult); }
 }
 

@@ -19,15 +19,22 @@ pub view Verdict() {
       if outcome.uncovered > 0 { <Uncovered quarters={outcome.uncovered}/> }
     } else {
       <h2 id="verdict-title">"No nights to compare yet"</h2>
+      <ol class="steps">
+        <li>"Paint the nights that you remember, even roughly."</li>
+        <li>"Beneath them, paint who is on duty and when each of you can be in bed."</li>
+        <li>"Look here for who sleeps, and for a fairer time to swap."</li>
+      </ol>
       <p class="basis">
-        "Paint a night that you remember, even roughly. A blank night is left out, and is never "
-        "taken for a quiet one."
+        "A blank night is left out, and is never taken for a quiet one. If {store.family.baby} "
+        "slept through, press its date and say so."
       </p>
     }
   </section>
 }
 
 fn headline(outcome: Comparison, goal: Measure) -> Text {
+  if store.plan.duty.all(adult => adult is none) { return "Nobody is on duty yet" }
+
   what = if goal is :longest { "unbroken sleep" } else { "sleep" }
   gap = (outcome.minutes(:first, goal) - outcome.minutes(:second, goal)).abs()
   if outcome.worse_off(goal) is some(adult) and gap >= worthwhile_minutes {
@@ -79,7 +86,13 @@ pub view Glance() {
   if findings.outcome is some(outcome) {
     <div class="glance">
       <a href="#verdict">
-        <small>{words.measure(findings.goal)}</small>
+        <small>
+          {words.measure(findings.goal)}
+          if outcome.uncovered > 0 {
+            ", with "
+            <em>"{words.length(outcome.uncovered * quarter_minutes)} uncovered"</em>
+          }
+        </small>
         for adult in Adult.all {
           <span class={adult.name}>
             "{store.name(adult)} "

@@ -36,6 +36,20 @@ test "with no nights there are no figures" {
 test "uncovered wakings are added up, with a warning" {
   tab = open_with(two_nights() + [:paint(hours(1900, 900), :duty(none))])
   expect tab.texts(css(".shortfall b")) == ["2h of waking is uncovered"]
+  expect tab.is_visible("Nobody is on duty yet")
+  tab.resize(390, 800)
+  expect tab.texts(css(".glance em")) == ["2h uncovered"]
+}
+
+test "a difference of a few minutes isn't held against anyone" {
+  // Each takes one of two wakings at 1 am, so Ana averages 7h 13m and Bo 7h 18m.
+  tab = open_with([
+    :paint(hours(1900, 900), :duty(:first)),
+    :paint(hours(1900, 900), :only_feeder(:second)),
+    :paint(hours(100, 115), :baby(february(27), :awake)),
+    :paint(hours(100, 115), :baby(february(28), :feeding)),
+  ])
+  expect figures(tab)[..2] == ["7h 13m", "7h 18m"]
   expect tab.is_visible("You get about as much unbroken sleep as each other")
 }
 
