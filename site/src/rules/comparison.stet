@@ -74,6 +74,9 @@ pub fn Comparison.minutes(self, adult: Adult, measure: Measure) -> Int {
 
 // What the worse-off adult gets.
 pub fn Comparison.least(self, measure: Measure) -> Int {
+  claim every adult: Adult { result <= @minutes(adult, measure) }
+  claim any adult: Adult { result == @minutes(adult, measure) }
+
   min(@minutes(:first, measure), @minutes(:second, measure))
 }
 

@@ -42,6 +42,8 @@ pub fn stretches(
   for quarter in 0..quarters {
     invariant every i in 1..found.size { found[i - 1].to < found[i].from }
     invariant every stretch in found { stretch.to <= quarter * quarter_minutes }
+
+    // The stretches so far hold exactly the minutes that have been slept so far.
     invariant every minute in 0..quarter * quarter_minutes {
       found.any(it => it.from <= minute < it.to) == is_asleep(minute, adult, care, places, settling)
     }
