@@ -1,4 +1,4 @@
-// The household, and what the page works out from it.
+// The household as it's saved in this browser, its undo history, and which nights are in view.
 import locale
 import storage
 import time
