@@ -29,7 +29,7 @@
   --popover: light-dark(white, #1b2042);
   --muted: var(--track);
   --secondary: var(--rule);
-  --accent: light-dark(#eceefb, #383f70);
+  --accent: light-dark(#eceefb, #343b69);
   --border: var(--rule);
   --muted-foreground: var(--quiet);
 

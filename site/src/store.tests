@@ -1,4 +1,4 @@
-import test_tabs { css, open_blank_tab, open_tab, wait }
+import test_tabs { css, open_blank_tab, open_tab, role, wait }
 import ./steps { drag, drawn, night, open_with }
 
 with test_tabs
@@ -36,4 +36,11 @@ test "the fortnight moves on while the page is open, by the clock on the wall" {
   wait(14h)
   names = tab.texts(css(".night .name"))
   expect (names.size, names[0], names[13]) == (14, "Tue 16", "Mon 1")
+}
+
+test "the page says so if a stroke couldn't be saved" {
+  tab = open_with([])
+  tab.set_storage_full(true)
+  drag(tab, night(28), 100, 100)
+  expect tab.has_text(role(:alert), "save")
 }

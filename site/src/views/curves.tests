@@ -29,6 +29,22 @@ test "the lines are drawn from each adult's own figures, over the right time" {
   }
 }
 
+test "the dots sit at the picked handover's figures, by the chosen measure" {
+  tab = open_with(two_nights())
+  tab.click(css("button", text: "Total sleep"))
+  tab.click("Ana first")
+  tab.type("Handover time", "{at(300)}")
+  expect tab.texts(css(".scale span")) == ["6h", "8h", "10h"]
+
+  // 7h 55m and 8h 40m are 125 and 80 minutes below the top.
+  chart = tab.bounding_box(css(".chart"))
+  for (adult, below) in [("first", 125.0), ("second", 80.0)] {
+    dot = tab.bounding_box(css(".dot.{adult}"))
+    expect ((dot.y + dot.height / 2.0 - chart.y) / chart.height * 240.0).round() == below
+    expect ((dot.x + dot.width / 2.0 - chart.x) / chart.width * 56.0).round() == F64(at(300))
+  }
+}
+
 test "a press on the chart picks the time that's under it" {
   tab = open_with(two_nights())
   tab.focus("Handover time")

@@ -21,6 +21,8 @@ test "the verdict averages the recorded nights, and says how many it left out" {
   expect (widths[0] / widths[1] * 540.0).round() == 450.0
   tab.resize(390, 800)
   expect tab.texts(css(".glance span")) == ["Ana 3h 55m", "Bo 9h"]
+  tab.click(css("button", text: "Total sleep"))
+  expect tab.texts(css(".glance span")) == ["Ana 7h 30m", "Bo 9h"]
 }
 
 test "a night counts as peaceful only when it's marked so" {
