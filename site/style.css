@@ -29,7 +29,8 @@
   --popover: light-dark(white, #1b2042);
   --muted: var(--track);
   --secondary: var(--rule);
-  --accent: light-dark(#eceefb, #343b69);
+  --input: light-dark(#6b72ad, #858cc2);
+  --accent: light-dark(#eceefb, #252a52);
   --border: var(--rule);
   --muted-foreground: var(--quiet);
 
