@@ -9,6 +9,15 @@ pub data Fortnight { last_night: Date, tonight: Date? }
 
 // `today` and `hour` are what the calendar and the clock on the wall say.
 pub fn Fortnight.at(today: Date, hour: Int) -> Fortnight {
+  // A night ends at 9 the next morning. Last night is the latest that has ended.
+  spec now = today.day_number() * 24 + hour
+  spec ended = (result.last_night.day_number() + 1) * 24 + 9
+  claim if 0 <= hour < 24 { ended <= now < ended + 24 }
+
+  // The one after it begins at 7 pm, which is ten hours later.
+  claim if 0 <= hour < 24 { (result.tonight is not none) == (now >= ended + 10) }
+  claim if result.tonight is some(date) { date.day_number() == result.last_night.day_number() + 1 }
+
   if hour < 9 {
     return Fortnight { last_night: shifted(today, -2), tonight: shifted(today, -1) }
   }
@@ -18,6 +27,9 @@ pub fn Fortnight.at(today: Date, hour: Int) -> Fortnight {
 
 // The nights that are over, from the earliest to the latest.
 pub fn Fortnight.finished(self) -> List<Date> {
+  claim result.size == 14
+  claim every i, date in result { date.day_number() == @last_night.day_number() - 13 + i }
+
   shifted(@last_night, 1 - nights_compared).through(@last_night)
 }
 

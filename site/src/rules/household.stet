@@ -41,6 +41,22 @@ pub fn Household.new(family: Family) -> Household {
 }
 
 pub fn Household.evidence(self, fortnight: Fortnight) -> Evidence {
+  // Each of the 14 nights up to last night is what was recorded for its date, or else is none.
+  claim result.nights.size == 14
+  claim every date: Date {
+    nights_ago = fortnight.last_night.day_number() - date.day_number()
+    if 0 <= nights_ago < 14 { result.nights[13 - nights_ago] == @nights.get(date) }
+  }
+
+  // No night is made up, so one is only compared as peaceful if it was recorded as peaceful.
+  claim every found in result.nights {
+    if found is some(night) {
+      any _, recorded in @nights { recorded == night }
+    }
+  }
+
+  claim result.plan == @plan and result.settling == @family.settling
+
   nights: List<Night?> = fortnight.finished().map(date => @nights.get(date))
   Evidence { nights, plan: @plan, settling: @family.settling }
 }
