@@ -5,7 +5,7 @@ import ./calendar { Fortnight }
 import ./night { Baby, Night }
 import ./plan { Adult, Pair, Place, Plan }
 import ./rota { Rota }
-import ./row { Span, quarters }
+import ./row { Quarter, Span, quarters }
 import ./sleep { Settling }
 import ./suggestions { Evidence }
 
@@ -76,6 +76,40 @@ pub spec fn Household.is_peaceful(self, date: Date) -> Bool {
   @nights.get(date) is some(night) and night.is_peaceful()
 }
 
+// The plan that a routine has. One that has never been viewed has none.
+spec fn Household.plan_for(self, routine: Routine) -> Plan? {
+  if routine == @routine { @plan } else { @other_plan }
+}
+
+// Whether a quarter hour has this ink, on the row that the ink is for. An unrecorded night is
+// blank.
+spec fn Household.shows(self, ink: Ink, quarter: Quarter) -> Bool {
+  match ink {
+    :baby(date, baby) => baby == (@nights.get(date)?.baby[quarter] else :asleep)
+    :duty(adult) => @plan.duty[quarter] == adult
+    :place(:first, place) => @plan.places.first[quarter] == place
+    :place(:second, place) => @plan.places.second[quarter] == place
+    :only_feeder(adult) => @plan.only_feeder[quarter] == adult
+  }
+}
+
+spec fn are_for_one_row(ink: Ink, other: Ink) -> Bool {
+  match ink {
+    :baby(date, _) => other is :baby(other_date, _) and other_date == date
+    :duty(_) => other is :duty(_)
+    :place(adult, _) => other is :place(other_adult, _) and other_adult == adult
+    :only_feeder(_) => other is :only_feeder(_)
+  }
+}
+
+spec fn Change.is_about(self, date: Date) -> Bool {
+  match self {
+    :paint(_, :baby(its_date, _)) | :mark_slept_through(its_date) | :forget_night(its_date) =>
+      its_date == date
+    else => false
+  }
+}
+
 pub fn Household.apply(edit self, change: Change) {
   // A night is only ever peaceful because somebody said that it was.
   claim every date: Date {
@@ -89,6 +123,54 @@ pub fn Household.apply(edit self, change: Change) {
     rota.is_staffed(@plan.duty, @plan)
       and identical(self, Household { ..old self, plan: Plan { ..old @plan, duty: @plan.duty } })
   }
+
+  // They are the hours that the suggestion showed, which a trial works out in the same way.
+  claim if change is :follow(rota) { @plan.duty == rota.applied_to(old @plan).duty }
+
+  // A stroke fills its own span, and leaves the rest of its row, and every other row, as it was.
+  claim if change is :paint(span, ink) {
+    every other: Ink {
+      every quarter: Quarter {
+        @shows(other, quarter)
+          == if span.has(quarter) and are_for_one_row(ink, other) {
+            other == ink
+          } else {
+            (old self).shows(other, quarter)
+          }
+      }
+    }
+  }
+
+  // A night is only recorded, altered or lost by a change to that very night.
+  claim every date: Date {
+    change.is_about(date) or @nights.get(date) == (old @nights).get(date)
+  }
+
+  claim if change is :mark_slept_through(date) { @is_peaceful(date) }
+  claim if change is :forget_night(date) { not @nights.has(date) }
+  claim if change is :paint(_, :baby(date, :asleep)) and (old self).is_peaceful(date) {
+    @is_peaceful(date)
+  }
+
+  // Switching routines loses neither plan, and a routine with no plan starts from the one in view.
+  claim if change is :switch_to(routine) {
+    @routine == routine
+      and @plan == ((old self).plan_for(routine) else old @plan)
+      and every each: Routine {
+        each == routine or @plan_for(each) == (old self).plan_for(each)
+      }
+  } else {
+    @routine == old @routine and @other_plan == old @other_plan
+  }
+
+  claim if change is :mark_slept_through(_) | :forget_night(_) | :set_family(_) {
+    @plan == old @plan
+  }
+
+  claim @family == if change is :set_family(family) { family } else { old @family }
+
+  // A family's own nights never turn into the example, which is replaced without asking.
+  claim @is_example == old @is_example
 
   match change {
     :paint(span, :baby(date, baby)) =>
