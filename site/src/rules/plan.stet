@@ -28,6 +28,8 @@ pub data Plan {
 }
 
 pub fn Plan.is_away(self, adult: Adult, quarter: Quarter) -> Bool {
+  claim result == ((if adult is :first { @places.first } else { @places.second })[quarter] is :away)
+
   @places.of(adult)[quarter] is :away
 }
 
@@ -75,6 +77,13 @@ pub fn Plan.care_through(self, night: Night) -> [Care; quarters] {
 
 // The hours in which a row of the plan, such as its duty, counts on someone who isn't there.
 pub fn Plan.clashes(self, asked: [Adult?; quarters]) -> List<Run<Adult>> {
+  claim every quarter in 0..quarters {
+    every adult: Adult {
+      result.any(run => run.span.has(quarter) and run.value == adult)
+        == (asked[quarter] == adult and @is_away(adult, quarter))
+    }
+  }
+
   absent: List<Adult?> = List.filled_by(quarters, quarter => {
     adult = try asked[quarter]
     if @is_away(adult, quarter) { adult } else { none }

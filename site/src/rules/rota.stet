@@ -38,6 +38,13 @@ pub fn Rota.applied_to(self, plan: Plan) -> Plan {
   claim identical(result, Plan { ..plan, duty: result.duty })
   claim every quarter in 0..quarters { result.duty[quarter] == @on_duty(plan, quarter) }
 
+  // While both are at home, the shift is its own adult's, and the rest of the night is the other's.
+  claim every quarter in 0..quarters {
+    if plan.places.first[quarter] is not :away and plan.places.second[quarter] is not :away {
+      (result.duty[quarter] == @adult) == (@shift.from <= quarter < @shift.to)
+    }
+  }
+
   var duty: Duty = [none; quarters]
   for quarter in 0..quarters { duty[quarter] = @on_duty(plan, quarter) }
   Plan { ..plan, duty }
@@ -52,6 +59,14 @@ pub proof fn nothing_is_newly_uncovered(rota: Rota, plan: Plan, baby: Baby, quar
 
 // The quarter hours at which one adult takes over from the other.
 pub fn handovers(duty: Duty) -> List<Int> {
+  claim every quarter: Int {
+    result.has(quarter)
+      == (1 <= quarter < quarters
+        and duty[quarter - 1] is not none
+        and duty[quarter] is not none
+        and duty[quarter - 1] != duty[quarter])
+  }
+
   var found = List<Int>()
   for quarter in 1..quarters {
     if duty[quarter] is some(adult) and duty[quarter - 1] == adult.other() { found.push(quarter) }

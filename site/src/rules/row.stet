@@ -32,6 +32,17 @@ pub data Run<T> { span: Span, value: T }
 pub fn runs<T: Copy + Equal>(row: [T]) -> List<Run<T>> {
   require row.size == quarters
 
+  // Every quarter hour is in a run, which has that quarter hour's own value.
+  claim every quarter in 0..quarters { result.any(run => run.span.has(quarter)) }
+  claim every run in result {
+    every quarter in run.span.from..run.span.to { row[quarter] == run.value }
+  }
+
+  // The runs follow one another, and no block is broken in two.
+  claim every i in 1..result.size {
+    result[i - 1].span.to == result[i].span.from and result[i - 1].value != result[i].value
+  }
+
   var found = List<Run<T>>(), from = 0
   for to in 1..=quarters {
     if to == quarters or row[to] != row[from] {
