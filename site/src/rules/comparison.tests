@@ -1,3 +1,4 @@
+import ./model { live_through, quarters_alone }
 import ./samples { NightSketch, PlanSketch, all_on, hours, night_of }
 
 const settling = Pair<Settling> { first: 20, second: 10 }
@@ -22,35 +23,6 @@ test "uncovered quarter hours are added up over the nights" {
   expect compare([woke, woke], all_on(none), settling)?.uncovered == 6
 }
 
-// A model that lives through the night a minute at a time, and shares no code with the rules.
-// It returns the longest stretch and the total.
-fn live_through(night: Night, rota: Plan, adult: Adult, time_to_settle: Int) -> (Int, Int) {
-  places = if adult is :first { rota.places.first } else { rota.places.second }
-  var longest = 0, total = 0, so_far = 0, still_settling = 0
-  for minute in 0..14 * 60 {
-    quarter = minute / 15
-    is_theirs = match night.baby[quarter] {
-      :asleep => false
-      :feeding if rota.only_feeder[quarter] is not none => rota.only_feeder[quarter] == adult
-      else => rota.duty[quarter] == adult
-    }
-
-    if is_theirs and places[quarter] is not :away {
-      (so_far, still_settling) = (0, time_to_settle)
-    } else if still_settling > 0 {
-      still_settling -= 1
-    } else if places[quarter] is :in_bed {
-      so_far += 1
-      total += 1
-      longest = max(longest, so_far)
-    } else {
-      so_far = 0
-    }
-  }
-
-  (longest, total)
-}
-
 test "the figures agree with living through each night" (
   sketches: List<NightSketch?>,
   sketch: PlanSketch,
@@ -61,6 +33,9 @@ test "the figures agree with living through each night" (
     expect sketches.all(it => it is none)
     return
   }
+
+  alone = sketches.filter_map(it => quarters_alone((try it).night(), sketch.plan()))
+  expect (found.nights, found.uncovered) == (alone.size, alone.sum())
 
   for (adult, time) in [(Adult.first, times.first), (Adult.second, times.second)] {
     lived = sketches.filter_map(it => live_through((try it).night(), sketch.plan(), adult, time))
