@@ -5,6 +5,7 @@ import time { Date }
 import ./rules/household { Change, Family, Household }
 import ./rules/plan { Pair }
 import ./rules/samples { at, hours }
+import ./rules/suggestions { Evidence }
 
 pub fn february(day: time.Day) -> Date { Date { year: 2027, month: 2, day } }
 
@@ -16,9 +17,23 @@ pub fn household_after(changes: [Change]) -> Household {
   made
 }
 
-pub fn open_with(changes: [Change]) -> BrowserTab {
+// The evidence's nights are those from February 15 on.
+pub fn household_of(evidence: Evidence) -> Household {
+  var made = household_after([])
+  made.plan = evidence.plan
+  made.family.settling = evidence.settling
+  for i, night in evidence.nights {
+    if night is some(recorded) { made.nights[february(15 + i)] = recorded }
+  }
+
+  made
+}
+
+pub fn open_with(changes: [Change]) -> BrowserTab { open_household(household_after(changes)) }
+
+pub fn open_household(household: Household) -> BrowserTab {
   tab = open_blank_tab()
-  tab.store(:local, "household", json.encode(household_after(changes)))
+  tab.store(:local, "household", json.encode(household))
   tab.visit("/")
   tab
 }

@@ -29,16 +29,25 @@ test "the figures agree with living through each night" (
   times: Pair<Settling>,
 ) {
   nights = sketches.map(it => it.map(recorded => recorded.night()))
-  found = compare(nights, sketch.plan(), times) else {
-    expect sketches.all(it => it is none)
+  expect_the_models_figures(nights, sketch.plan(), times)
+}
+
+test "so do the figures of a busy two weeks" (seed: Int) {
+  evidence = samples.lifelike(seed, 14)
+  expect_the_models_figures(evidence.nights, evidence.plan, evidence.settling)
+}
+
+fn expect_the_models_figures(nights: [Night?], plan: Plan, times: Pair<Settling>) {
+  found = compare(nights, plan, times) else {
+    expect nights.all(it => it is none)
     return
   }
 
-  alone = sketches.filter_map(it => quarters_alone((try it).night(), sketch.plan()))
+  alone = nights.filter_map(it => quarters_alone(try it, plan))
   expect (found.nights, found.uncovered) == (alone.size, alone.sum())
 
   for (adult, time) in [(Adult.first, times.first), (Adult.second, times.second)] {
-    lived = sketches.filter_map(it => live_through((try it).night(), sketch.plan(), adult, time))
+    lived = nights.filter_map(it => live_through(try it, plan, adult, time))
     count = F64(lived.size)
     expect F64(found.minutes(adult, :longest)) == (F64(lived.sum(it => it.0)) / count).round()
     expect F64(found.minutes(adult, :total)) == (F64(lived.sum(it => it.1)) / count).round()

@@ -1,7 +1,10 @@
 // Nights and plans for tests, written in clock times.
+import random { Rng }
 import ./night { Baby, Night }
 import ./plan { Adult, Duty, Pair, Place, Plan }
 import ./row { Quarter, Span, quarters }
+import ./sleep { Settling }
+import ./suggestions { Evidence }
 
 // The quarter hour that starts at a time such as 2315 or 130.
 pub fn at(time: Int) -> Int { (time / 100 + 24 - 19) % 24 * 4 + time % 100 / 15 }
@@ -55,4 +58,47 @@ pub fn NightSketch.night(self) -> Night {
   night_of(@wakings.map(((from, length, baby)) => {
     (Span { from, to: min(from + 1 + Int(length % 4), quarters) }, baby)
   }))
+}
+
+// Sketches lean toward empty rows and the ends of the night. These are busy all the way through, as
+// real ones are: most nights have several wakings, and most plans have a hole or someone away.
+pub fn lifelike(seed: Int, nights: Int) -> Evidence {
+  var rng = random.new(seed)
+  adults = [none, some(Adult.first), some(Adult.second)]
+  plan = Plan {
+    duty: scribbled(edit rng, adults[rng.between(1, 2)], adults, strokes: 3, longest: 32),
+    places: Pair { first: lifelike_places(edit rng), second: lifelike_places(edit rng) },
+    only_feeder: scribbled(edit rng, adults[0], adults, strokes: 2, longest: 24),
+  }
+
+  settling = Pair<Settling> { first: rng.between(0, 60), second: rng.between(0, 60) }
+  Evidence { nights: List.filled_by(nights, _ => lifelike_night(edit rng)), plan, settling }
+}
+
+fn lifelike_places(edit rng: Rng) -> [Place; quarters] {
+  scribbled(edit rng, Place.in_bed, [Place.up, :away], strokes: 2, longest: 16)
+}
+
+fn lifelike_night(edit rng: Rng) -> Night? {
+  if rng.chance(0.2) { return none }
+  Night { baby: scribbled(edit rng, Baby.asleep, [Baby.awake, :feeding], strokes: 8, longest: 5) }
+}
+
+// Paints up to `strokes` spans, which may run off either end of the night.
+fn scribbled<T: Copy + Equal>(
+  edit rng: Rng,
+  usual: T,
+  inks: [T],
+  strokes: Int = 1,
+  longest: Int = 1,
+) -> [T; quarters] {
+  var painted = [usual; quarters]
+  for _ in 0..rng.between(0, strokes) {
+    length = rng.between(1, longest)
+    from = rng.between(1 - length, quarters - 1)
+    span = Span { from: max(from, 0), to: min(from + length, quarters) }
+    row.paint(edit painted, span, inks[rng.below(inks.size)])
+  }
+
+  painted
 }
