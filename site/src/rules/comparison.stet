@@ -1,18 +1,75 @@
 // Replays the recorded nights under a plan, and compares how the two adults slept.
 import ./night { Night }
 import ./plan { Adult, Care, Pair, Plan }
-import ./row { quarters }
+import ./row { night_minutes, quarters }
 import ./sleep { Settling, Stretch }
+
+part proofs/comparison
 
 // The two ways to measure a night's sleep.
 pub type Measure = longest | total
 
 pub data Replay { care: [Care; quarters], slept: Pair<List<Stretch>> }
 
+// The waking quarter hours that are given to neither adult.
+pub spec fn quarters_uncovered(night: Night, plan: Plan) -> Int {
+  range_list(0, quarters).count(quarter => {
+    night.baby[quarter] is not :asleep
+      and plan.care_at(night.baby[quarter], quarter) is not :given(_)
+  })
+}
+
+// One adult's night, as the claims below see it: a minute at a time, and with no stretches.
+spec data Sleeper { adult: Adult, night: Night, plan: Plan, settling: Pair<Settling> }
+
+spec fn Sleeper.is_asleep(self, minute: Int) -> Bool {
+  opaque
+  care = @plan.care_through(@night)
+  match @adult {
+    :first => sleep.is_asleep(minute, :first, care, @plan.places.first, @settling.first)
+    :second => sleep.is_asleep(minute, :second, care, @plan.places.second, @settling.second)
+  }
+}
+
+spec fn Sleeper.total(self) -> Int { range_list(0, night_minutes).count(it => @is_asleep(it)) }
+
+spec fn Sleeper.sleeps_unbroken_for(self, length: Int) -> Bool {
+  any from in 0..=night_minutes - length { @sleeps_through(from, length) }
+}
+
+spec fn Sleeper.sleeps_through(self, from: Int, length: Int) -> Bool {
+  every minute in from..from + length { @is_asleep(minute) }
+}
+
 pub fn replay(night: Night, plan: Plan, settling: Pair<Settling>) -> Replay {
+  claim never panics
+  claim result.care == plan.care_through(night)
+
+  // The stretches that are drawn are the minutes slept, and the figures are worked out from those.
+  claim every adult: Adult {
+    sleeper = Sleeper { adult, night, plan, settling }
+    every minute in 0..night_minutes {
+      sleep.is_within(minute, result.slept.of(adult)) == sleeper.is_asleep(minute)
+    }
+  }
+
+  claim every adult: Adult {
+    result.minutes(adult, :total) == Sleeper { adult, night, plan, settling }.total()
+  }
+
+  claim every adult: Adult {
+    sleeper = Sleeper { adult, night, plan, settling }
+    longest = result.minutes(adult, :longest)
+    sleeper.sleeps_unbroken_for(longest) and not sleeper.sleeps_unbroken_for(longest + 1)
+  }
+
+  claim result.uncovered() == quarters_uncovered(night, plan)
+
   care = plan.care_through(night)
   first = sleep.stretches(:first, care, plan.places.first, settling.first)
   second = sleep.stretches(:second, care, plan.places.second, settling.second)
+  proof figures_follow(first, Sleeper { adult: :first, night, plan, settling })
+  proof figures_follow(second, Sleeper { adult: :second, night, plan, settling })
   Replay { care, slept: Pair { first, second } }
 }
 

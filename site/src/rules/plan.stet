@@ -5,6 +5,8 @@ import ./row { Quarter, Run, quarters }
 pub type Adult = first | second
 
 pub fn Adult.other(self) -> Adult {
+  claim result != self
+
   if self is :first { :second } else { :first }
 }
 

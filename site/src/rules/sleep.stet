@@ -2,6 +2,8 @@
 import ./plan { Adult, Care, Place }
 import ./row { night_minutes, quarter_minutes, quarters }
 
+part proofs/sleep
+
 // How long someone takes to fall asleep again after seeing to the baby.
 pub type Settling = Int where 0 <= it <= 120
 
@@ -11,7 +13,7 @@ pub data Stretch { from: Int, to: Int } where 0 <= from < to <= night_minutes
 pub fn Stretch.minutes(self) -> Int { @to - @from }
 
 // Someone is asleep when they're in bed, and aren't with the baby or still settling afterwards.
-spec fn is_asleep(
+pub spec fn is_asleep(
   minute: Int,
   adult: Adult,
   care: [Care; quarters],
@@ -81,11 +83,24 @@ fn add_sleep(edit found: List<Stretch>, more: Stretch) {
   }
 }
 
-pub fn total(slept: [Stretch]) -> Int { slept.sum(it => it.minutes()) }
+pub fn total(slept: [Stretch]) -> Int {
+  claim result == slept.sum(it => it.to - it.from)
+
+  slept.sum(it => it.minutes())
+}
 
 pub fn longest(slept: [Stretch]) -> Int {
   claim every stretch in slept { stretch.to - stretch.from <= result }
   claim if slept.is_empty() { result == 0 } else { slept.any(it => it.to - it.from == result) }
 
   slept.map(it => it.minutes()).max() else 0
+}
+
+// No two stretches overlap or touch.
+pub spec fn are_apart(slept: [Stretch]) -> Bool {
+  every i in 1..slept.size { slept[i - 1].to < slept[i].from }
+}
+
+pub spec fn is_within(minute: Int, slept: [Stretch]) -> Bool {
+  slept.any(it => it.from <= minute < it.to)
 }
