@@ -43,6 +43,7 @@ spec fn Sleeper.sleeps_through(self, from: Int, length: Int) -> Bool {
 
 pub fn replay(night: Night, plan: Plan, settling: Pair<Settling>) -> Replay {
   claim never panics
+  claim terminates
   claim result.care == plan.care_through(night)
 
   // The stretches that are drawn are the minutes slept, and the figures are worked out from those.
@@ -74,6 +75,8 @@ pub fn replay(night: Night, plan: Plan, settling: Pair<Settling>) -> Replay {
 }
 
 pub fn Replay.minutes(self, adult: Adult, measure: Measure) -> Int {
+  claim result >= 0
+
   match measure {
     :longest => sleep.longest(@slept.of(adult))
     :total => sleep.total(@slept.of(adult))
@@ -88,13 +91,48 @@ pub data Rest { longest: Int, total: Int }
 // `uncovered` counts quarter hours, over all of the nights.
 pub data Comparison { nights: Int, rest: Pair<Rest>, uncovered: Int }
 
+pub spec fn sum_of_recorded(nights: [Night?], figure: fn(Night) -> Int) -> Int {
+  nights.sum(it => if it is some(night) { figure(night) } else { 0 })
+}
+
 // There's no comparison until a night has been recorded.
 pub fn compare(nights: [Night?], plan: Plan, settling: Pair<Settling>) -> Comparison? {
   claim (result is none) == nights.all(night => night is none)
   claim if result is some(found) { found.nights == nights.count(night => night is not none) }
 
+  // Each figure is the average of the recorded nights' own, and an unrecorded one adds nothing.
+  claim if result is some(found) {
+    every adult: Adult {
+      every measure: Measure {
+        slept = sum_of_recorded(nights, it => replay(it, plan, settling).minutes(adult, measure))
+        is_rounded_average(found.minutes(adult, measure), slept, found.nights)
+      }
+    }
+  }
+
+  claim if result is some(found) {
+    found.uncovered == sum_of_recorded(nights, it => quarters_uncovered(it, plan))
+  }
+
   replays = nights.filter_map(night => night).map(night => replay(night, plan, settling))
   if replays.is_empty() { return none }
+
+  spec recorded = nights.filter_map(night => night)
+  prove every adult: Adult {
+    every measure: Measure {
+      replays.sum(it => it.minutes(adult, measure))
+        == sum_of_recorded(nights, it => replay(it, plan, settling).minutes(adult, measure))
+    }
+  } by {
+    gaps_add_nothing(nights, it => replay(it, plan, settling).minutes(adult, measure))
+  }
+
+  proof gaps_add_nothing(nights, it => quarters_uncovered(it, plan))
+  prove every i in 0..recorded.size {
+    replays[i].uncovered() == quarters_uncovered(recorded[i], plan)
+  }
+
+  prove replays.sum(it => it.uncovered()) == recorded.sum(it => quarters_uncovered(it, plan))
   Comparison {
     nights: replays.size,
     rest: Pair { first: average_rest(replays, :first), second: average_rest(replays, :second) },
@@ -116,13 +154,30 @@ pub proof fn unrecorded_nights_are_left_out(
 }
 
 fn average_rest(replays: [Replay], adult: Adult) -> Rest {
+  proved require not replays.is_empty()
+  claim is_rounded_average(
+    result.longest,
+    replays.sum(it => it.minutes(adult, :longest)),
+    replays.size,
+  )
+  claim is_rounded_average(result.total, replays.sum(it => it.minutes(adult, :total)), replays.size)
+
   Rest {
     longest: rounded_average(replays.sum(it => it.minutes(adult, :longest)), replays.size),
     total: rounded_average(replays.sum(it => it.minutes(adult, :total)), replays.size),
   }
 }
 
-fn rounded_average(sum: Int, count: Int) -> Int { (sum + count / 2) / count }
+// It's the nearest whole number to the true average, and a half is rounded up.
+spec fn is_rounded_average(average: Int, sum: Int, count: Int) -> Bool {
+  (2 * average - 1) * count <= 2 * sum < (2 * average + 1) * count
+}
+
+fn rounded_average(sum: Int, count: Int) -> Int {
+  claim if sum >= 0 and count > 0 { is_rounded_average(result, sum, count) }
+
+  (sum + count / 2) / count
+}
 
 pub fn Comparison.minutes(self, adult: Adult, measure: Measure) -> Int {
   rest = @rest.of(adult)

@@ -33,3 +33,7 @@ proof fn figures_follow(slept: [Stretch], sleeper: Sleeper) {
     sleep.runs_are_in_one_stretch(slept, from, from + length)
   }
 }
+
+proof fn gaps_add_nothing(nights: [Night?], figure: fn(Night) -> Int) {
+  claim nights.filter_map(night => night).sum(figure) == sum_of_recorded(nights, figure)
+}
