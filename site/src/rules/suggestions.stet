@@ -108,21 +108,25 @@ pub fn Advice.trials(self) -> List<Trial> {
   }
 }
 
-// `now` is how the nights go under the plan as it stands.
-pub fn advise(evidence: Evidence, now: Comparison, goal: Measure) -> Advice {
+pub fn advise(evidence: Evidence, goal: Measure) -> Advice {
+  spec as_it_stands = compare(evidence.nights, evidence.plan, evidence.settling)
+
   // No suggestion puts someone on duty while they're away, or leaves a hole that could be filled.
   claim every trial in result.trials() { rota.is_staffed(trial.duty, evidence.plan) }
   claim every trial in result.trials() { evidence.is_sound(trial) }
 
   // What's called fairer gives the worse-off adult more, and doesn't just swap who suffers.
   claim if result is :fairer(trials) {
-    not trials.is_empty() and every trial in trials {
+    as_it_stands is some(now) and not trials.is_empty() and every trial in trials {
       every adult: Adult { trial.outcome.minutes(adult, goal) >= now.least(goal) + 10 }
     }
   }
 
-  claim if result is :fill_holes(trial) { trial.outcome.uncovered < now.uncovered }
+  claim if result is :fill_holes(trial) {
+    as_it_stands is some(now) and trial.outcome.uncovered < now.uncovered
+  }
 
+  now = evidence.outcome() else return :keep
   shortlist = shortlist(evidence, goal)
   fairer = shortlist.filter(trial => trial.is_fairer_than(now, goal))
   if not fairer.is_empty() { return :fairer(fairer) }

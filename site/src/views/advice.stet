@@ -10,7 +10,7 @@ import ../words
 import ./duty_strip { DutyStrip }
 
 pub view Advice(now: Comparison) {
-  live advice = suggestions.advise(findings.evidence, now, findings.goal)
+  live advice = suggestions.advise(findings.evidence, findings.goal)
 
   <section id="advice" aria-labelledby="advice-title" tabindex="-1">
     <header>
