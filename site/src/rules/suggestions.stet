@@ -17,6 +17,22 @@ pub data Trial { rota: Rota, duty: Duty, outcome: Comparison }
 
 pub fn Evidence.outcome(self) -> Comparison? { compare(@nights, @plan, @settling) }
 
+spec fn Evidence.has_nights(self) -> Bool { @nights.any(night => night is not none) }
+
+// Whether the worse-off adult gets no more than this under a rota.
+spec fn Evidence.gives_at_most(self, rota: Rota, goal: Measure, minutes: Int) -> Bool {
+  if compare(@nights, rota.applied_to(@plan), @settling) returns some(outcome) {
+    outcome.least(goal) <= minutes
+  }
+}
+
+spec fn has_one_handover(rota: Rota) -> Bool { rota.shift.from == 0 }
+
+// A shift that has a handover at each end, both on the hour or the half hour.
+spec fn is_middle_shift(shift: Span) -> Bool {
+  0 < shift.from and shift.to < quarters and shift.from % 2 == 0 and shift.to % 2 == 0
+}
+
 // The trial's hours are staffed, and its figures are those of the plan that its rota would make.
 pub spec fn Evidence.is_sound(self, trial: Trial) -> Bool {
   changed = trial.rota.applied_to(@plan)
@@ -26,7 +42,8 @@ pub spec fn Evidence.is_sound(self, trial: Trial) -> Bool {
 }
 
 pub fn Evidence.trial(self, rota: Rota) -> Trial? {
-  claim if result is some(trial) { @is_sound(trial) }
+  claim (result is not none) == @has_nights()
+  claim if result is some(trial) { trial.rota == rota and @is_sound(trial) }
 
   changed = rota.applied_to(@plan)
   Trial { rota, duty: changed.duty, outcome: try compare(@nights, changed, @settling) }
@@ -35,29 +52,79 @@ pub fn Evidence.trial(self, rota: Rota) -> Trial? {
 // A trial for each time at which `starter` could hand over, from the earliest to the latest.
 pub fn Evidence.with_one_handover(self, starter: Adult) -> List<Trial> {
   claim every trial in result { @is_sound(trial) }
+  claim result.size == if @has_nights() { quarters } else { 0 }
+  claim every i, trial in result {
+    trial.rota.adult == starter and trial.rota.shift.from == 0 and trial.rota.shift.to == i + 1
+  }
 
   var trials = List<Trial>()
-  for handover in 1..=quarters {
+  for handover in 1..quarters + 1 {
+    invariant trials.size == if @has_nights() { handover - 1 } else { 0 }
+    invariant every i, trial in trials {
+      trial.rota.adult == starter and trial.rota.shift.from == 0 and trial.rota.shift.to == i + 1
+    }
+
+    invariant every trial in trials { @is_sound(trial) }
+
     if @trial(Rota.starting_with(starter, handover)) is some(trial) { trials.push(trial) }
   }
 
   trials
 }
 
-// These are only tried on the hour and the half hour, since there are so many.
 fn Evidence.with_two_handovers(self) -> List<Trial> {
   claim every trial in result { @is_sound(trial) }
+  claim every rota: Rota {
+    if @has_nights() and is_middle_shift(rota.shift) { result.any(trial => trial.rota == rota) }
+  }
 
   var trials = List<Trial>()
-  for adult in Adult.all {
-    for from in 2..quarters by 2 {
-      for to in from + 2..quarters by 2 {
-        if @trial(Rota { adult, shift: Span { from, to } }) is some(trial) { trials.push(trial) }
+  shifts = middle_shifts()
+  for done, adult in Adult.all {
+    invariant every rota: Rota {
+      if @has_nights() and shifts.has(rota.shift) and Int(rota.adult) < done {
+        trials.any(trial => trial.rota == rota)
       }
+    }
+
+    for i, shift in shifts {
+      invariant every rota: Rota {
+        if @has_nights()
+            and (shifts.has(rota.shift) and Int(rota.adult) < done
+              or rota.adult == adult and shifts[..i].has(rota.shift)) {
+          trials.any(trial => trial.rota == rota)
+        }
+      }
+
+      if @trial(Rota { adult, shift }) is some(trial) { trials.push(trial) }
     }
   }
 
   trials
+}
+
+// These only begin and end on the hour and the half hour, since there are so many.
+fn middle_shifts() -> List<Span> {
+  claim every shift: Span { result.has(shift) == is_middle_shift(shift) }
+
+  var shifts = List<Span>()
+  for from in 1..quarters / 2 {
+    invariant every shift: Span {
+      shifts.has(shift) == (is_middle_shift(shift) and shift.from < 2 * from)
+    }
+
+    for to in from + 1..quarters / 2 {
+      invariant every shift: Span {
+        shifts.has(shift)
+          == (is_middle_shift(shift)
+            and (shift.from < 2 * from or shift.from == 2 * from and shift.to < 2 * to))
+      }
+
+      shifts.push(Span { from: 2 * from, to: 2 * to })
+    }
+  }
+
+  shifts
 }
 
 // The best trial leaves the worse-off adult with the most. Ties go to the one that's best for the
@@ -126,6 +193,18 @@ pub fn advise(evidence: Evidence, goal: Measure) -> Advice {
     as_it_stands is some(now) and trial.outcome.uncovered < now.uncovered
   }
 
+  // Nothing better is missed. No rota that's tried beats the best suggestion, and if none is called
+  // fairer, that's because none wins 10 minutes.
+  claim every rota: Rota {
+    if as_it_stands is some(now) and (has_one_handover(rota) or is_middle_shift(rota.shift)) {
+      if result is :fairer(trials) {
+        trials.any(trial => evidence.gives_at_most(rota, goal, trial.outcome.least(goal)))
+      } else {
+        evidence.gives_at_most(rota, goal, now.least(goal) + 9)
+      }
+    }
+  }
+
   now = evidence.outcome() else return :keep
   shortlist = shortlist(evidence, goal)
   fairer = shortlist.filter(trial => trial.is_fairer_than(now, goal))
@@ -139,15 +218,47 @@ pub fn advise(evidence: Evidence, goal: Measure) -> Advice {
 // so a rota with one comes last, and only if it beats them both.
 fn shortlist(evidence: Evidence, goal: Measure) -> List<Trial> {
   claim every trial in result { evidence.is_sound(trial) }
+  claim result.is_empty() == not evidence.has_nights()
+  claim every rota: Rota {
+    if evidence.has_nights() and (has_one_handover(rota) or is_middle_shift(rota.shift)) {
+      result.any(trial => evidence.gives_at_most(rota, goal, trial.outcome.least(goal)))
+    }
+  }
 
   var found = List<Trial>()
-  for starter in Adult.all {
-    trial = best(evidence.with_one_handover(starter), evidence.plan.duty, goal) else continue
+  for done, starter in Adult.all {
+    invariant every trial in found { evidence.is_sound(trial) }
+    invariant found.is_empty() == (done == 0 or not evidence.has_nights())
+    invariant every rota: Rota {
+      if evidence.has_nights() and has_one_handover(rota) and Int(rota.adult) < done {
+        found.any(trial => evidence.gives_at_most(rota, goal, trial.outcome.least(goal)))
+      }
+    }
+
+    trials = evidence.with_one_handover(starter)
+    trial = best(trials, evidence.plan.duty, goal) else continue
+    prove every rota: Rota {
+      if has_one_handover(rota) and rota.adult == starter {
+        trials[rota.shift.to - 1].rota == rota
+          and evidence.gives_at_most(rota, goal, trial.outcome.least(goal))
+      }
+    }
+
+    prove every other in found {
+      if other.duty == trial.duty { other.outcome == trial.outcome }
+    }
+
     if not found.any(other => other.duty == trial.duty) { found.push(trial) }
   }
 
   found.sort_by(trial => -trial.outcome.least(goal))
   if best(evidence.with_two_handovers(), evidence.plan.duty, goal) is some(trial) {
+    prove every rota: Rota {
+      if is_middle_shift(rota.shift) {
+        evidence.gives_at_most(rota, goal, trial.outcome.least(goal))
+      }
+    }
+
     if found.all(other => trial.outcome.least(goal) > other.outcome.least(goal)) {
       found.push(trial)
     }

@@ -1,6 +1,6 @@
 import ./night { Baby }
 import ./plan { Place }
-import ./samples { NightSketch, PlanSketch, all_on, at, hours, night_of }
+import ./samples { NightSketch, PlanSketch, all_on, at, hours, lifelike, night_of }
 
 // The baby feeds at midnight and at 4 am, and each adult takes a quarter of an hour to settle.
 fn two_feeds(on: Plan) -> Evidence {
@@ -82,5 +82,45 @@ test "no single handover does better than the advice, whose figures are its own"
       changed = Rota.starting_with(starter, handover).applied_to(sketch.plan())
       expect (compare(nights, changed, settling)?.least(goal) else 0) <= to_beat
     }
+  }
+}
+
+// The hours in which `adult` is asked to take a shift, and the other to take the rest of the night.
+// It's written without Rota, so that it can disagree with it.
+fn shared_out(plan: Plan, adult: Adult, from: Int, to: Int) -> Plan {
+  var changed = copy plan
+  for quarter in 0..56 {
+    at_home = Adult.all.filter(it => plan.places.of(it)[quarter] is not :away)
+    asked = at_home.first_where(it => (it == adult) == (from <= quarter < to))
+    changed.duty[quarter] = if asked is none { at_home.first() } else { asked }
+  }
+
+  changed
+}
+
+test "the best rota with one handover or two is found, if it's worthwhile" (
+  seed: Int,
+  goal: Measure,
+) {
+  set_time_limit(120s)
+  evidence = lifelike(seed, 3)
+  now = evidence.outcome() else return
+
+  var most = 0
+  for adult in Adult.all {
+    for from in 0..56 {
+      for to in from + 1..=56 {
+        if from > 0 and to < 56 and (from % 2 == 1 or to % 2 == 1) { continue }
+        outcome =
+          compare(evidence.nights, shared_out(evidence.plan, adult, from, to), evidence.settling)
+        most = max(most, outcome?.least(goal) else panic("a night is recorded"))
+      }
+    }
+  }
+
+  if advise(evidence, goal) is :fairer(trials) {
+    expect trials.map(it => it.outcome.least(goal)).max() == most
+  } else {
+    expect most < now.least(goal) + 10
   }
 }
