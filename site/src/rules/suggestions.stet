@@ -6,6 +6,8 @@ import ./rota { Rota }
 import ./row { Span, quarters }
 import ./sleep { Settling }
 
+part proofs/suggestions
+
 // A change has to win this many minutes a night to be worth suggesting.
 pub const worthwhile_minutes = 10
 
@@ -25,6 +27,14 @@ spec fn Evidence.gives_at_most(self, rota: Rota, goal: Measure, minutes: Int) ->
     outcome.least(goal) <= minutes
   }
 }
+
+// Whether these duty hours leave at least this many waking quarter hours uncovered.
+spec fn Evidence.leaves_at_least(self, duty: Duty, uncovered: Int) -> Bool {
+  changed = Plan { ..@plan, duty }
+  comparison.sum_of_recorded(@nights, it => comparison.quarters_uncovered(it, changed)) >= uncovered
+}
+
+spec fn is_tried(rota: Rota) -> Bool { has_one_handover(rota) or is_middle_shift(rota.shift) }
 
 spec fn has_one_handover(rota: Rota) -> Bool { rota.shift.from == 0 }
 
@@ -196,17 +206,35 @@ pub fn advise(evidence: Evidence, goal: Measure) -> Advice {
   // Nothing better is missed. No rota that's tried beats the best suggestion, and if none is called
   // fairer, that's because none wins 10 minutes.
   claim every rota: Rota {
-    if as_it_stands is some(now) and (has_one_handover(rota) or is_middle_shift(rota.shift)) {
-      if result is :fairer(trials) {
-        trials.any(trial => evidence.gives_at_most(rota, goal, trial.outcome.least(goal)))
-      } else {
-        evidence.gives_at_most(rota, goal, now.least(goal) + 9)
-      }
+    if result is not :keep and is_tried(rota) {
+      result.trials().any(trial => evidence.gives_at_most(rota, goal, trial.outcome.least(goal)))
     }
+  }
+
+  claim if result is not :fairer(_) and as_it_stands is some(now) {
+    every rota: Rota {
+      if is_tried(rota) { evidence.gives_at_most(rota, goal, now.least(goal) + 9) }
+    }
+  }
+
+  // No duty hours at all would leave less uncovered than a suggestion does, or than a plan that's
+  // kept. So a plan whose holes could be filled is always offered something.
+  claim every duty: Duty {
+    every trial in result.trials() { evidence.leaves_at_least(duty, trial.outcome.uncovered) }
+  }
+
+  claim if result is :keep and as_it_stands is some(now) {
+    every duty: Duty { evidence.leaves_at_least(duty, now.uncovered) }
   }
 
   now = evidence.outcome() else return :keep
   shortlist = shortlist(evidence, goal)
+  prove every duty: Duty {
+    every trial in shortlist { evidence.leaves_at_least(duty, trial.outcome.uncovered) }
+  } by {
+    no_hours_cover_more(evidence, trial, duty)
+  }
+
   fairer = shortlist.filter(trial => trial.is_fairer_than(now, goal))
   if not fairer.is_empty() { return :fairer(fairer) }
 
@@ -220,7 +248,7 @@ fn shortlist(evidence: Evidence, goal: Measure) -> List<Trial> {
   claim every trial in result { evidence.is_sound(trial) }
   claim result.is_empty() == not evidence.has_nights()
   claim every rota: Rota {
-    if evidence.has_nights() and (has_one_handover(rota) or is_middle_shift(rota.shift)) {
+    if evidence.has_nights() and is_tried(rota) {
       result.any(trial => evidence.gives_at_most(rota, goal, trial.outcome.least(goal)))
     }
   }

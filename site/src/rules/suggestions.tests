@@ -1,3 +1,4 @@
+import ./model { is_left_alone, quarters_alone }
 import ./night { Baby }
 import ./plan { Place }
 import ./samples { NightSketch, PlanSketch, all_on, at, hours, lifelike, night_of }
@@ -122,5 +123,31 @@ test "the best rota with one handover or two is found, if it's worthwhile" (
     expect trials.map(it => it.outcome.least(goal)).max() == most
   } else {
     expect most < now.least(goal) + 10
+  }
+}
+
+// Nobody can be found for a waking if neither adult would go to it, were they on duty.
+fn quarters_past_help(night: Night, plan: Plan) -> Int {
+  with_each = Adult.all.map(adult => Plan { ..plan, duty: [some(adult); quarters] })
+  List
+    .filled_by(56, quarter => with_each.all(it => is_left_alone(night, it, quarter)))
+    .count(it => it)
+}
+
+test "a plan with holes that could be filled is offered a way to fill them all" (
+  seed: Int,
+  goal: Measure,
+) {
+  evidence = lifelike(seed, 3)
+  recorded = evidence.nights.filter_map(night => night)
+  past_help = recorded.sum(night => quarters_past_help(night, evidence.plan))
+  trials = advise(evidence, goal).trials()
+  if recorded.sum(night => quarters_alone(night, evidence.plan)) > past_help {
+    expect not trials.is_empty()
+  }
+
+  for trial in trials {
+    changed = Plan { ..evidence.plan, duty: trial.duty }
+    expect recorded.sum(night => quarters_alone(night, changed)) == past_help
   }
 }

@@ -1,0 +1,21 @@
+part of suggestions
+
+// A rota covers every waking that any hours could, in each quarter hour and so over all the nights.
+proof fn no_hours_cover_more(evidence: Evidence, trial: Trial, duty: Duty) {
+  require evidence.is_sound(trial)
+  claim evidence.leaves_at_least(duty, trial.outcome.uncovered)
+
+  staffed = trial.rota.applied_to(evidence.plan)
+  other = Plan { ..evidence.plan, duty }
+  prove every night: Night {
+    comparison.quarters_uncovered(night, staffed) <= comparison.quarters_uncovered(night, other)
+  } by {
+    staffed_hours_cover_most(night, staffed, duty)
+  }
+}
+
+proof fn staffed_hours_cover_most(night: Night, staffed: Plan, duty: Duty) {
+  require rota.is_staffed(staffed.duty, staffed)
+  claim comparison.quarters_uncovered(night, staffed)
+    <= comparison.quarters_uncovered(night, Plan { ..staffed, duty })
+}
