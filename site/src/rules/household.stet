@@ -2,12 +2,13 @@
 import json { Json }
 import time { Date }
 import ./calendar { Fortnight }
+import ./comparison { compare }
 import ./night { Baby, Night }
 import ./plan { Adult, Pair, Place, Plan }
 import ./rota { Rota }
 import ./row { Quarter, Span, quarters }
 import ./sleep { Settling }
-import ./suggestions { Evidence }
+import ./suggestions { Evidence, Trial }
 
 pub data Family { baby: Text, names: Pair<Text>, settling: Pair<Settling> }
 
@@ -124,8 +125,18 @@ pub fn Household.apply(edit self, change: Change) {
       and identical(self, Household { ..old self, plan: Plan { ..old @plan, duty: @plan.duty } })
   }
 
-  // They are the hours that the suggestion showed, which a trial works out in the same way.
+  // It gives the very hours and figures that the suggestion showed.
   claim if change is :follow(rota) { @plan.duty == rota.applied_to(old @plan).duty }
+  claim every fortnight: Fortnight {
+    if (old self).evidence(fortnight) returns evidence {
+      every trial: Trial {
+        if change == :follow(trial.rota) and evidence.is_sound(trial) {
+          @plan.duty == trial.duty
+            and compare(evidence.nights, @plan, @family.settling) == trial.outcome
+        }
+      }
+    }
+  }
 
   // A stroke fills its own span, and leaves the rest of its row, and every other row, as it was.
   claim if change is :paint(span, ink) {
