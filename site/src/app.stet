@@ -17,6 +17,18 @@ import ./views/plan_board { PlanBoard }
 import ./views/toolbar { Toolbar }
 import ./views/verdict { Glance, Verdict }
 
+// What a family paints is sent nowhere.
+claim never uses network
+
+// The rules' claims are about Household.apply, which `make` calls. So no handler may save in any
+// other way, except to bring back a whole household.
+claim never uses Storage.set except [
+  store.make,
+  store.replace_all,
+  store.step_back,
+  store.step_forward,
+]
+
 type Action = undo | redo | cancel_stroke
 
 const commands: List<shortcuts.Command<Action>> = [
