@@ -1,13 +1,11 @@
 // The figures that parents read are compared with the model's, on many households.
-import json
-import test_tabs { BrowserTab, css }
-import ./rules/household { Household }
+import test_tabs { css }
 import ./rules/model { goes_to_baby, live_through, quarters_alone }
 import ./rules/night { Night }
 import ./rules/plan { Adult }
 import ./rules/samples { lifelike }
 import ./rules/suggestions { Evidence }
-import ./steps { household_of, open_household }
+import ./steps { household_of, open_household, saved_household }
 import ./words
 
 with test_tabs
@@ -108,8 +106,4 @@ test "each suggestion gives the hours and the figures that it shows, and asks no
 
     tab.click("Undo")
   }
-}
-
-fn saved_household(tab: BrowserTab) -> Household {
-  json.try_decode<Household>(tab.stored(:local, "household") else "") else panic("nothing is saved")
 }

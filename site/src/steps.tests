@@ -38,6 +38,10 @@ pub fn open_household(household: Household) -> BrowserTab {
   tab
 }
 
+pub fn saved_household(tab: BrowserTab) -> Household {
+  json.try_decode<Household>(tab.stored(:local, "household") else "") else panic("nothing is saved")
+}
+
 // Ana is on duty throughout. Kit feeds twice on the 27th, and is awake for an hour on the 28th.
 pub fn two_nights() -> List<Change> {
   [

@@ -1,5 +1,7 @@
+import json
 import test_tabs { css, open_blank_tab, open_tab, role, wait }
-import ./steps { drag, drawn, night, open_with }
+import ./rules/samples { hours }
+import ./steps { drag, drawn, household_after, night, open_with, saved_household, two_nights }
 
 with test_tabs
 
@@ -24,6 +26,49 @@ test "two tabs paint the same household, and neither can undo the other's work" 
   wait(1s)
   expect (one.count(css(".waking")), other.count(css(".waking"))) == (2, 2)
   expect one.is_disabled("Undo")
+}
+
+test "undo and redo bring back the whole household, after each kind of change" {
+  tab = open_with(two_nights())
+  var before = List<Household>()
+  for presses in [
+    "Use this: Bo until 2 am, then Ana",
+    "Nights off",
+    "Edit: Who can give a feed|Paint|Done",
+    "Edit: Night of Fri, Feb 26|Slept through",
+    "Edit: Night of Sat, Feb 27|Leave out",
+    "Erase everything|Erase",
+  ] {
+    before.push(saved_household(tab))
+    for label in presses.split('|') { tab.click(label) }
+  }
+
+  last = saved_household(tab)
+  for earlier in reverse before {
+    tab.click("Undo")
+    expect saved_household(tab) == earlier
+  }
+
+  for later in before[1..] + [last] {
+    tab.click("Redo")
+    expect saved_household(tab) == later
+  }
+}
+
+test "a suggestion isn't forced on someone whom another tab has just marked as away" {
+  tab = open_with(two_nights())
+  tab.click("Nights off")
+  out = household_after(
+    two_nights() + [:switch_to(:nights_off), :paint(hours(1900, 100), :place(:second, :away))]
+  )
+  tab.store(:local, "household", json.encode(out), is_heard: false)
+  tab.click("Use this: Bo until 2 am, then Ana")
+  expect drawn(tab, "#place-second", ".away") == ["19:00-1:00"]
+  expect drawn(tab, "#duty", ".second") == ["1:00-2:00"]
+
+  // Undo takes back the suggestion, and can't go on to erase what the other tab did.
+  tab.click("Undo")
+  expect saved_household(tab) == out and tab.is_disabled("Undo")
 }
 
 test "the fortnight moves on while the page is open, by the clock on the wall" {
