@@ -117,6 +117,7 @@ pub fn compare(nights: [Night?], plan: Plan, settling: Pair<Settling>) -> Compar
   replays = nights.filter_map(night => night).map(night => replay(night, plan, settling))
   if replays.is_empty() { return none }
 
+  // A sum over the replays is a sum over all the nights, in which the unrecorded ones count for 0.
   spec recorded = nights.filter_map(night => night)
   prove every adult: Adult {
     every measure: Measure {

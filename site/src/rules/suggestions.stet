@@ -70,11 +70,6 @@ pub fn Evidence.with_one_handover(self, starter: Adult) -> List<Trial> {
   var trials = List<Trial>()
   for handover in 1..quarters + 1 {
     invariant trials.size == if @has_nights() { handover - 1 } else { 0 }
-    invariant every i, trial in trials {
-      trial.rota.adult == starter and trial.rota.shift.from == 0 and trial.rota.shift.to == i + 1
-    }
-
-    invariant every trial in trials { @is_sound(trial) }
 
     if @trial(Rota.starting_with(starter, handover)) is some(trial) { trials.push(trial) }
   }
@@ -91,13 +86,8 @@ fn Evidence.with_two_handovers(self) -> List<Trial> {
   var trials = List<Trial>()
   shifts = middle_shifts()
   for done, adult in Adult.all {
-    invariant every rota: Rota {
-      if @has_nights() and shifts.has(rota.shift) and Int(rota.adult) < done {
-        trials.any(trial => trial.rota == rota)
-      }
-    }
-
     for i, shift in shifts {
+      // Every shift has been tried for an earlier adult, and the earlier shifts for this one.
       invariant every rota: Rota {
         if @has_nights()
             and (shifts.has(rota.shift) and Int(rota.adult) < done
@@ -119,11 +109,8 @@ fn middle_shifts() -> List<Span> {
 
   var shifts = List<Span>()
   for from in 1..quarters / 2 {
-    invariant every shift: Span {
-      shifts.has(shift) == (is_middle_shift(shift) and shift.from < 2 * from)
-    }
-
     for to in from + 1..quarters / 2 {
+      // The list has just the shifts that come before this one.
       invariant every shift: Span {
         shifts.has(shift)
           == (is_middle_shift(shift)

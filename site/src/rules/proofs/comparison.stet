@@ -15,12 +15,6 @@ proof fn figures_follow(slept: [Stretch], sleeper: Sleeper) {
   }
 
   sleep.total_counts_minutes(slept, night_minutes)
-  count_same(
-    range_list(0, night_minutes),
-    it => sleep.is_within(it, slept),
-    it => sleeper.is_asleep(it),
-  )
-  prove sleeper.sleeps_through(0, 0)
   prove every stretch in slept {
     sleeper.sleeps_through(stretch.from, stretch.to - stretch.from)
   }

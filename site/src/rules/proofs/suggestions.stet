@@ -9,13 +9,5 @@ proof fn no_hours_cover_more(evidence: Evidence, trial: Trial, duty: Duty) {
   other = Plan { ..evidence.plan, duty }
   prove every night: Night {
     comparison.quarters_uncovered(night, staffed) <= comparison.quarters_uncovered(night, other)
-  } by {
-    staffed_hours_cover_most(night, staffed, duty)
   }
-}
-
-proof fn staffed_hours_cover_most(night: Night, staffed: Plan, duty: Duty) {
-  require rota.is_staffed(staffed.duty, staffed)
-  claim comparison.quarters_uncovered(night, staffed)
-    <= comparison.quarters_uncovered(night, Plan { ..staffed, duty })
 }
