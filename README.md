@@ -34,25 +34,55 @@ The brief leaves these open.
 
 ## The rules, and what's proved
 
-The rules are in site/src/rules, which has no vars or views. These hold for every input:
+The rules are in site/src/rules, which has no vars or views. These are proved for every input.
 
-- **Every waking quarter hour is given to an adult or is uncovered.** It's never given to someone who's away, or who can't give that feed (plan.stet).
-- **A suggestion never puts someone on duty while they're away,** and has someone on duty whenever anyone is at home. Taking one changes nothing but the duty hours, and uncovers no waking that was covered (suggestions.stet, rota.stet, household.stet).
-- **An unrecorded night changes no figure in the comparison,** and with no recorded nights there's no comparison (comparison.stet).
-- **No stroke or other edit makes a night peaceful,** except marking it as slept through (night.stet, household.stet). Undo and opening a copy bring back a whole household as it was.
-- **The sleep found for a night is exactly** the minutes in which that adult is in bed, and isn't with the baby or falling asleep again (sleep.stet).
-- **A suggestion that's called fairer** leaves both adults at least 10 minutes a night above what the worse-off one gets now, by the chosen measure. Its figures are those of replaying its own hours (suggestions.stet).
+**Who goes to the baby** (plan.stet)
 
-These are only tested:
+- Every waking quarter hour is given to an adult or is uncovered. It's never given to someone who's away, or who can't give that feed.
 
-- Adding up and averaging the sleep, which is compared with a model that lives through each night a minute at a time.
-- That the search finds a fairer handover when there is one. It's compared with every single handover on generated nights, and tried on examples with two.
-- Which dates are in the two weeks, and looking up their nights.
-- Everything on the screen: the drawings, figures and words, painting by mouse and finger, undo, saving, two tabs at once, and files.
+**Which nights count** (calendar.stet, household.stet, night.stet, comparison.stet)
+
+- Given the date and the hour, the nights compared are the last 14 that have ended. Each is just what was recorded for its date, and none is made up.
+- An unrecorded night changes no figure in the comparison, and with no recorded nights there's no comparison.
+- No stroke or other edit makes a night peaceful, except marking it as slept through.
+
+**The figures** (sleep.stet, comparison.stet)
+
+- An adult sleeps for exactly the minutes in which they're in bed, and aren't with the baby or falling asleep again. A night's total is the number of those minutes, and its longest stretch is the longest unbroken run of them.
+- Each compared figure is the average over the recorded nights, to the nearest minute. The uncovered time is all of their waking quarter hours that go to neither adult.
+
+**Suggestions** (suggestions.stet, rota.stet, household.stet)
+
+- A suggestion never puts someone on duty while they're away, and has someone on duty whenever anyone is at home. Nor does any handover on the chart.
+- One that's called fairer leaves both adults at least 10 minutes a night above what the worse-off one gets now, on the same nights and by the chosen measure.
+- If one handover at any quarter hour, or two on half hours, would win those 10 minutes, the best of them is offered. That says nothing about other hours, such as three shifts each.
+- No duty hours at all would leave less uncovered than a suggestion does. A plan is always offered something if other hours would cover more of the recorded wakings.
+- Taking a suggestion gives the hours and the figures that were worked out for it, and changes nothing else. It uncovers no waking that was covered.
+
+**Edits** (household.stet)
+
+- A stroke fills its own span, and leaves the rest of its row, the other rows and the other nights alone. A night is only changed or lost by an edit to that night.
+- Switching between work nights and nights off loses neither plan, and no other edit touches the plan that's out of view.
+
+The compiler also checks that the page's code never uses the network, and that it only saves by making an edit, by undo or redo, or by replacing the whole household (app.stet).
+
+### Where the proofs stop
+
+- They end at the values that the views are given. Cutting a row into blocks is proved to lose or alter no quarter hour (row.stet), but no claim says what's drawn, or which edit a press makes.
+- Undo, redo, starting, erasing and opening a copy replace the whole household, so the rules about edits don't cover them. A copy is checked as it's read, for its shape and ranges, and is then believed.
+- They're about calls that return. Replaying one night is proved never to panic, and the rest isn't. The page panics on purpose if the device's clock is thousands of years out.
+
+### What's only tested
+
+- **That each waking is shown** with its adult or as uncovered. Chromium measures every quarter hour of every night for 24 generated households, and a night's editor is read back for 24 more. No test looks at the colors.
+- **That the figures on the screen are the proved ones.** The verdict, the table, each night's line and the suggestions are read back on generated households. Both they and the drawings are compared with a model that lives through each night a minute at a time (model.tests).
+- The order of the suggestions, how ties between them are broken, and the words that describe them and the verdict.
+- Reading the device's clock and time zone.
+- The chart, the plan's rows, painting by mouse and finger, undo, saving, two tabs at once, and files.
 
 ## The code
 
-site/src/store.stet has the saved household and its history, painting.stet the brushes and the stroke, and findings.stet the comparison. The views are in site/src/views, and their styles in site/styles. saved/ records the layout of what the browser keeps.
+site/src/store.stet has the saved household and its history, painting.stet the brushes and the stroke, and findings.stet the comparison. The views are in site/src/views, and their styles in site/styles. The rules' lemmas are in site/src/rules/proofs. saved/ records the layout of what the browser keeps.
 
 The page uses Stet's look, icons, dialogs, toasts, tabs, tooltips, shortcuts, file button, data table and undo. It leaves these parts:
 
