@@ -1,5 +1,5 @@
 import test_tabs { css, open_tab, wait }
-import ../steps { drag, night, open_with, two_nights }
+import ../steps { drag, night, open_with, saved_household, two_nights }
 
 with test_tabs
 
@@ -13,6 +13,24 @@ test "a family starts with none of the example's nights" {
   expect tab.is_visible("Kit’s nights") and not tab.is_visible(css(".banner"))
   expect tab.texts(css(".plan .name")) == ["On duty", "Ana", "Parent 2", "Feeds"]
   expect tab.count(css(".night.unrecorded")) == 14
+}
+
+test "a family that has made the example their own is asked before it starts afresh" {
+  tab = open_tab("/")
+  tab.click("Family")
+  tab.type("Baby’s name", "Kit")
+  tab.click("Save")
+  tab.click("Start with our own nights")
+  tab.type("Baby’s name", "Lou")
+  tab.click("Start painting")
+  expect saved_household(tab).family.baby == "Kit"
+
+  // Saying no loses neither the nights nor what's been typed in the form.
+  tab.press("escape")
+  expect saved_household(tab).nights.size == 12 and tab.value("Baby’s name") == "Lou"
+  tab.click("Start painting")
+  tab.click("Replace")
+  expect tab.is_visible("Lou’s nights") and tab.count(css(".night.unrecorded")) == 14
 }
 
 test "a longer time to fall asleep again costs only that adult's sleep" {

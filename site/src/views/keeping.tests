@@ -1,6 +1,6 @@
 import json
 import test_tabs { BrowserTab, css, open_blank_tab, open_tab }
-import ../steps { household_after, open_with, two_nights }
+import ../steps { household_after, open_with, saved_household, two_nights }
 
 with test_tabs
 
@@ -29,6 +29,17 @@ test "a family's own nights are only replaced if they agree" {
   open_file(tab, empty)
   tab.click("Replace")
   expect tab.count(css(".waking")) == 0
+}
+
+test "what a family has made of the example is only replaced by a copy if they agree" {
+  tab = open_tab("/")
+  tab.click("Edit: Night of Thu, Feb 18")
+  for label in ["Paint", "Done"] { tab.click(label) }
+  painted = saved_household(tab)
+  open_file(tab, json.encode(household_after([])))
+  expect saved_household(tab) == painted
+  tab.click("Replace")
+  expect saved_household(tab) == household_after([])
 }
 
 test "a file that isn't a whole copy changes nothing" {
