@@ -29,6 +29,11 @@ claim never uses Storage.set except [
   store.step_forward,
 ]
 
+// Nothing that a family has made is replaced unless they agree.
+claim before store.replace_all(_) {
+  dialog.confirm returned true or store.is_untouched() returned true
+}
+
 type Action = undo | redo | cancel_stroke
 
 const commands: List<shortcuts.Command<Action>> = [

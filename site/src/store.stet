@@ -37,6 +37,9 @@ pub fn make(change: Change) {
   if before != @household { remember(before) }
 }
 
+// Whether there's just the example, as a first visit shows it. Anything else is somebody's work.
+pub fn is_untouched() -> Bool { @household == example.household(@fortnight) }
+
 pub fn replace_all(household: Household) {
   remember(@household)
   @saved.set(household)
