@@ -36,7 +36,7 @@ claim before store.replace_all(_) {
 
 type Action = undo | redo | cancel_stroke
 
-const commands: List<shortcuts.Command<Action>> = [
+live commands = [
   shortcuts.Command { id: Action.undo, label: "Undo", keys: "mod+z" },
   shortcuts.Command { id: Action.redo, label: "Redo", keys: "mod+shift+z" },
   shortcuts.Command { id: Action.cancel_stroke, label: "Abandon the stroke", keys: "escape" },
@@ -53,7 +53,7 @@ fn run(action: Action) {
 view Page() {
   var listener = shortcuts.Listener()
 
-  <div class="page dark" on.keydown={if @listener.press(event, commands) is some(id) { run(id) }}>
+  <div class="page dark" on.keydown={if @listener.press(event, @commands) is some(id) { run(id) }}>
     <header class="masthead">
       <Icon name={icons.moon_star}/>
       <hgroup>

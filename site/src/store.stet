@@ -3,6 +3,7 @@ import locale
 import storage
 import time
 import extra/undo
+import widgets/dialog
 import widgets/toasts
 import ./rules/calendar { Fortnight }
 import ./rules/example
@@ -39,6 +40,16 @@ pub fn make(change: Change) {
 
 // Whether there's just the example, as a first visit shows it. Anything else is somebody's work.
 pub fn is_untouched() -> Bool { @household == example.household(@fortnight) }
+
+// Whether the household may be replaced. It asks, unless there's nothing to lose.
+pub fn may_replace(question: Str) -> Bool {
+  is_untouched() or await agrees_to_lose_all(question, "Replace")
+}
+
+pub fn agrees_to_lose_all(question: Str, accept: Str) -> Bool {
+  detail = "{@family.baby}’s nights and your plans will be gone from this browser."
+  await dialog.confirm(question, detail: detail, accept: accept, is_destructive: true)
+}
 
 pub fn replace_all(household: Household) {
   remember(@household)

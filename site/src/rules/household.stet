@@ -180,7 +180,7 @@ pub fn Household.apply(edit self, change: Change) {
 
   claim @family == if change is :set_family(family) { family } else { old @family }
 
-  // A family's own nights never turn into the example, which is replaced without asking.
+  // A family's own nights never turn into the example.
   claim @is_example == old @is_example
 
   match change {

@@ -110,9 +110,11 @@ fn name_or(typed: Str, stand_in: Str) -> Text {
   if name.is_empty() { stand_in } else { name }
 }
 
-fn save(family: Family) {
-  // Another tab may have made a start while this form was open, and its nights mustn't be lost.
-  if @purpose == :start and store.household.is_example {
+action save(family: Family) {
+  skip if running
+
+  if @purpose == :start {
+    if not await store.may_replace("Start from a blank page?") { return }
     store.replace_all(Household(family))
   } else {
     store.make(:set_family(family))

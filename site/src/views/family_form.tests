@@ -59,5 +59,6 @@ test "starting in a second tab doesn't erase what the first has painted" {
   drag(one, night(28), 100, 100)
   wait(1s)
   other.click("Start painting")
+  expect other.is_visible("Start from a blank page?")
   expect other.count(css(".waking")) == 1
 }

@@ -3,7 +3,6 @@ import browser
 import icons { Icon }
 import json
 import uploads
-import widgets/dialog
 import widgets/toasts
 import ../rules/example
 import ../rules/household { Household }
@@ -54,20 +53,13 @@ action open_copy(file: File) {
     return
   }
 
-  if store.household.is_example or await may_replace("Open this copy?", "Replace") {
-    store.replace_all(opened)
-  }
+  if await store.may_replace("Open this copy?") { store.replace_all(opened) }
 }
 
 action erase() {
   skip if running
 
-  if await may_replace("Erase everything?", "Erase") {
+  if await store.agrees_to_lose_all("Erase everything?", "Erase") {
     store.replace_all(example.household(store.fortnight))
   }
-}
-
-fn may_replace(question: Str, accept: Str) -> Bool {
-  detail = "{store.family.baby}’s nights and your plans will be gone from this browser."
-  await dialog.confirm(question, detail: detail, accept: accept, is_destructive: true)
 }
