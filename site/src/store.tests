@@ -89,3 +89,12 @@ test "the page says so if a stroke couldn't be saved" {
   drag(tab, night(28), 100, 100)
   expect tab.has_text(role(:alert), "save")
 }
+
+test "a tab that slept through another's painting doesn't undo it" {
+  tab = open_with([])
+  for label in ["Edit: Night of Mon, Feb 15", "Paint", "Done"] { tab.click(label) }
+  theirs = household_after(two_nights())
+  tab.store(:local, "household", json.encode(theirs), is_heard: false)
+  tab.click("Undo")
+  expect saved_household(tab) == theirs and tab.count(css(".waking")) == 3
+}
