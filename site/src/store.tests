@@ -1,7 +1,9 @@
 import json
 import test_tabs { css, open_blank_tab, open_tab, role, wait }
 import ./rules/samples { hours }
-import ./steps { drag, drawn, household_after, night, open_with, saved_household, two_nights }
+import ./steps {
+  drag, drawn, february, household_after, night, open_with, saved_household, two_nights,
+}
 
 with test_tabs
 
@@ -97,4 +99,57 @@ test "a tab that slept through another's painting doesn't undo it" {
   tab.store(:local, "household", json.encode(theirs), is_heard: false)
   tab.click("Undo")
   expect saved_household(tab) == theirs and tab.count(css(".waking")) == 3
+}
+
+// Each way in which a person can save. A file's name stands for opening that copy.
+const ways_to_save: List<Text> = [
+  "Undo",
+  "Redo",
+  "Nights off|Undo",
+  "Edit: Night of Tue, Feb 16|Slept through|Undo that",
+  "Edit: Who is on duty|Paint",
+  "Use this handover",
+  "Family|Save",
+  "Start with our own nights|Start painting",
+  "copy.json",
+]
+
+test "another tab's nights are only replaced after a question, and Undo then brings them back" {
+  set_time_limit(120s)
+  presses = ways_to_save[each(0..ways_to_save.size)]
+  tab = open_tab("/")
+  tab.add_file("copy.json", "application/json", json.encode(household_after([])))
+
+  // The example is left as it was, with a step to undo and a step to redo.
+  for label in ["Baby", "Juno", "Baby"] {
+    tab.click("Family")
+    tab.type("Baby’s name", label)
+    tab.click("Save")
+  }
+
+  tab.click("Undo")
+
+  // The other tab saves before any one of the presses, and this one never hears of it.
+  theirs = household_after(two_nights())
+  labels = presses.split('|').list()
+  moment = each(0..labels.size)
+  for i, label in labels {
+    if i == moment {
+      tab.store(:local, "household", json.encode(theirs), is_heard: false)
+    }
+
+    if label == "copy.json" { tab.type(css("input[type=file]"), label) } else { tab.click(label) }
+  }
+
+  expect theirs.nights.all((date, night) => saved_household(tab).nights.get(date) == night)
+
+  // It goes on saving while the question is up.
+  if ["Replace", "Erase"].first_where(it => tab.count(role(:button, it)) == 1) is some(yes) {
+    latest = household_after(two_nights() + [:mark_slept_through(february(20))])
+    tab.store(:local, "household", json.encode(latest), is_heard: false)
+    tab.click(yes)
+    expect saved_household(tab) != latest
+    tab.click("Undo")
+    expect saved_household(tab) == latest
+  }
 }
