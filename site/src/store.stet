@@ -28,6 +28,13 @@ pub fn name(adult: Adult) -> Text { @family.names.of(adult) }
 pub live can_undo = @history.can_undo()
 pub live can_redo = @history.can_redo()
 
+// A tab that's frozen misses what the others save. So whatever replaces the whole household starts
+// from this, which also clears a history that's out of date.
+fn newest() -> Household {
+  @saved.read_again()
+  @household
+}
+
 pub fn make(change: Change) {
   before = @saved.change(it => {
     earlier = copy it
@@ -39,7 +46,7 @@ pub fn make(change: Change) {
 }
 
 // Whether there's just the example, as a first visit shows it. Anything else is somebody's work.
-pub fn is_untouched() -> Bool { @household == example.household(@fortnight) }
+pub fn is_untouched() -> Bool { newest() == example.household(@fortnight) }
 
 // Whether the household may be replaced. It asks, unless there's nothing to lose.
 pub fn may_replace(question: Str) -> Bool {
@@ -52,7 +59,7 @@ pub fn agrees_to_lose_all(question: Str, accept: Str) -> Bool {
 }
 
 pub fn replace_all(household: Household) {
-  remember(@household)
+  remember(newest())
   @saved.set(household)
 }
 
@@ -74,13 +81,13 @@ pub action offer_undo(news: Text) {
 }
 
 pub fn step_back() {
-  var shown = copy @household
+  var shown = newest()
   if @history.undo(edit shown) { @saved.set(shown) }
   offer_undo.stop()
 }
 
 pub fn step_forward() {
-  var shown = copy @household
+  var shown = newest()
   if @history.redo(edit shown) { @saved.set(shown) }
 }
 

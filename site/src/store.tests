@@ -90,6 +90,13 @@ test "the page says so if a stroke couldn't be saved" {
   tab.set_storage_full(true)
   drag(tab, night(28), 100, 100)
   expect tab.has_text(role(:alert), "save")
+
+  // Reading the storage again, as these do, doesn't drop what's only on the screen.
+  drag(tab, night(27), 100, 100)
+  for (label, wakings) in [("Undo", 1), ("Redo", 2)] {
+    tab.click(label)
+    expect tab.count(css(".waking")) == wakings
+  }
 }
 
 test "a tab that slept through another's painting doesn't undo it" {
