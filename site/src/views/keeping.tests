@@ -70,3 +70,14 @@ test "the page says so if what was saved can't be read" {
   tab.visit("/")
   expect tab.has_text(css(".alert"), "couldn’t be read") and tab.is_visible("Juno’s nights")
 }
+
+test "erasing removes the text that was kept when the family's nights couldn't be read" {
+  tab = open_blank_tab()
+  tab.store(:local, "household", json.encode(household_after(two_nights())) + "?")
+  tab.visit("/")
+  for label in ["Start with our own nights", "Start painting", "Erase everything", "Erase"] {
+    tab.click(label)
+  }
+
+  expect tab.stored(:local, "household.unread") is none
+}
