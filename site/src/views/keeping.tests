@@ -81,3 +81,30 @@ test "erasing removes the text that was kept when the family's nights couldn't b
 
   expect tab.stored(:local, "household.unread") is none
 }
+
+// What a browser may hold of a family.
+type Held = own | unreadable | from_a_later_version | on_the_example | left_over
+
+test "erasing leaves nothing of the family, whatever was saved, and even in a full browser" {
+  set_time_limit(120s)
+  (held, is_full) = (Held.all[each(0..Held.all.size)], each(false, true))
+  whole = json.encode(household_after(two_nights()))
+  tab = open_blank_tab()
+  (key, text) = match held {
+    :own => ("household", whole)
+    :unreadable => ("household", whole + "?")
+    :from_a_later_version => ("household", whole.replace(`"routine"`, `"naps":[],"routine"`))
+    :on_the_example => ("household", whole.replace(`"is_example":false`, `"is_example":true`))
+    :left_over => ("household.unread", whole)
+  }
+
+  tab.store(:local, key, text)
+  tab.store(:local, "another page", "Kit")
+  tab.visit("/")
+  tab.set_storage_full(is_full)
+  tab.click("Erase everything")
+  tab.click("Erase")
+  expect tab.is_visible("Juno’s nights")
+  expect tab.stored_keys(:local).filter(it => (tab.stored(:local, it) else "").contains("Kit"))
+    == ["another page"]
+}
