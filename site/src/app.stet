@@ -21,18 +21,21 @@ import ./views/verdict { Glance, Verdict }
 claim never uses network
 
 // The rules' claims are about Household.apply, which `make` calls. So no handler may save in any
-// other way, except to bring back a whole household.
+// other way, except to bring back a whole household or to erase it.
 claim never uses Storage.set except [
   store.make,
   store.replace_all,
   store.step_back,
   store.step_forward,
+  store.erase,
 ]
 
 // Nothing that a family has made is replaced unless they agree.
 claim before store.replace_all(_) {
   dialog.confirm returned true or store.is_untouched() returned true
 }
+
+claim before store.erase() { dialog.confirm returned true }
 
 type Action = undo | redo | cancel_stroke
 

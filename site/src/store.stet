@@ -10,13 +10,15 @@ import ./rules/example
 import ./rules/household { Change, Household }
 import ./rules/plan { Adult }
 
+const saved_key = "household"
+
 pub var fortnight = fortnight_now()
 
 var history = undo.History<Household>.new(max_steps: 100)
 
 // Undo would erase what another tab has just saved, so that clears the history.
 live saved =
-  storage.slot("household", example.household(@fortnight), on.outside_change: forget_history())
+  storage.slot(saved_key, example.household(@fortnight), on.outside_change: forget_history())
 
 pub live household = @saved.value
 pub live is_unreadable = @saved.is_unreadable
@@ -61,6 +63,18 @@ pub fn agrees_to_lose_all(question: Str, accept: Str) -> Bool {
 pub fn replace_all(household: Household) {
   remember(newest())
   @saved.set(household)
+}
+
+pub fn erase() {
+  replace_all(example.household(@fortnight))
+
+  // The example isn't saved in a full browser, or over unreadable text that it already stands for.
+  if @saved.has_failed or @saved.is_unreadable { _ = Storage.set(:local, saved_key, none) }
+
+  // The slot keeps any text that it couldn't read, or that lost a field, under a key of its own.
+  for key in Storage.keys(:local) {
+    if key.starts_with("{saved_key}.") { _ = Storage.set(:local, key, none) }
+  }
 }
 
 fn remember(before: Household) {

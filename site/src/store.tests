@@ -119,6 +119,7 @@ const ways_to_save: List<Text> = [
   "Family|Save",
   "Start with our own nights|Start painting",
   "copy.json",
+  "Erase everything",
 ]
 
 test "another tab's nights are only replaced after a question, and Undo then brings them back" {

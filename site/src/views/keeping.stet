@@ -4,7 +4,6 @@ import icons { Icon }
 import json
 import uploads
 import widgets/toasts
-import ../rules/example
 import ../rules/household { Household }
 import ../store
 
@@ -24,7 +23,7 @@ pub view Keeping() {
       <Icon name={icons.folder_open}/>
       "Open a copy"
     </uploads.FileButton>
-    <button class="ghost" disabled={store.household.is_example} on.click={erase()}>
+    <button class="ghost" on.click={erase()}>
       <Icon name={icons.eraser}/>
       "Erase everything"
     </button>
@@ -59,7 +58,5 @@ action open_copy(file: File) {
 action erase() {
   skip if running
 
-  if await store.agrees_to_lose_all("Erase everything?", "Erase") {
-    store.replace_all(example.household(store.fortnight))
-  }
+  if await store.agrees_to_lose_all("Erase everything?", "Erase") { store.erase() }
 }
