@@ -1,6 +1,10 @@
-import test_tabs { css, open_blank_tab }
+import json
+import test_tabs { BrowserTab, css, open_blank_tab }
 import ./rules/samples { hours }
-import ./steps { drag, drawn, night, open_with, point, two_nights, x_of }
+import ./steps {
+  drag, drawn, february, household_after, night, open_with, point, saved_household, two_nights,
+  x_of,
+}
 
 with test_tabs
 
@@ -81,4 +85,23 @@ test "a finger paints, unless it's interrupted" {
   }
 
   expect drawn(tab, night(18), ".awake") == ["1:00-3:00"]
+}
+
+// A finger is down on the 18th, and has been dragged from 1 am to 3 am.
+fn in_mid_stroke() -> BrowserTab {
+  tab = open_blank_tab()
+  tab.add_touch_screen()
+  tab.store(:local, "household", json.encode(household_after([])))
+  tab.visit("/")
+  tab.finger_down(css("{night(18)} .track"), x_of(tab, night(18), 100), 10.0)
+  tab.finger_move(css("{night(18)} .track"), x_of(tab, night(18), 245), 10.0)
+  tab
+}
+
+test "a thumb that brushes another night doesn't record it" {
+  tab = in_mid_stroke()
+  tab.finger_down(css("{night(22)} .track"), 40.0, 10.0, finger: 2)
+  tab.finger_up(finger: 2)
+  tab.finger_up()
+  expect saved_household(tab).nights.keys() == [february(18)]
 }
