@@ -105,3 +105,16 @@ test "a thumb that brushes another night doesn't record it" {
   tab.finger_up()
   expect saved_household(tab).nights.keys() == [february(18)]
 }
+
+test "a stroke paints just its own span, wherever a second finger lands and whichever lifts first" {
+  set_time_limit(120s)
+  touched = each("{night(18)} .track", "{night(22)} .track", "#duty .track", "#nights-title")
+  lifted = each([1, 2], [2, 1])
+  tab = in_mid_stroke()
+  tab.finger_down(css(touched), 40.0, 10.0, finger: 2)
+  for finger in lifted { tab.finger_up(finger: finger) }
+  expect saved_household(tab)
+    == household_after([:paint(hours(100, 300), :baby(february(18), :awake))])
+
+  tab.close()
+}
