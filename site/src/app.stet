@@ -56,7 +56,12 @@ fn run(action: Action) {
 view Page() {
   var listener = shortcuts.Listener()
 
-  <div class="page dark" on.keydown={if @listener.press(event, @commands) is some(id) { run(id) }}>
+  <div
+    class="page dark"
+    on.keydown={if @listener.press(event, @commands) is some(id) { run(id) }}
+    on.pointerup={painting.let_go(event.id)}
+    on.pointercancel={painting.let_go(event.id)}
+  >
     <header class="masthead">
       <Icon name={icons.moon_star}/>
       <hgroup>

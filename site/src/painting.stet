@@ -30,6 +30,7 @@ pub fn Stroke.span(self) -> Span { Span.between(@start, @end) }
 pub var stroke: Stroke? = none
 
 pub fn begin(lane: Lane, pointer: Int, at: Quarter) {
+  if @stroke is some(stroke) and stroke.pointer != pointer { return }
   @stroke = Stroke { lane, pointer, start: at, end: at }
 }
 
@@ -45,6 +46,11 @@ pub fn finish(pointer: Int) {
 }
 
 pub fn cancel() { @stroke = none }
+
+// Abandons the stroke if it's this pointer's, so that it can't be left in the way of the next.
+pub fn let_go(pointer: Int) {
+  if @stroke?.pointer == pointer { cancel() }
+}
 
 // A button that's let go in another window is never reported.
 task cancel_on_leaving {

@@ -1,5 +1,5 @@
 import json
-import test_tabs { BrowserTab, css, open_blank_tab }
+import test_tabs { BrowserTab, css, open_blank_tab, wait }
 import ./rules/samples { hours }
 import ./steps {
   drag, drawn, february, household_after, night, open_with, point, saved_household, two_nights,
@@ -117,4 +117,18 @@ test "a stroke paints just its own span, wherever a second finger lands and whic
     == household_after([:paint(hours(100, 300), :baby(february(18), :awake))])
 
   tab.close()
+}
+
+test "a stroke whose row goes at 9 am doesn't stop the next finger from painting" {
+  tab = open_blank_tab()
+  tab.add_touch_screen()
+  tab.set_time_zone("Atlantic/Azores")  // It's 8 am there.
+  tab.store(:local, "household", json.encode(household_after([])))
+  tab.visit("/")
+  tab.finger_down(css("{night(14)} .track"), 40.0, 10.0)
+  wait(61m)
+  tab.finger_move(css("{night(15)} .track"), -30.0, 10.0)
+  tab.finger_up()
+  tab.tap(css("{night(20)} .track"))
+  expect saved_household(tab).nights.keys() == [february(20)]
 }

@@ -22,7 +22,6 @@ pub view Track(lane: Lane, children: view()) {
     on.pointerdown={press(event)}
     on.pointermove={move(event)}
     on.pointerup={painting.finish(event.id)}
-    on.pointercancel={painting.cancel()}
     on.pointerleave={@hovered = none}
   >
     children()
