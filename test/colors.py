@@ -10,8 +10,18 @@ THEMES = {
     "a dark high-contrast theme": ["--force-high-contrast", "--force-dark-mode"],
 }
 
-# Each ink, and what's drawn in it.
-INKS = {"asleep": [".night:not(.unrecorded) .track"], "awake": [".waking.awake"]}
+# Each ink, and all that's drawn in it: its pieces, and the key that says what it means.
+INKS = {
+    "asleep": [".night:not(.unrecorded) .track"],
+    "awake": [".waking.awake", ".brushes .awake"],
+    "feeding": [".waking.feeding", ".brushes .feeding", ".block.only"],
+    **{
+        adult: [f"{it}.{adult}" for it in (".care", ".key-care", ".key-sleep", ".on-duty")]
+        + [f".bars .{adult} i"]
+        for adult in ("first", "second")
+    },
+    "uncovered": [".night .uncovered", ".key-uncovered", ".clash"],
+}
 
 # Two colors are alike or distinct by their distance apart, in steps of red, green and blue.
 ALIKE, DISTINCT = 12, 60
