@@ -94,3 +94,11 @@ main, .board, .findings { display: grid; grid-template-columns: minmax(0, 1fr); 
   .page { color: white; print-color-adjust: exact; background: var(--sky); --foreground: white; }
   .page :is(.toolbar, .brushes, .banner, .glance, .keeping) { display: none; }
 }
+
+/* A high-contrast theme would drop them too. So the drawings keep their colors, on a dark ground. */
+@media (forced-colors: active) {
+  .page :is(.track, .strip, .chart, .bar, i, .figure, #curves .aside li) { forced-color-adjust: none; }
+  .page :is(.track, .night.unrecorded .track, .chart, .figure, #curves .aside li) { background-color: var(--track); }
+  .page .track { color: var(--foreground); }
+  .page i { outline: 1px solid CanvasText; }
+}
