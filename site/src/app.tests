@@ -1,4 +1,4 @@
-import test_tabs { css, open_tab }
+import test_tabs { BrowserTab, css, open_tab }
 import ./rules/household { Family }
 import ./rules/plan { Pair }
 import ./steps { drag, night, open_with, two_nights }
@@ -35,4 +35,26 @@ test "the page fits a phone, even with the longest names" {
 test "random use never breaks the page" {
   set_time_limit(120s)
   open_tab("/").run_random_steps(80)
+}
+
+test "the figures that follow the painter don't cover the control that Tab has reached" {
+  set_time_limit(120s)
+  tab = open_with(two_nights())
+  tab.resize(900, 600)
+  expect covered_stops(tab) == []
+}
+
+// Tabs through the nights and the plan, and names each control that's under the floating figures.
+fn covered_stops(tab: BrowserTab) -> List<Text> {
+  var covered = List<Text>()
+  tab.focus("Family")
+  for _ in 0..60 {
+    tab.press("tab")
+    if tab.count(css(".glance :focus")) == 1 { return covered }
+    if tab.bounding_box(css(":focus")).overlaps(tab.bounding_box(css(".glance"))) {
+      covered.push(tab.name_of(css(":focus")))
+    }
+  }
+
+  panic("Tab never reached the figures")
 }
