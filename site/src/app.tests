@@ -39,9 +39,11 @@ test "random use never breaks the page" {
 
 test "the figures that follow the painter don't cover the control that Tab has reached" {
   set_time_limit(120s)
+  (width, height) = each((900, 600), (1024, 768), (740, 360), (360, 740))
   tab = open_with(two_nights())
-  tab.resize(900, 600)
+  tab.resize(width, height)
   expect covered_stops(tab) == []
+  tab.close()
 }
 
 // Tabs through the nights and the plan, and names each control that's under the floating figures.
