@@ -53,6 +53,11 @@
   span { margin-inline-end: 0.7rem; color: var(--adult); }
 }
 
+/* A control that Tab reaches is scrolled clear of it. */
+@media (width < 70rem) {
+  html { scroll-padding-bottom: 6rem; }
+}
+
 @media (width >= 70rem) {
   .glance { display: none; }
 }
