@@ -5,9 +5,20 @@ A web page for two tired parents. You paint the past two weeks of your baby's wa
 It has no server, and what you paint stays in your browser. It's written in Stet, whose pages are experimental, and it has only been tried in Chromium.
 
     stet run --watch    # serves it at http://127.0.0.1:8080
-    stet test
+    stet test           # --scripts checks the colors too, with Python and Chromium
     stet prove
     stet release        # writes the site to site/dist
+
+## Questions for the owner
+
+The brief doesn't settle these, and every claim allows them.
+
+1. **Should a night count before someone says that it's complete?** One waking records it, and the rest is taken as sleep. So a night that's begun at 7 pm and never finished counts as all but peaceful, and hides the worse-off adult's loss. The alternative is to confirm each night, at a press apiece.
+2. **Should an uncovered waking cost anyone sleep?** It's free today, so a plan with holes looks too good, and the way that's offered to fill them often lowers the worse-off adult's figure. The page says why, under the heading "A fairer handover". The alternative is to charge it to whoever is at home.
+3. **May a suggestion win on one measure and lose on the other?** It may today, and its card shows both. The alternative is to offer only those that cost the worse-off adult nothing by either.
+4. **Should two handovers be tried on every quarter hour?** Half hours can miss a better rota, though seldom, and by under 20 minutes on generated nights. Trying them all is four times the work after each stroke.
+5. **Should a hand-edited copy be refused?** One with blank, equal or very long names opens. So does one with a settling time that the form doesn't list, which is used, but leaves the form's field blank.
+6. **Should saved text that can't be read be offered as a download?** The page shows the example and says so. At the next save, that text moves to the browser's key "household.unread", where the page can only erase it.
 
 ## Using it
 
@@ -16,7 +27,7 @@ It has no server, and what you paint stays in your browser. It's written in Stet
 3. Paint your plan in the same way. There's one for work nights and one for nights off.
 4. Choose whether to even out the longest stretch or the total, and take a suggestion. Or slide along the chart to try any other time.
 
-**Save a copy** downloads a file that your partner can open on their own device.
+**Save a copy** downloads a file that your partner can open on their own device. Opening one replaces what's there, and doesn't merge with it.
 
 ## What was decided
 
@@ -31,6 +42,9 @@ The brief leaves these open.
 - The figures are averages, rounded to the minute. The worse-off adult is the one with less by the chosen measure, and a gap of under 10 minutes is called about even.
 - Suggestions change only the duty hours. They try one handover at every quarter hour, and two at every half hour. Whoever is at home stands in for someone who's away, which can add a handover.
 - An uncovered waking costs nobody any sleep, so a plan with holes looks too good. If nothing is fairer than such a plan, the page offers a way to fill its holes, and says that's what it is.
+- Starting afresh and opening a copy ask first, unless there's only the example as a first visit shows it. Once the example has been saved, by an edit or by erasing, its nights keep their dates and grow old like any others.
+- **Erase everything** removes all that the browser has saved of the family. Undo can usually still bring it back, until that tab is closed or reloaded.
+- A stroke belongs to the finger or the mouse that began it, and any other is ignored.
 
 ## The rules, and what's proved
 
@@ -64,7 +78,11 @@ The rules are in site/src/rules, which has no vars or views. These are proved fo
 - A stroke fills its own span, and leaves the rest of its row, the other rows and the other nights alone. A night is only changed or lost by an edit to that night.
 - Switching between work nights and nights off loses neither plan, and no other edit touches the plan that's out of view.
 
-The compiler also checks that the page's code never uses the network, and that it only saves by making an edit, by undo or redo, or by replacing the whole household (app.stet).
+**Keeping** (app.stet)
+
+- Erasing only follows a yes. Starting afresh and opening a copy only follow a yes, or a finding that the example is untouched. That finding is only tested, and so are the question's words.
+
+The compiler also checks that the page's code never uses the network, and that it only saves by making an edit, by undo or redo, or by replacing or erasing the whole household.
 
 ### Where the proofs stop
 
@@ -74,11 +92,13 @@ The compiler also checks that the page's code never uses the network, and that i
 
 ### What's only tested
 
-- **That each waking is shown** with its adult or as uncovered. Chromium measures every quarter hour of every night for 24 generated households, and a night's editor is read back for 24 more. No test looks at the colors.
+- **That each waking is shown** with its adult or as uncovered. Chromium measures every quarter hour of every night for 24 generated households, and a night's editor is read back for 24 more.
+- **That the inks can be told apart,** and match their keys. test/colors.py reads them from a photograph of the example, in the page's own colors and under light and dark high-contrast themes. It leaves out the sleep lines, the chart, and where each adult is.
 - **That the figures on the screen are the proved ones.** The verdict, the table, each night's line and the suggestions are read back on generated households. Both they and the drawings are compared with a model that lives through each night a minute at a time (model.tests).
 - The order of the suggestions, how ties between them are broken, and the words that describe them and the verdict.
 - Reading the device's clock and time zone.
-- The chart, the plan's rows, painting by mouse and finger, undo, saving, two tabs at once, and files.
+- That erasing leaves nothing behind, and that a tab which missed another's save doesn't overwrite it. A browser has no lock, so two saves within a few milliseconds can still lose one.
+- The chart, the plan's rows, painting by mouse and by one finger or two, the keyboard's focus, undo, saving, and files.
 
 ## The code
 
