@@ -9,21 +9,10 @@ It has no server, and what you paint stays in your browser. It's written in Stet
     stet prove
     stet release        # writes the site to site/dist
 
-## Questions for the owner
-
-The brief doesn't settle these, and every claim allows them.
-
-1. **Should a night count before someone says that it's complete?** One waking records it, and the rest is taken as sleep. So a night that's begun at 7 pm and never finished counts as all but peaceful, and hides the worse-off adult's loss. The alternative is to confirm each night, at a press apiece.
-2. **Should an uncovered waking cost anyone sleep?** It's free today, so a plan with holes looks too good, and the way that's offered to fill them often lowers the worse-off adult's figure. The page says why, under the heading "A fairer handover". The alternative is to charge it to whoever is at home.
-3. **May a suggestion win on one measure and lose on the other?** It may today, and its card shows both. The alternative is to offer only those that cost the worse-off adult nothing by either.
-4. **Should two handovers be tried on every quarter hour?** Half hours can miss a better rota, though seldom, and by under 20 minutes on generated nights. Trying them all is four times the work after each stroke.
-5. **Should a hand-edited copy be refused?** One with blank, equal or very long names opens. So does one with a settling time that the form doesn't list, which is used, but leaves the form's field blank.
-6. **Should saved text that can't be read be offered as a download?** The page shows the example and says so. At the next save, that text moves to the browser's key "household.unread", where the page can only erase it.
-
 ## Using it
 
 1. The first visit shows an example family. Press **Start with our own nights**, and say how long each of you takes to fall asleep again.
-2. Pick a brush and drag along a row. Escape abandons a stroke, and Ctrl+Z or ⌘Z undoes one. To enter times without dragging, or to mark a night as slept through, press the row's name.
+2. Pick a brush and drag along a row. Escape abandons a stroke, and Ctrl+Z or ⌘Z undoes one. To enter times without dragging, to mark a night as slept through or unfinished, or to erase it, press the row's name. If you paint tonight as it happens, press **That's the whole night** once it's all there.
 3. Paint your plan in the same way. There's one for work nights and one for nights off.
 4. Choose whether to even out the longest stretch or the total, and take a suggestion. Or slide along the chart to try any other time.
 
@@ -34,14 +23,21 @@ The brief doesn't settle these, and every claim allows them.
 The brief leaves these open.
 
 - A night runs from 7 pm to 9 am by the clock on the wall, and is known by its evening. Naps aren't counted, and nor is the hour that's won or lost when the clocks change.
-- The last 14 finished nights are compared. Tonight can be painted, and counts from 9 am. Older nights stay saved, but aren't shown.
-- A night is recorded once it has a waking, and the rest of it then counts as the baby asleep. Rubbing out its last waking makes it unrecorded again.
+- The last 14 nights that have ended are compared, apart from any that are unrecorded or unfinished. Tonight can be painted, but never counts before 9 am. Older nights stay saved, but aren't shown.
+- A night is recorded once it has a waking, and the rest of it then counts as the baby asleep. Rubbing out its last waking makes it unrecorded again, and so does **Erase this night**.
+- A night that gets its first waking while it's "Tonight" is **unfinished** until someone presses **That's the whole night**, on its row or in its editor. That may be pressed before 9 am. A past night that's painted from blank counts at once, however little is on it. Any night with a waking can be marked **Unfinished** in its editor.
+- An unfinished night changes no figure, table, chart or suggestion. Its row shows its wakings and who takes them, but no sleep. The verdict says how many of the 14 are unfinished, apart from the unrecorded ones.
+- Marking a night never changes any painting, and more painting never changes the mark. **Slept through** finishes a night, and one that becomes unrecorded loses its mark.
+- The mark is saved, travels in a copy, and can be undone. Nights that were saved before there were marks open as finished. A version of the page from before then counts every recorded night and drops the marks when it saves, so reload any tab that still has one.
 - A feed that only one adult can give goes to them. Any other waking goes to whoever is on duty. If that's nobody, or they're away, it's uncovered, even if the other adult is at home.
 - The time to fall asleep again starts at the end of each waking that an adult takes. It isn't added at bedtime, and the adult who's off duty is taken to sleep through the noise.
-- The plan in view is replayed against every recorded night, whatever the day of the week.
+- The plan in view is replayed against every compared night, whatever the day of the week.
 - The figures are averages, rounded to the minute. The worse-off adult is the one with less by the chosen measure, and a gap of under 10 minutes is called about even.
-- Suggestions change only the duty hours. They try one handover at every quarter hour, and two at every half hour. Whoever is at home stands in for someone who's away, which can add a handover.
-- An uncovered waking costs nobody any sleep, so a plan with holes looks too good. If nothing is fairer than such a plan, the page offers a way to fill its holes, and says that's what it is.
+- Suggestions change only the duty hours. They try one handover at every quarter hour, and two at every half hour. Half hours can miss a better rota, though seldom, and by under 20 minutes on generated nights. Whoever is at home stands in for someone who's away, which can add a handover.
+- A suggestion is fairer by the chosen measure alone, so it may cost the worse-off adult sleep by the other. Its card shows both.
+- An uncovered waking costs nobody any sleep, so a plan with holes looks too good. If nothing is fairer than such a plan, the page offers a way to fill its holes, and says that's what it is. Taking it often lowers the worse-off adult's figure.
+- A hand-edited copy isn't refused for blank, equal or very long names. Nor is one with a settling time that the form doesn't list, which is used, but leaves the form's field blank.
+- Saved text that can't be read isn't offered as a download. The page shows the example and says so. At the next save, that text moves to the browser's key "household.unread", where the page can erase it but can't recover it.
 - Starting afresh and opening a copy ask first, unless there's only the example as a first visit shows it. Once the example has been saved, by an edit or by erasing, its nights keep their dates and grow old like any others.
 - **Erase everything** removes all that the browser has saved of the family. Undo can usually still bring it back, until that tab is closed or reloaded.
 - A stroke belongs to the finger or the mouse that began it, and any other is ignored.
