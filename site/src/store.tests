@@ -38,7 +38,7 @@ test "undo and redo bring back the whole household, after each kind of change" {
     "Nights off",
     "Edit: Who can give a feed|Paint|Done",
     "Edit: Night of Fri, Feb 26|Slept through",
-    "Edit: Night of Sat, Feb 27|Leave out",
+    "Edit: Night of Sat, Feb 27|Erase this night",
     "Erase everything|Erase",
   ] {
     before.push(saved_household(tab))

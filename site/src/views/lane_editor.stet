@@ -129,9 +129,9 @@ view WholeNight(date: Date) {
   <button
     class="ghost"
     disabled={@night is none}
-    on.click={replace_night(:forget_night(date), "The night is left out.")}
+    on.click={replace_night(:forget_night(date), "The night is erased.")}
   >
-    "Leave out"
+    "Erase this night"
   </button>
 }
 

@@ -42,14 +42,14 @@ test "moving the start takes the end along, as far as 9 am" {
   ]
 }
 
-test "a night can be marked as slept through, or left out, and that can be undone" {
+test "a night can be marked as slept through, or erased, and that can be undone" {
   tab = open_with(two_nights())
   tab.click("Edit: Night of Sun, Feb 28")
   tab.click(css("dialog button", text: "Slept through"))
   expect tab.texts(css("{night(28)} :is(.remark, .figure)")) == ["Slept through", "Ana 9h", "Bo 9h"]
 
   tab.click("Edit: Night of Sat, Feb 27")
-  tab.click("Leave out")
+  tab.click("Erase this night")
   expect tab.has_text(css("#verdict"), "from 1 recorded night.")
   tab.click("Undo that")
   expect tab.has_text(css("#verdict"), "from 2 recorded nights.")
@@ -59,7 +59,7 @@ test "tonight can't be marked as slept through, and Escape closes the editor" {
   tab = open_with([])
   wait(12h)
   tab.click("Edit: Night of Mon, Mar 1")
-  expect tab.texts(css("dialog footer button")) == ["Leave out", "Done"]
+  expect tab.texts(css("dialog footer button")) == ["Erase this night", "Done"]
   tab.press("escape")
   expect tab.count(css("dialog")) == 0
 }
