@@ -26,7 +26,7 @@ pub fn Fortnight.at(today: Date, hour: Int) -> Fortnight {
 }
 
 // The nights that are over, from the earliest to the latest.
-pub fn Fortnight.finished(self) -> List<Date> {
+pub fn Fortnight.ended(self) -> List<Date> {
   claim result.size == 14
   claim every i, date in result { date.day_number() == @last_night.day_number() - 13 + i }
 
@@ -44,6 +44,6 @@ test "a night joins the fortnight at 9 am, and the next one begins at 7 pm" {
   expect Fortnight.at(fifth, 18) == Fortnight { last_night: fourth, tonight: none }
   expect Fortnight.at(fifth, 19) == Fortnight { last_night: fourth, tonight: fifth }
 
-  dates = Fortnight.at(fifth, 12).finished()
+  dates = Fortnight.at(fifth, 12).ended()
   expect (dates.size, "{dates[0]}", dates[13]) == (14, "2027-02-19", fourth)
 }

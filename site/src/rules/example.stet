@@ -27,7 +27,7 @@ pub fn household(fortnight: Fortnight) -> Household {
   var example = Household(Family { baby: "Juno", names, settling: Pair { first: 30, second: 10 } })
   example.is_example = true
 
-  for i, date in fortnight.finished() {
+  for i, date in fortnight.ended() {
     for quarter, letter in diary[i].bytes {
       if letter == '.' { continue }
       ink = Ink.baby(date, if letter == 'f' { :feeding } else { :awake })

@@ -58,7 +58,7 @@ pub fn Household.evidence(self, fortnight: Fortnight) -> Evidence {
 
   claim result.plan == @plan and result.settling == @family.settling
 
-  nights: List<Night?> = fortnight.finished().map(date => @nights.get(date))
+  nights: List<Night?> = fortnight.ended().map(date => @nights.get(date))
   Evidence { nights, plan: @plan, settling: @family.settling }
 }
 

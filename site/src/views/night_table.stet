@@ -42,7 +42,7 @@ pub view NightTable() {
     data_table.column("second_total", "{store.name(:second)} in all", cell_class: "second"),
     data_table.column("uncovered", "Uncovered"),
   ]
-  live rows = store.fortnight.finished().filter_map(figures_for)
+  live rows = store.fortnight.ended().filter_map(figures_for)
   live table = data_table.table(@rows, it => "{it.date}", @columns, default_sort: "date")
 
   <section id="night-table" aria-labelledby="table-title">

@@ -27,7 +27,7 @@ pub view Nights() {
       <a href="#duty" aria-label="Go to the duty hours"><DutyStrip duty={store.plan.duty}/></a>
       <small class="aside">"Longest stretch"</small>
     </div>
-    for date in store.fortnight.finished() key date { <NightLine date={date}/> }
+    for date in store.fortnight.ended() key date { <NightLine date={date}/> }
     if store.fortnight.tonight is some(date) {
       <NightLine date={date} is_tonight={true} key={date}/>
     }
