@@ -5,7 +5,7 @@ import ./rules/night { Night }
 import ./rules/plan { Adult }
 import ./rules/samples { lifelike }
 import ./rules/suggestions { Evidence }
-import ./steps { household_of, open_household, saved_household }
+import ./steps { february, household_of, open_household, saved_household }
 import ./words
 
 with test_tabs
@@ -60,7 +60,9 @@ test "the verdict, the table and each night's line give the model's figures" {
 test "a night's editor names the adult for each waking, or says that it's uncovered" {
   set_time_limit(120s)
   sample = lifelike(each(200..224), 1)
-  tab = open_household(household_of(sample))
+  var household = household_of(sample)
+  if each(false, true) { household.apply(:mark_unfinished(february(15))) }
+  tab = open_household(household)
   tab.click("Edit: Night of Mon, Feb 15")
 
   var entries = List<Text>(), from = 0

@@ -52,6 +52,19 @@ pub fn two_nights() -> List<Change> {
   ]
 }
 
+// Ana's and Bo's longest stretches, and then their totals.
+pub fn figures(tab: BrowserTab) -> List<Text> { tab.texts(css(".bars b")) }
+
+// Ana is on duty throughout. Kit feeds at 11 pm, 2 am and 5 am on Saturday the 27th.
+pub fn three_feeds() -> List<Change> {
+  [
+    :paint(hours(1900, 900), :duty(:first)),
+    :paint(hours(2300, 2330), :baby(february(27), :feeding)),
+    :paint(hours(200, 230), :baby(february(27), :feeding)),
+    :paint(hours(500, 530), :baby(february(27), :feeding)),
+  ]
+}
+
 pub fn night(day: time.Day) -> Text { "[data-date=\"{february(day)}\"]" }
 
 // How many pixels along a line's track the middle of a quarter hour is.
@@ -69,6 +82,19 @@ pub fn drag(tab: BrowserTab, line: Str, first: Int, last: Int) {
   tab.pointer_down()
   point(tab, line, last)
   tab.pointer_up()
+}
+
+// Paints by the form in the editor that's open.
+pub fn enter(tab: BrowserTab, ink: Str, from: Str, until: Str) {
+  tab.click(css("dialog .brushes button", text: ink))
+  tab.type("From", from)
+  tab.type("Until", until)
+  tab.click("Paint")
+}
+
+pub fn open_file(tab: BrowserTab, contents: [u8]) {
+  tab.add_file("copy.json", "application/json", contents)
+  tab.type(css("input[type=file]"), "copy.json")
 }
 
 // Measures what's drawn on a line, and gives each piece's times, as in "0:30-4:00".

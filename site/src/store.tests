@@ -38,6 +38,8 @@ test "undo and redo bring back the whole household, after each kind of change" {
     "Nights off",
     "Edit: Who can give a feed|Paint|Done",
     "Edit: Night of Fri, Feb 26|Slept through",
+    "Edit: Night of Sun, Feb 28|Unfinished|Done",
+    "Edit: Night of Sun, Feb 28|That’s the whole night|Done",
     "Edit: Night of Sat, Feb 27|Erase this night",
     "Erase everything|Erase",
   ] {

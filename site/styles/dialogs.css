@@ -15,6 +15,8 @@ dialog footer { display: flex; flex-wrap: wrap; gap: 0.4rem; }
   label, > button { align-self: end; margin: 0; }
 }
 
+.mark { display: grid; justify-items: start; gap: 0.3rem; margin-block: 0.75rem; }
+
 .entries {
   padding: 0;
   list-style: none;

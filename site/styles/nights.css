@@ -10,6 +10,7 @@
   .sleep.second { bottom: 2px; }
   .sleep.longest { opacity: 0.9; }
   .remark { top: 2px; left: 0.6rem; font-size: 0.72rem; color: var(--quiet); }
+  .remark.beneath { top: auto; bottom: 0; line-height: 1; }
   .figure { display: inline-block; width: 50%; color: var(--adult); font-variant-numeric: tabular-nums; }
 }
 

@@ -41,25 +41,55 @@ pub fn Household.new(family: Family) -> Household {
   Household { family, nights: Map(), plan, is_example: false }
 }
 
+pub fn Household.is_unfinished(self, date: Date) -> Bool {
+  claim result == (@nights.get(date) is some(night) and night.is_unfinished)
+
+  @nights.get(date)?.is_unfinished else false
+}
+
+// The night that any figure for this date is worked out from.
+pub fn Household.finished_night(self, date: Date) -> Night? {
+  if @is_unfinished(date) { none } else { @nights.get(date) }
+}
+
 pub fn Household.evidence(self, fortnight: Fortnight) -> Evidence {
-  // Each of the 14 nights up to last night is what was recorded for its date, or else is none.
+  // Each of the 14 nights up to last night is what was recorded for its date. It's none if that's
+  // nothing, or is unfinished.
   claim result.nights.size == 14
   claim every date: Date {
     nights_ago = fortnight.last_night.day_number() - date.day_number()
-    if 0 <= nights_ago < 14 { result.nights[13 - nights_ago] == @nights.get(date) }
+    if 0 <= nights_ago < 14 {
+      result.nights[13 - nights_ago] == if @is_unfinished(date) { none } else { @nights.get(date) }
+    }
   }
 
   // No night is made up, so one is only compared as peaceful if it was recorded as peaceful.
   claim every found in result.nights {
     if found is some(night) {
-      any _, recorded in @nights { recorded == night }
+      not night.is_unfinished and any _, recorded in @nights { recorded == night }
     }
   }
 
   claim result.plan == @plan and result.settling == @family.settling
 
-  nights: List<Night?> = fortnight.ended().map(date => @nights.get(date))
+  nights: List<Night?> = fortnight.ended().map(date => @finished_night(date))
   Evidence { nights, plan: @plan, settling: @family.settling }
+}
+
+// Erasing an unfinished night changes nothing that the figures and suggestions are made from.
+pub proof fn unfinished_counts_as_unrecorded(
+  household: Household,
+  date: Date,
+  fortnight: Fortnight,
+) {
+  require household.is_unfinished(date)
+  claim household.evidence(fortnight) == household.with_erased(date).evidence(fortnight)
+}
+
+spec fn Household.with_erased(self, date: Date) -> Household {
+  var erased = self
+  erased.apply(:forget_night(date))
+  erased
 }
 
 // What a stroke paints, and on which row.
@@ -68,6 +98,8 @@ pub type Ink = baby(Date, Baby) | duty(Adult?) | place(Adult, Place) | only_feed
 pub type Change =
   | paint(Span, Ink)
   | mark_slept_through(Date)
+  | mark_unfinished(Date)
+  | mark_finished(Date)
   | forget_night(Date)
   | follow(Rota)
   | switch_to(Routine)
@@ -75,6 +107,10 @@ pub type Change =
 
 pub spec fn Household.is_peaceful(self, date: Date) -> Bool {
   @nights.get(date) is some(night) and night.is_peaceful()
+}
+
+pub fn Household.has_waking(self, date: Date) -> Bool {
+  @nights.get(date) is some(night) and not night.is_peaceful()
 }
 
 // The plan that a routine has. One that has never been viewed has none.
@@ -107,6 +143,7 @@ spec fn Change.is_about(self, date: Date) -> Bool {
   match self {
     :paint(_, :baby(its_date, _)) | :mark_slept_through(its_date) | :forget_night(its_date) =>
       its_date == date
+    :mark_unfinished(its_date) | :mark_finished(its_date) => its_date == date
     else => false
   }
 }
@@ -118,6 +155,25 @@ pub fn Household.apply(edit self, change: Change) {
       (old self).is_peaceful(date) or change == :mark_slept_through(date)
     }
   }
+
+  // An unfinished night only comes to count because somebody said that it's whole.
+  claim every date: Date {
+    if (old self).is_unfinished(date) and @nights.has(date) and not @is_unfinished(date) {
+      change == :mark_finished(date) or change == :mark_slept_through(date)
+    }
+  }
+
+  // Marking a night, either way, changes nothing that's painted on any night or in the plan.
+  claim if change is :mark_unfinished(_) | :mark_finished(_) {
+    @plan == old @plan
+      and every date: Date { @nights.get(date)?.baby == (old @nights).get(date)?.baby }
+  }
+
+  claim if change is :mark_unfinished(date) {
+    @is_unfinished(date) == ((old self).has_waking(date) or (old self).is_unfinished(date))
+  }
+
+  claim if change is :mark_finished(date) | :mark_slept_through(date) { not @is_unfinished(date) }
 
   // Taking a suggestion changes only the duty hours, and puts nobody on duty while they're away.
   claim if change is :follow(_) {
@@ -190,6 +246,8 @@ pub fn Household.apply(edit self, change: Change) {
     :paint(span, :place(adult, place)) => row.paint(edit @plan.places.of(adult), span, place)
     :paint(span, :only_feeder(adult)) => row.paint(edit @plan.only_feeder, span, adult)
     :mark_slept_through(date) => @set_night(date, Night.slept_through())
+    :mark_unfinished(date) => if @has_waking(date) { @set_unfinished(date, true) }
+    :mark_finished(date) => @set_unfinished(date, false)
     :forget_night(date) => @set_night(date, none)
     :follow(rota) => @plan = rota.applied_to(@plan)
     :switch_to(routine) => @switch_to(routine)
@@ -207,4 +265,8 @@ fn Household.switch_to(edit self, routine: Routine) {
 
 fn Household.set_night(edit self, date: Date, take night: Night?) {
   if night is some(recorded) { @nights[date] = recorded } else { @nights.swap_remove(date) }
+}
+
+fn Household.set_unfinished(edit self, date: Date, is_unfinished: Bool) {
+  if edit @nights.get(date) is some(night) { night.is_unfinished = is_unfinished }
 }

@@ -4,7 +4,8 @@ import ./row { Span, quarters }
 
 pub type Baby = asleep | awake | feeding
 
-pub data Night { baby: [Baby; quarters] }
+// An unfinished night may have wakings that nobody has painted yet.
+pub data Night { baby: [Baby; quarters], is_unfinished: Bool = false }
 
 pub fn Night.slept_through() -> Night { Night { baby: [Baby.asleep; quarters] } }
 

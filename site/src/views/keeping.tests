@@ -1,13 +1,8 @@
 import json
-import test_tabs { BrowserTab, css, open_blank_tab, open_tab }
-import ../steps { household_after, open_with, saved_household, two_nights }
+import test_tabs { css, open_blank_tab, open_tab }
+import ../steps { household_after, open_file, open_with, saved_household, two_nights }
 
 with test_tabs
-
-fn open_file(tab: BrowserTab, contents: [u8]) {
-  tab.add_file("copy.json", "application/json", contents)
-  tab.type(css("input[type=file]"), "copy.json")
-}
 
 test "a copy that's saved on one device opens on another" {
   laptop = open_with(two_nights())

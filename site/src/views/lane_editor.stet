@@ -28,6 +28,7 @@ pub view LaneEditor() {
       <h2 id="lane-title" tabindex="-1" autofocus>{lanes.title(lane)}</h2>
       if lane is :night(date) { <Story date={date}/> } else { <Schedule lane={lane}/> }
       <PaintForm lane={lane}/>
+      if lane is :night(date) and store.household.has_waking(date) { <Mark date={date}/> }
       <footer>
         if lane is :night(date) { <WholeNight date={date}/> }
         <button class="end" on.click={@editing = none}>"Done"</button>
@@ -112,6 +113,23 @@ view PaintForm(lane: Lane) {
   </form>
 }
 
+// It has a button for each answer, so that a double click can't take the first one back.
+view Mark(date: Date) {
+  live is_unfinished = store.household.is_unfinished(date)
+
+  <div class="mark">
+    <div class="segmented" role="group" aria-label="Whether the night is finished">
+      <button aria-pressed={@is_unfinished} on.click={store.make(:mark_unfinished(date))}>
+        "Unfinished"
+      </button>
+      <button aria-pressed={not @is_unfinished} on.click={store.make(:mark_finished(date))}>
+        "That’s the whole night"
+      </button>
+    </div>
+    <small>"An unfinished night keeps its painting, but isn’t compared."</small>
+  </div>
+}
+
 view WholeNight(date: Date) {
   live night: Night? = store.household.nights.get(date)
 
@@ -119,7 +137,7 @@ view WholeNight(date: Date) {
   if date != store.fortnight.tonight {
     <button
       class="ghost"
-      disabled={@night?.is_peaceful() == true}
+      disabled={@night == Night.slept_through()}
       on.click={replace_night(:mark_slept_through(date), "Marked as slept through.")}
     >
       <Icon name={icons.moon}/>

@@ -1,15 +1,8 @@
 import test_tabs { BrowserTab, css, wait }
 import ../rules/samples { hours }
-import ../steps { night, open_with, two_nights }
+import ../steps { enter, night, open_with, two_nights }
 
 with test_tabs
-
-fn enter(tab: BrowserTab, ink: Str, from: Str, until: Str) {
-  tab.click(css("dialog .brushes button", text: ink))
-  tab.type("From", from)
-  tab.type("Until", until)
-  tab.click("Paint")
-}
 
 fn entries(tab: BrowserTab) -> List<Text> { tab.texts(css(".entries span, .entries b")) }
 

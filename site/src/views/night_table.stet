@@ -1,4 +1,4 @@
-// The figures that the averages are made from, a row for each recorded night.
+// The figures that the averages are made from, a row for each compared night.
 import fields
 import time { Date }
 import extra/data_table
@@ -21,7 +21,7 @@ pub data Figures {
 pub Figures is fields.Fields
 
 fn figures_for(date: Date) -> Figures? {
-  night: Night = try store.household.nights.get(date)
+  night: Night = try store.household.finished_night(date)
   replayed = comparison.replay(night, store.plan, store.family.settling)
   Figures {
     date,
@@ -49,7 +49,7 @@ pub view NightTable() {
     <header><h2 id="table-title">"Night by night"</h2></header>
     <data_table.Table
       table={@table}
-      label="Sleep on each recorded night"
+      label="Sleep on each compared night"
       cards={false}
       class="pin-first"
     >

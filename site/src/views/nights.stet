@@ -38,6 +38,7 @@ pub view Nights() {
 view NightLine(date: Date, is_tonight: Bool = false) {
   live night: Night? = store.household.nights.get(date)
   live replayed = @night.map(it => comparison.replay(it, store.plan, store.family.settling))
+  live is_unfinished = store.household.is_unfinished(date)
 
   <div class="line night" class.unrecorded={@night is none} data-date="{date}">
     <LaneName lane={:night(date)}>
@@ -50,7 +51,9 @@ view NightLine(date: Date, is_tonight: Bool = false) {
     <Track lane={:night(date)}>
       if @night is some(night) and @replayed is some(replayed) {
         <Wakings night={night} replayed={replayed}/>
-        if not is_tonight {
+        if @is_unfinished {
+          <span class="remark beneath">"Unfinished"</span>
+        } else if not is_tonight {
           for adult in Adult.all { <SleepLane adult={adult} replayed={replayed}/> }
           if night.is_peaceful() { <span class="remark">"Slept through"</span> }
         }
@@ -59,7 +62,9 @@ view NightLine(date: Date, is_tonight: Bool = false) {
       }
     </Track>
     <div class="aside">
-      if is_tonight {
+      if @is_unfinished {
+        <small>"Left out"</small>
+      } else if is_tonight {
         <small>"Counts from 9 am"</small>
       } else if @replayed is some(replayed) {
         for adult in Adult.all {

@@ -34,11 +34,13 @@ fn wanted(nights: [Night?], is_drawn: fn(Night, Int) -> Bool) -> List<Text> {
 }
 
 // Each household takes Chromium two seconds, so there's a set number of them.
-test "every waking quarter hour is drawn once, with its adult or as uncovered" {
+test "every waking quarter hour is drawn once, with its adult or as uncovered, finished or not" {
   set_time_limit(120s)
   evidence = lifelike(each(0..24), 14)
   (nights, plan) = (evidence.nights, evidence.plan)
-  tab = open_household(household_of(evidence))
+  var household = household_of(evidence)
+  for day in 15..=28 by 3 { household.apply(:mark_unfinished(february(day))) }
+  tab = open_household(household)
   for baby in [Baby.awake, :feeding] {
     expect measured(tab, ".{baby.name}") == wanted(nights, (it, at) => it.baby[at] == baby)
   }

@@ -19,6 +19,7 @@ pub view Verdict() {
       if outcome.uncovered > 0 { <Uncovered quarters={outcome.uncovered}/> }
     } else {
       <h2 id="verdict-title">"No nights to compare yet"</h2>
+      if findings.unfinished > 0 { <p class="basis">{left_out(0).join(" ")}</p> }
       <ol class="steps">
         <li>"Paint the nights that you remember, even roughly."</li>
         <li>"Beneath them, paint who is on duty and when each of you can be in bed."</li>
@@ -44,13 +45,27 @@ fn headline(outcome: Comparison, goal: Measure) -> Text {
   "You get about as much {what} as each other"
 }
 
-fn basis(recorded: Int) -> Text {
-  average = "An average night, from {recorded.with_noun("recorded night", "recorded nights")}."
-  match nights_compared - recorded {
-    0 => average
-    1 => "{average} The unrecorded one is left out."
-    else => "{average} The {nights_compared - recorded} unrecorded ones are left out."
+fn basis(compared: Int) -> Text {
+  kind = if findings.unfinished == 0 { "recorded" } else { "finished" }
+  average = "An average night, from {compared.with_noun("{kind} night", "{kind} nights")}."
+  ([average] + left_out(compared)).join(" ")
+}
+
+// A sentence for each kind of night that isn't compared, if there are any of it.
+fn left_out(compared: Int) -> List<Text> {
+  var sentences = List<Text>()
+  if findings.unfinished > 0 {
+    nights = findings.unfinished.with_noun("night is", "nights are")
+    sentences.push("{nights} unfinished, and won’t count until you say so.")
   }
+
+  unrecorded = nights_compared - compared - findings.unfinished
+  if unrecorded == 1 { sentences.push("The unrecorded one is left out.") }
+  if unrecorded > 1 {
+    sentences.push("The {unrecorded} unrecorded ones are left out.")
+  }
+
+  sentences
 }
 
 // Both measures are drawn to one scale, so that a stretch can be seen as a part of the total.

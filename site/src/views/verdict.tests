@@ -1,11 +1,8 @@
-import test_tabs { BrowserTab, css, wait }
+import test_tabs { css, wait }
 import ../rules/samples { hours }
-import ../steps { february, open_with, two_nights }
+import ../steps { february, figures, open_with, two_nights }
 
 with test_tabs
-
-// Ana's and Bo's longest stretches, and then their totals.
-fn figures(tab: BrowserTab) -> List<Text> { tab.texts(css(".bars b")) }
 
 test "the verdict averages the recorded nights, and says how many it left out" {
   // Ana sleeps for 2h, 3h 10m and 2h 10m on one night, and for 3h and 4h 40m on the other.

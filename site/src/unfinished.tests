@@ -1,0 +1,106 @@
+// A night that's only partly painted is shown, but isn't counted.
+import json
+import test_tabs { BrowserTab, css, open_blank_tab, open_tab, wait }
+import ./rules/household { Change }
+import ./rules/samples { hours, lifelike }
+import ./steps {
+  drawn, enter, february, figures, household_after, household_of, night, open_file, open_household,
+  open_with, saved_household, three_feeds,
+}
+
+with test_tabs
+
+const saturday_alone: List<Text> = ["2h 10m", "9h", "6h 30m", "9h"]
+
+fn basis(tab: BrowserTab) -> Text { tab.texts(css("#verdict .basis"))[0] }
+
+fn sunday_feed() -> Change { :paint(hours(2300, 2330), :baby(february(28), :feeding)) }
+
+test "a night that's marked unfinished is shown but not compared, here or in a copy, until it's erased" {
+  laptop = open_with(three_feeds())
+  wait(1h)
+  for label in ["Edit: Night of Sat, Feb 27", "Unfinished", "Done", "Save a copy"] {
+    laptop.click(label)
+  }
+
+  phone = open_tab("/", browser: "phone")
+  open_file(phone, laptop.downloads()[0].body)
+  for tab in [laptop, phone] {
+    expect tab.is_visible("No nights to compare yet")
+    expect basis(tab)
+      == "1 night is unfinished, and won’t count until you say so. The 13 unrecorded ones are left out."
+    expect tab.count(css(".bars, #advice, #curves, #night-table, .sleep, .figure")) == 0
+    expect tab.texts(css("{night(27)} .remark")) == ["Unfinished"]
+    expect drawn(tab, night(27), ".care.first") == ["23:00-23:30", "2:00-2:30", "5:00-5:30"]
+  }
+
+  for label in ["Edit: Night of Sat, Feb 27", "Erase this night", "Edit: Night of Sat, Feb 27"] {
+    laptop.click(label)
+  }
+
+  enter(laptop, "Feeding", "11 pm", "11:30 pm")
+  enter(laptop, "Feeding", "2 am", "2:30 am")
+  enter(laptop, "Feeding", "5 am", "5:30 am")
+  laptop.click("Done")
+  expect figures(laptop) == saturday_alone
+}
+
+test "the editor shows the mark of a night that has a waking, and a double click sets it once" {
+  tab = open_with(three_feeds())
+  tab.click("Edit: Night of Sun, Feb 28")
+  expect tab.count(css(".mark")) == 0
+  enter(tab, "Feeding", "11 pm", "11:30 pm")
+  expect tab.texts(css(".mark [aria-pressed=true]")) == ["That’s the whole night"]
+  for label in ["Unfinished", "That’s the whole night"] {
+    tab.double_click(css(".mark button", text: label))
+    expect tab.texts(css(".mark [aria-pressed=true]")) == [label]
+  }
+}
+
+test "saying that the baby slept through finishes a night" {
+  tab = open_with(three_feeds() + [:mark_unfinished(february(27))])
+  tab.click("Edit: Night of Sat, Feb 27")
+  tab.click("Slept through")
+  expect figures(tab) == ["9h", "9h", "9h", "9h"]
+}
+
+test "nights that were saved or copied before there were marks open as finished" {
+  household = household_after(three_feeds() + [sunday_feed()])
+  unmarked = json.encode(household).replace(`,"is_unfinished":false`, "")
+  expect not unmarked.contains("finished")
+
+  laptop = open_blank_tab()
+  laptop.store(:local, "household", unmarked)
+  laptop.visit("/")
+  phone = open_tab("/", browser: "phone")
+  open_file(phone, unmarked)
+  for tab in [laptop, phone] { expect figures(tab) == ["4h 40m", "9h", "7h 20m", "9h"] }
+}
+
+// All that the page says of the comparison, apart from how many nights it leaves out.
+fn findings(tab: BrowserTab) -> List<Text> {
+  parts = "#verdict h2, .bars, .shortfall, #advice, #curves, #night-table, .figure"
+  lines = ["first", "second"].map(it => tab.attribute(css("polyline.{it}"), "points") else "")
+  tab.texts(css(parts)) + lines + ["{tab.count(css(".sleep"))} sleep lines"]
+}
+
+test "unfinished nights leave every figure, table, chart and suggestion as unrecorded ones would" {
+  set_time_limit(120s)
+  seed = each(400..412)
+  var marked = household_of(lifelike(seed, 14)), erased = copy marked, unfinished = 0
+  for day in 15..=28 {
+    if (day + seed) % 2 == 0 or not marked.has_waking(february(day)) { continue }
+    marked.apply(:mark_unfinished(february(day)))
+    erased.apply(:forget_night(february(day)))
+    unfinished += 1
+  }
+
+  tab = open_household(marked)
+  shown = findings(tab)
+  expect basis(tab)
+    .contains("from {erased.nights.size} finished nights. {unfinished} nights are unf")
+  expect tab.count(css(".remark", text: "Unfinished")) == unfinished
+  tab.store(:local, "household", json.encode(erased))
+  tab.reload()
+  expect findings(tab) == shown
+}
