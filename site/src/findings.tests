@@ -61,7 +61,7 @@ test "a night's editor names the adult for each waking, or says that it's uncove
   set_time_limit(120s)
   sample = lifelike(each(200..224), 1)
   var household = household_of(sample)
-  if each(false, true) { household.apply(:mark_unfinished(february(15))) }
+  if each(false, true) { household.apply(:mark_unfinished(february(15)), none) }
   tab = open_household(household)
   tab.click("Edit: Night of Mon, Feb 15")
 

@@ -13,7 +13,7 @@ pub fn february(day: time.Day) -> Date { Date { year: 2027, month: 2, day } }
 pub fn household_after(changes: [Change]) -> Household {
   names = Pair<Text> { first: "Ana", second: "Bo" }
   var made = Household(Family { baby: "Kit", names, settling: Pair { first: 20, second: 10 } })
-  for change in changes { made.apply(change) }
+  for change in changes { made.apply(change, none) }
   made
 }
 

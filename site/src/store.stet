@@ -38,9 +38,10 @@ fn newest() -> Household {
 }
 
 pub fn make(change: Change) {
+  tonight = @fortnight.tonight
   before = @saved.change(it => {
     earlier = copy it
-    it.apply(change)
+    it.apply(change, tonight)
     earlier
   })
 

@@ -4,8 +4,8 @@ import test_tabs { BrowserTab, css, open_blank_tab, open_tab, wait }
 import ./rules/household { Change }
 import ./rules/samples { hours, lifelike }
 import ./steps {
-  drawn, enter, february, figures, household_after, household_of, night, open_file, open_household,
-  open_with, saved_household, three_feeds,
+  drag, drawn, enter, february, figures, household_after, household_of, night, open_file,
+  open_household, open_with, saved_household, three_feeds,
 }
 
 with test_tabs
@@ -16,7 +16,88 @@ fn basis(tab: BrowserTab) -> Text { tab.texts(css("#verdict .basis"))[0] }
 
 fn sunday_feed() -> Change { :paint(hours(2300, 2330), :baby(february(28), :feeding)) }
 
+const finish_sunday = "That’s the whole night: Sun, Feb 28"
+
+// It's 11:40 pm on Sunday, and the 11 pm feed has just been painted on "Tonight".
+fn after_sundays_first_feed() -> BrowserTab {
+  tab = open_blank_tab()
+  tab.set_time_zone("Pacific/Honolulu")  // It's 11 pm there.
+  tab.store(:local, "household", json.encode(household_after(three_feeds())))
+  tab.visit("/")
+  wait(40m)
+  tab.click("Feeding")
+  drag(tab, night(28), 2300, 2315)
+  expect tab.texts(css("{night(28)} :is(.name, .remark)")) == ["Tonight", "Unfinished"]
+  tab
+}
+
+test "a night that's begun as it happens doesn't count in the morning" {
+  set_time_limit(120s)
+  tab = after_sundays_first_feed()
+  expect basis(tab)
+    == "An average night, from 1 recorded night. The 13 unrecorded ones are left out."
+  wait(9h + 20m)
+  if each(false, true) { tab.reload() }
+  expect tab.texts(css("{night(28)} :is(.name, .remark)")) == ["Sun 28", "Unfinished"]
+  expect tab.count(css("{night(28)} :is(.sleep, .figure)")) == 0
+  expect figures(tab) == saturday_alone
+  expect basis(tab)
+    == "An average night, from 1 finished night. 1 night is unfinished, and won’t count until you say so. The 12 unrecorded ones are left out."
+}
+
+test "more painting doesn't finish it, but one press does, and that can be undone" {
+  set_time_limit(120s)
+  tab = after_sundays_first_feed()
+  wait(9h + 20m)
+  drag(tab, night(28), 300, 315)
+  expect figures(tab) == saturday_alone
+  tab.click(finish_sunday)
+  expect figures(tab) == ["2h 40m", "9h", "6h 55m", "9h"]
+  tab.click("Undo")
+  expect figures(tab) == saturday_alone
+  expect drawn(tab, night(28), ".feeding") == ["23:00-23:30", "3:00-3:30"]
+}
+
+test "a night that's finished early counts from 9 am" {
+  set_time_limit(120s)
+  tab = after_sundays_first_feed()
+  wait(7h + 50m)
+  drag(tab, night(28), 300, 315)
+  tab.click(finish_sunday)
+  wait(89m)
+  expect figures(tab) == saturday_alone and tab.is_visible("Counts from 9 am")
+  wait(1m)
+  expect figures(tab) == ["2h 40m", "9h", "6h 55m", "9h"]
+}
+
+test "a past night that's painted from blank counts at once, by day or while tonight is under way" {
+  set_time_limit(120s)
+  tab = open_with(three_feeds())
+  wait(each(1h, 12h))
+  tab.click("Edit: Night of Sun, Feb 28")
+  enter(tab, "Feeding", "11 pm", "11:30 pm")
+  tab.click("Done")
+  expect figures(tab) == ["4h 40m", "9h", "7h 20m", "9h"]
+}
+
+test "the row's button fits any window and hides no waking, and a double click paints nothing" {
+  set_time_limit(120s)
+  whole: List<Change> = three_feeds() + [:paint(hours(1900, 900), :baby(february(27), :awake))]
+  tab = open_with(whole + [:mark_unfinished(february(27))])
+  tab.resize(each(360, 740, 1280), 800)
+  (button, remark) = (css("{night(27)} .aside button"), css("{night(27)} .remark"))
+  expect not tab.overflows_horizontally(css("html")) and not tab.overflows_horizontally(button)
+  for piece in tab.bounding_boxes(css(".waking, .care")) {
+    expect not piece.overlaps(tab.bounding_box(button))
+      and not piece.overlaps(tab.bounding_box(remark))
+  }
+
+  tab.double_click(button)
+  expect saved_household(tab) == household_after(whole)
+}
+
 test "a night that's marked unfinished is shown but not compared, here or in a copy, until it's erased" {
+  set_time_limit(120s)
   laptop = open_with(three_feeds())
   wait(1h)
   for label in ["Edit: Night of Sat, Feb 27", "Unfinished", "Done", "Save a copy"] {
@@ -46,15 +127,26 @@ test "a night that's marked unfinished is shown but not compared, here or in a c
 }
 
 test "the editor shows the mark of a night that has a waking, and a double click sets it once" {
+  set_time_limit(120s)
   tab = open_with(three_feeds())
   tab.click("Edit: Night of Sun, Feb 28")
-  expect tab.count(css(".mark")) == 0
+  expect tab.is_disabled("Unfinished") and tab.count(css(".mark [aria-pressed=true]")) == 0
   enter(tab, "Feeding", "11 pm", "11:30 pm")
   expect tab.texts(css(".mark [aria-pressed=true]")) == ["That’s the whole night"]
   for label in ["Unfinished", "That’s the whole night"] {
     tab.double_click(css(".mark button", text: label))
     expect tab.texts(css(".mark [aria-pressed=true]")) == [label]
   }
+}
+
+test "a double click on Paint doesn't finish tonight" {
+  set_time_limit(120s)
+  tab = open_with([])
+  tab.resize(each(360, 1280), 800)
+  wait(12h)
+  tab.click("Edit: Night of Mon, Mar 1")
+  tab.double_click("Paint")
+  expect tab.texts(css(".mark [aria-pressed=true]")) == ["Unfinished"]
 }
 
 test "saying that the baby slept through finishes a night" {
@@ -90,8 +182,8 @@ test "unfinished nights leave every figure, table, chart and suggestion as unrec
   var marked = household_of(lifelike(seed, 14)), erased = copy marked, unfinished = 0
   for day in 15..=28 {
     if (day + seed) % 2 == 0 or not marked.has_waking(february(day)) { continue }
-    marked.apply(:mark_unfinished(february(day)))
-    erased.apply(:forget_night(february(day)))
+    marked.apply(:mark_unfinished(february(day)), none)
+    erased.apply(:forget_night(february(day)), none)
     unfinished += 1
   }
 

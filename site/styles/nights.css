@@ -10,7 +10,6 @@
   .sleep.second { bottom: 2px; }
   .sleep.longest { opacity: 0.9; }
   .remark { top: 2px; left: 0.6rem; font-size: 0.72rem; color: var(--quiet); }
-  .remark.beneath { top: auto; bottom: 0; line-height: 1; }
   .figure { display: inline-block; width: 50%; color: var(--adult); font-variant-numeric: tabular-nums; }
 }
 
@@ -31,6 +30,25 @@
 .night.unrecorded {
   .track { background-color: transparent; outline: 1px dashed #454c80; outline-offset: -1px; }
   .remark { top: 50%; translate: 0 -50%; }
+}
+
+.night.unfinished {
+  .remark { top: auto; bottom: 0; line-height: 1; color: var(--foreground); }
+  .aside button { width: 100%; height: 1.9rem; min-height: 0; padding: 0; font-size: 0.68rem; line-height: 1.1; white-space: normal; }
+}
+
+/* With no column for it, the button goes under the track. Its room is given up a moment after it's
+   pressed, so that a double tap can't paint the night below. */
+@media (width < 46rem) {
+  .night { position: relative; transition: padding-bottom 0s 0.6s; }
+
+  .night.unfinished {
+    padding-bottom: 2.6rem;
+    transition: none;
+
+    .aside { display: block; position: absolute; right: 0; bottom: 0.15rem; }
+    .aside button { height: 2.3rem; padding-inline: 0.8rem; font-size: 0.78rem; }
+  }
 }
 
 .legend {

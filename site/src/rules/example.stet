@@ -31,7 +31,7 @@ pub fn household(fortnight: Fortnight) -> Household {
     for quarter, letter in diary[i].bytes {
       if letter == '.' { continue }
       ink = Ink.baby(date, if letter == 'f' { :feeding } else { :awake })
-      example.apply(:paint(Span.between(quarter, quarter), ink))
+      example.apply(:paint(Span.between(quarter, quarter), ink), fortnight.tonight)
     }
   }
 
@@ -49,5 +49,5 @@ pub fn household(fortnight: Fortnight) -> Household {
 }
 
 fn paint(edit example: Household, from: Int, to: Int, ink: Ink) {
-  example.apply(:paint(Span { from, to }, ink))
+  example.apply(:paint(Span { from, to }, ink), none)
 }

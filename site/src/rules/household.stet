@@ -83,12 +83,18 @@ pub proof fn unfinished_counts_as_unrecorded(
   fortnight: Fortnight,
 ) {
   require household.is_unfinished(date)
-  claim household.evidence(fortnight) == household.with_erased(date).evidence(fortnight)
+  claim if household.evidence(fortnight) returns evidence {
+    household.with_erased(date).evidence(fortnight) == evidence
+  }
+
+  prove every other: Date {
+    household.finished_night(other) == household.with_erased(date).finished_night(other)
+  }
 }
 
 spec fn Household.with_erased(self, date: Date) -> Household {
   var erased = self
-  erased.apply(:forget_night(date))
+  erased.apply(:forget_night(date), none)
   erased
 }
 
@@ -148,7 +154,8 @@ spec fn Change.is_about(self, date: Date) -> Bool {
   }
 }
 
-pub fn Household.apply(edit self, change: Change) {
+// `tonight` is the night that's under way, if one is.
+pub fn Household.apply(edit self, change: Change, tonight: Date?) {
   // A night is only ever peaceful because somebody said that it was.
   claim every date: Date {
     if @is_peaceful(date) {
@@ -161,6 +168,14 @@ pub fn Household.apply(edit self, change: Change) {
     if (old self).is_unfinished(date) and @nights.has(date) and not @is_unfinished(date) {
       change == :mark_finished(date) or change == :mark_slept_through(date)
     }
+  }
+
+  // Tonight's first waking makes it unfinished, and no other stroke changes a recorded night's
+  // mark.
+  claim if change is :paint(_, :baby(date, _)) and @nights.has(date) {
+    @is_unfinished(date)
+      == ((old self).is_unfinished(date)
+        or date == tonight and @has_waking(date) and not (old self).has_waking(date))
   }
 
   // Marking a night, either way, changes nothing that's painted on any night or in the plan.
@@ -241,7 +256,7 @@ pub fn Household.apply(edit self, change: Change) {
 
   match change {
     :paint(span, :baby(date, baby)) =>
-      @set_night(date, night.painted(@nights.get(date), span, baby))
+      @set_night(date, night.painted(@nights.get(date), span, baby, date == tonight))
     :paint(span, :duty(adult)) => row.paint(edit @plan.duty, span, adult)
     :paint(span, :place(adult, place)) => row.paint(edit @plan.places.of(adult), span, place)
     :paint(span, :only_feeder(adult)) => row.paint(edit @plan.only_feeder, span, adult)

@@ -11,7 +11,7 @@ fn march(day: time.Day) -> Date { Date { year: 2027, month: 3, day } }
 test "only the recorded nights of the past two weeks are evidence, and not tonight" {
   var household = Household(family)
   for day in [5, 6, 19, 20] {
-    household.apply(:paint(hours(100, 130), :baby(march(day), :feeding)))
+    household.apply(:paint(hours(100, 130), :baby(march(day), :feeding)), none)
   }
 
   nights = household.evidence(Fortnight.at(march(20), 23)).nights
@@ -20,21 +20,21 @@ test "only the recorded nights of the past two weeks are evidence, and not tonig
 
 test "a night can be marked as slept through, and forgotten again" {
   var household = Household(family)
-  household.apply(:mark_slept_through(march(5)))
+  household.apply(:mark_slept_through(march(5)), none)
   expect household.nights.get(march(5)) == Night.slept_through()
-  household.apply(:forget_night(march(5)))
+  household.apply(:forget_night(march(5)), none)
   expect household == Household(family)
 }
 
 test "a stroke changes only its own adult's row" {
   var household = Household(family)
-  household.apply(:paint(hours(2300, 100), :place(:second, :away)))
+  household.apply(:paint(hours(2300, 100), :place(:second, :away)), none)
   expect household.plan.places.second[at(2245)..at(2315)] == [Place.in_bed, :away]
   expect household.plan.places.first == Household(family).plan.places.first
 }
 
 test "a household reads back as it was saved" (sketch: PlanSketch, changes: List<Change>) {
   var household = Household { ..Household(family), plan: sketch.plan() }
-  for change in changes { household.apply(change) }
+  for change in changes { household.apply(change, none) }
   expect json.try_decode<Household>(json.encode(household)) == household
 }

@@ -16,8 +16,9 @@ pub fn Night.is_peaceful(self) -> Bool {
 }
 
 // Rubbing out a night's last waking leaves it unrecorded. Otherwise a slip of the finger, once it
-// had been rubbed out, would count as a night of perfect sleep.
-pub fn painted(night: Night?, span: Span, baby: Baby) -> Night? {
+// had been rubbed out, would count as a night of perfect sleep. Tonight's first waking leaves it
+// unfinished, since there may be more to come.
+pub fn painted(night: Night?, span: Span, baby: Baby, is_tonight: Bool) -> Night? {
   spec before = night else Night.slept_through()
   claim if result is some(after) {
     every quarter in 0..quarters {
@@ -34,6 +35,7 @@ pub fn painted(night: Night?, span: Span, baby: Baby) -> Night? {
   claim if result is some(after) and after.is_peaceful() { night?.is_peaceful() == true }
 
   var changed = night else Night.slept_through()
+  if is_tonight and changed.is_peaceful() and baby is not :asleep { changed.is_unfinished = true }
   row.paint(edit changed.baby, span, baby)
   if changed.is_peaceful() and night?.is_peaceful() != true { return none }
   changed

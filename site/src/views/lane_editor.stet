@@ -16,8 +16,8 @@ import ./track { Brushes }
 var editing: Lane? = none
 
 // A row's name, which opens its editor.
-pub view LaneName(lane: Lane, children: view()) {
-  <button class="plain name" aria-label="Edit: {lanes.title(lane)}" on.click={@editing = lane}>
+pub view LaneName(lane: Lane, children: view(), ...button) {
+  <button class="plain name" aria-label="Edit: {lanes.title(lane)}" on.click={@editing = lane} ...>
     children()
   </button>
 }
@@ -28,7 +28,7 @@ pub view LaneEditor() {
       <h2 id="lane-title" tabindex="-1" autofocus>{lanes.title(lane)}</h2>
       if lane is :night(date) { <Story date={date}/> } else { <Schedule lane={lane}/> }
       <PaintForm lane={lane}/>
-      if lane is :night(date) and store.household.has_waking(date) { <Mark date={date}/> }
+      if lane is :night(date) { <Mark date={date}/> }
       <footer>
         if lane is :night(date) { <WholeNight date={date}/> }
         <button class="end" on.click={@editing = none}>"Done"</button>
@@ -113,16 +113,26 @@ view PaintForm(lane: Lane) {
   </form>
 }
 
-// It has a button for each answer, so that a double click can't take the first one back.
+// It has a button for each answer, so that a double click can't take the first one back. They're
+// there even for a blank night, or they'd appear under a finger that has just pressed "Paint".
 view Mark(date: Date) {
   live is_unfinished = store.household.is_unfinished(date)
+  live has_waking = store.household.has_waking(date)
 
   <div class="mark">
     <div class="segmented" role="group" aria-label="Whether the night is finished">
-      <button aria-pressed={@is_unfinished} on.click={store.make(:mark_unfinished(date))}>
+      <button
+        aria-pressed={@is_unfinished}
+        aria-disabled={not @has_waking}
+        on.click={store.make(:mark_unfinished(date))}
+      >
         "Unfinished"
       </button>
-      <button aria-pressed={not @is_unfinished} on.click={store.make(:mark_finished(date))}>
+      <button
+        aria-pressed={@has_waking and not @is_unfinished}
+        aria-disabled={not @has_waking}
+        on.click={store.make(:mark_finished(date))}
+      >
         "That’s the whole night"
       </button>
     </div>

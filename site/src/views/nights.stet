@@ -40,8 +40,14 @@ view NightLine(date: Date, is_tonight: Bool = false) {
   live replayed = @night.map(it => comparison.replay(it, store.plan, store.family.settling))
   live is_unfinished = store.household.is_unfinished(date)
 
-  <div class="line night" class.unrecorded={@night is none} data-date="{date}">
-    <LaneName lane={:night(date)}>
+  // The button goes once it's pressed, so the focus moves to the night's name.
+  fn finish() {
+    store.make(:mark_finished(date))
+    Window.focus("night-{date}")
+  }
+
+  <div class="line night" class.unrecorded={@night is none} class.unfinished={@is_unfinished} data-date="{date}">
+    <LaneName lane={:night(date)} id="night-{date}">
       if is_tonight {
         "Tonight"
       } else {
@@ -52,7 +58,7 @@ view NightLine(date: Date, is_tonight: Bool = false) {
       if @night is some(night) and @replayed is some(replayed) {
         <Wakings night={night} replayed={replayed}/>
         if @is_unfinished {
-          <span class="remark beneath">"Unfinished"</span>
+          <span class="remark">"Unfinished"</span>
         } else if not is_tonight {
           for adult in Adult.all { <SleepLane adult={adult} replayed={replayed}/> }
           if night.is_peaceful() { <span class="remark">"Slept through"</span> }
@@ -63,7 +69,9 @@ view NightLine(date: Date, is_tonight: Bool = false) {
     </Track>
     <div class="aside">
       if @is_unfinished {
-        <small>"Left out"</small>
+        <button aria-label="That’s the whole night: {words.day(date)}" on.click={finish()}>
+          "That’s the whole night"
+        </button>
       } else if is_tonight {
         <small>"Counts from 9 am"</small>
       } else if @replayed is some(replayed) {

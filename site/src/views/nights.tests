@@ -39,7 +39,7 @@ test "every waking quarter hour is drawn once, with its adult or as uncovered, f
   evidence = lifelike(each(0..24), 14)
   (nights, plan) = (evidence.nights, evidence.plan)
   var household = household_of(evidence)
-  for day in 15..=28 by 3 { household.apply(:mark_unfinished(february(day))) }
+  for day in 15..=28 by 3 { household.apply(:mark_unfinished(february(day)), none) }
   tab = open_household(household)
   for baby in [Baby.awake, :feeding] {
     expect measured(tab, ".{baby.name}") == wanted(nights, (it, at) => it.baby[at] == baby)
