@@ -1,6 +1,6 @@
 import test_tabs { BrowserTab, css, wait }
 import ../rules/samples { hours }
-import ../steps { enter, night, open_with, two_nights }
+import ../steps { enter, night, open_with, three_feeds, two_nights }
 
 with test_tabs
 
@@ -55,4 +55,16 @@ test "tonight can't be marked as slept through, and Escape closes the editor" {
   expect tab.texts(css("dialog footer button")) == ["Erase this night", "Done"]
   tab.press("escape")
   expect tab.count(css("dialog")) == 0
+}
+
+test "undo and redo work in the editor, and leave it open" {
+  tab = open_with(three_feeds())
+  tab.click("Edit: Night of Sat, Feb 27")
+  enter(tab, "Awake", "midnight", "12:30 am")
+  tab.press("ctrl+z")
+  expect tab.texts(css("dialog .entries span"))
+    == ["11 pm to 11:30 pm, feeding", "2 am to 2:30 am, feeding", "5 am to 5:30 am, feeding"]
+
+  tab.press("ctrl+shift+z")
+  expect tab.texts(css("dialog .entries span"))[1] == "midnight to 12:30 am, awake"
 }
