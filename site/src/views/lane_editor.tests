@@ -1,6 +1,6 @@
-import test_tabs { BrowserTab, css, wait }
+import test_tabs { BrowserTab, css, role, wait }
 import ../rules/samples { hours }
-import ../steps { enter, night, open_with, three_feeds, two_nights }
+import ../steps { enter, night, open_with, saved_household, three_feeds, two_nights }
 
 with test_tabs
 
@@ -67,4 +67,37 @@ test "undo and redo work in the editor, and leave it open" {
 
   tab.press("ctrl+shift+z")
   expect tab.texts(css("dialog .entries span"))[1] == "midnight to 12:30 am, awake"
+}
+
+test "each row's editor undoes and redoes, whichever of its controls has the focus" {
+  set_time_limit(120s)
+  title = each(
+    "Night of Sat, Feb 27",
+    "Night of Sun, Feb 28",
+    "Who is on duty",
+    "Where Bo is",
+    "Who can give a feed",
+  )
+  tab = open_with(
+    three_feeds() + [:paint(hours(0, 30), :duty(none)), :paint(hours(0, 30), :place(:second, :up))]
+  )
+  before = saved_household(tab)
+  tab.click("Edit: {title}")
+  tab.click("Paint")
+  after = saved_household(tab)
+  expect after != before
+
+  for stop in 0..20 {
+    tab.focus(css("#lane-title"))
+    for _ in 0..stop { tab.press("tab") }
+    for (keys, wanted) in [("ctrl+z", before), ("ctrl+shift+z", after)] {
+      tab.press(keys)
+      is_as_wanted = saved_household(tab) == wanted
+      expect is_as_wanted and tab.is_visible(role(:dialog, title))
+    }
+
+    if tab.is_focused("Done") { return }
+  }
+
+  panic("Tab never reached the last control")
 }
