@@ -39,9 +39,13 @@ claim before store.erase() { dialog.confirm returned true }
 
 type Action = undo | redo | cancel_stroke
 
-live commands = [
+// A row's editor has just these, since Escape closes it.
+live history_commands = [
   shortcuts.Command { id: Action.undo, label: "Undo", keys: "mod+z" },
   shortcuts.Command { id: Action.redo, label: "Redo", keys: "mod+shift+z" },
+]
+
+live commands = @history_commands[..] + [
   shortcuts.Command { id: Action.cancel_stroke, label: "Abandon the stroke", keys: "escape" },
 ]
 
@@ -81,7 +85,8 @@ view Page() {
       if findings.outcome is some(now) { <div class="board"><Curves now={now}/><NightTable/></div> }
     </main>
     <Keeping/>
-    <LaneEditor/>
+    // A key press never leaves a dialog.
+    <LaneEditor on.keydown={if @listener.press(event, @history_commands) is some(id) { run(id) }}/>
     <FamilyDialog/>
     <dialog.ConfirmDialog/>
     <tooltips.Tooltips/>

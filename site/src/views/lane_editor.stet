@@ -22,9 +22,9 @@ pub view LaneName(lane: Lane, children: view(), ...button) {
   </button>
 }
 
-pub view LaneEditor() {
+pub view LaneEditor(...dialog) {
   if @editing is some(lane) {
-    <dialog.Dialog class="lane-editor" aria-labelledby="lane-title" on.close={@editing = none}>
+    <dialog.Dialog class="lane-editor" aria-labelledby="lane-title" on.close={@editing = none} ...>
       <h2 id="lane-title" tabindex="-1" autofocus>{lanes.title(lane)}</h2>
       if lane is :night(date) { <Story date={date}/> } else { <Schedule lane={lane}/> }
       <PaintForm lane={lane}/>
