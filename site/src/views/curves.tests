@@ -63,3 +63,11 @@ test "a handover that's tried by hand doesn't put anyone on duty while they're a
   tab.click("Use this handover")
   expect drawn(tab, "#duty", ".second") == ["23:00-3:00"]
 }
+
+test "the focus stays on the button that uses a handover" {
+  tab = open_with(two_nights())
+  tab.press_in("Handover time", "tab")
+  tab.press("enter")
+  expect drawn(tab, "#duty", ".second") == ["19:00-2:00"]
+  expect tab.is_focused("Use this handover")
+}
