@@ -45,9 +45,8 @@ live history_commands = [
   shortcuts.Command { id: Action.redo, label: "Redo", keys: "mod+shift+z" },
 ]
 
-live commands = @history_commands[..] + [
-  shortcuts.Command { id: Action.cancel_stroke, label: "Abandon the stroke", keys: "escape" },
-]
+live commands = @history_commands[..]
+  + [shortcuts.Command { id: Action.cancel_stroke, label: "Abandon the stroke", keys: "escape" }]
 
 fn run(action: Action) {
   match action {

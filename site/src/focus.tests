@@ -74,7 +74,8 @@ fn is_focus_in_sight(tab: BrowserTab) -> Bool {
     and tab.is_visible(covers)
     and tab.bounding_boxes(covers).any(box => box.overlaps(focus))
 
-  0.0 <= focus.y and focus.y + focus.height <= F64(height) and not is_covered
+  // A whole panel may not fit, so its first line is enough.
+  0.0 <= focus.y and focus.y + min(focus.height, 48.0) <= F64(height) and not is_covered
 }
 
 test "after any button is pressed, the focus is somewhere that can be seen" {
@@ -129,4 +130,22 @@ test "it's in sight after closing an editor whose row has moved or gone at 9 am"
   wait(61m)
   press_each(tab, "Done")
   expect is_focus_in_sight(tab)
+}
+
+test "a button that has nothing to do does nothing, and offers no undo" {
+  set_time_limit(120s)
+  (presses, idle) = each(
+    ("Use this handover|Nights off", "Use this handover"),
+    ("Edit: Night of Mon, Feb 15", "Erase this night"),
+    ("Edit: Night of Mon, Feb 15", "Unfinished"),
+    (
+      "Edit: Night of Mon, Feb 15|Slept through|Nights off|Edit: Night of Mon, Feb 15",
+      "Slept through",
+    ),
+  )
+  tab = open_blank_tab()
+  set_up(tab, presses)
+  before = tab.screen()
+  press_each(tab, idle)
+  expect tab.is_disabled(idle) and tab.screen() == before
 }

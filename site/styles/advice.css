@@ -1,7 +1,5 @@
 /* The suggestions, and the figures that go with a trial. */
 #advice {
-  outline: none;
-
   .segmented { display: flex; width: 100%; }
   .segmented button { flex: 1; }
   .remark { margin: 0; font-size: 0.85rem; color: var(--quiet); }

@@ -20,7 +20,6 @@ dialog footer { display: flex; flex-wrap: wrap; gap: 0.4rem; }
 .entries {
   padding: 0;
   list-style: none;
-  outline: none;
 
   li { display: flex; align-items: center; gap: 0.6rem; min-height: 2.1rem; margin: 0; }
   li + li { border-top: 1px solid var(--rule); }

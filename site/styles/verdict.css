@@ -41,13 +41,13 @@
   align-items: center;
   gap: 0.5rem;
   justify-self: center;
-  padding: 0.25rem 0.4rem 0.25rem 1.1rem;
+  padding: 0.25rem 0.4rem;
   border: 1px solid #596099;
   border-radius: 1.6rem;
   background: var(--sky);
   box-shadow: 0 4px 18px #000a;
 
-  a { font-size: 0.85rem; line-height: 1.25; text-decoration: none; }
+  a { margin-inline-start: 0.7rem; font-size: 0.85rem; line-height: 1.25; text-decoration: none; }
   small { display: block; font-size: 0.68rem; }
   em { font-style: normal; color: #ff9aac; }
   span { margin-inline-end: 0.7rem; color: var(--adult); }

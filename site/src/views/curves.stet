@@ -46,7 +46,8 @@ pub view Curves(now: Comparison) {
       <footer>
         <h3>{advice.describe(picked.duty)}</h3>
         <Gains before={now} after={picked.outcome}/>
-        <button disabled={picked.duty == store.plan.duty} on.click={advice.follow(picked)}>
+        is_in_use = picked.duty == store.plan.duty
+        <button aria-disabled={is_in_use} on.click={if not is_in_use { advice.follow(picked) }}>
           "Use this handover"
         </button>
       </footer>

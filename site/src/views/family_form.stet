@@ -116,6 +116,7 @@ action save(family: Family) {
   if @purpose == :start {
     if not await store.may_replace("Start from a blank page?") { return }
     store.replace_all(Household(family))
+    Window.focus("nights-title")  // The button that opened this form goes with the example.
   } else {
     store.make(:set_family(family))
   }

@@ -11,7 +11,7 @@ import ../store
 const max_file_bytes = 5_000_000
 
 pub view Keeping() {
-  <footer class="keeping">
+  <footer id="keeping" class="keeping">
     <p>"Your nights stay in this browser, and are sent nowhere. To share them, save a copy."</p>
     <button class="ghost" on.click={save_copy()}><Icon name={icons.download}/>"Save a copy"</button>
     <uploads.FileButton
@@ -52,11 +52,20 @@ action open_copy(file: File) {
     return
   }
 
-  if await store.may_replace("Open this copy?") { store.replace_all(opened) }
+  if await store.may_replace("Open this copy?") {
+    store.replace_all(opened)
+    stay_in_view()
+  }
 }
 
 action erase() {
   skip if running
 
-  if await store.agrees_to_lose_all("Erase everything?", "Erase") { store.erase() }
+  if await store.agrees_to_lose_all("Erase everything?", "Erase") {
+    store.erase()
+    stay_in_view()
+  }
 }
+
+// Another household can make the page longer, and push the button that has the focus out of sight.
+fn stay_in_view() { Window.scroll_into_view("keeping") }

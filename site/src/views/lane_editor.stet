@@ -15,23 +15,39 @@ import ./track { Brushes }
 
 var editing: Lane? = none
 
+fn name_id(date: Date) -> HtmlName { "night-{date}" }
+
+// Gives the focus to a night's name, or to the earliest if that night is now too old to be shown.
+pub fn focus_night(date: Date) { Window.focus(name_id(max(date, store.fortnight.ended()[0]))) }
+
+// The browser can't give the focus back to a night whose row was redrawn at 9 am.
+fn close() {
+  if @editing is some(:night(date)) { focus_night(date) }
+  @editing = none
+}
+
 // A row's name, which opens its editor.
-pub view LaneName(lane: Lane, children: view(), ...button) {
-  <button class="plain name" aria-label="Edit: {lanes.title(lane)}" on.click={@editing = lane} ...>
+pub view LaneName(lane: Lane, children: view()) {
+  <button
+    id={if lane is :night(date) { name_id(date) } else { none }}
+    class="plain name"
+    aria-label="Edit: {lanes.title(lane)}"
+    on.click={@editing = lane}
+  >
     children()
   </button>
 }
 
 pub view LaneEditor(...dialog) {
   if @editing is some(lane) {
-    <dialog.Dialog class="lane-editor" aria-labelledby="lane-title" on.close={@editing = none} ...>
+    <dialog.Dialog class="lane-editor" aria-labelledby="lane-title" on.close={close()} ...>
       <h2 id="lane-title" tabindex="-1" autofocus>{lanes.title(lane)}</h2>
       if lane is :night(date) { <Story date={date}/> } else { <Schedule lane={lane}/> }
       <PaintForm lane={lane}/>
       if lane is :night(date) { <Mark date={date}/> }
       <footer>
         if lane is :night(date) { <WholeNight date={date}/> }
-        <button class="end" on.click={@editing = none}>"Done"</button>
+        <button class="end" on.click={close()}>"Done"</button>
       </footer>
     </dialog.Dialog>
   }
@@ -142,13 +158,18 @@ view Mark(date: Date) {
 
 view WholeNight(date: Date) {
   live night: Night? = store.household.nights.get(date)
+  live is_slept_through = @night == Night.slept_through()
 
   // Nobody can know yet that the baby will sleep through tonight.
   if date != store.fortnight.tonight {
     <button
       class="ghost"
-      disabled={@night == Night.slept_through()}
-      on.click={replace_night(:mark_slept_through(date), "Marked as slept through.")}
+      aria-disabled={@is_slept_through}
+      on.click={
+        if not @is_slept_through {
+          replace_night(:mark_slept_through(date), "Marked as slept through.")
+        }
+      }
     >
       <Icon name={icons.moon}/>
       "Slept through"
@@ -156,8 +177,8 @@ view WholeNight(date: Date) {
   }
   <button
     class="ghost"
-    disabled={@night is none}
-    on.click={replace_night(:forget_night(date), "The night is erased.")}
+    aria-disabled={@night is none}
+    on.click={if @night is not none { replace_night(:forget_night(date), "The night is erased.") }}
   >
     "Erase this night"
   </button>
@@ -166,5 +187,5 @@ view WholeNight(date: Date) {
 fn replace_night(change: Change, news: Text) {
   store.make(change)
   store.offer_undo(news)
-  @editing = none
+  close()
 }

@@ -16,7 +16,7 @@ pub view Nights() {
   <section class="nights" aria-labelledby="nights-title">
     <header>
       <hgroup>
-        <h2 id="nights-title">"{store.family.baby}’s nights"</h2>
+        <h2 id="nights-title" tabindex="-1">"{store.family.baby}’s nights"</h2>
         <p>"Drag along a night to paint it, or press its date to enter times."</p>
       </hgroup>
       <Brushes lane={:night(store.fortnight.last_night)} label="Brush for the baby"/>
@@ -43,11 +43,11 @@ view NightLine(date: Date, is_tonight: Bool = false) {
   // The button goes once it's pressed, so the focus moves to the night's name.
   fn finish() {
     store.make(:mark_finished(date))
-    Window.focus("night-{date}")
+    lane_editor.focus_night(date)
   }
 
   <div class="line night" class.unrecorded={@night is none} class.unfinished={@is_unfinished} data-date="{date}">
-    <LaneName lane={:night(date)} id="night-{date}">
+    <LaneName lane={:night(date)}>
       if is_tonight {
         "Tonight"
       } else {

@@ -2,13 +2,15 @@ import icons { Icon }
 import ../store
 import ./family_form
 
+// A button that a press can leave with nothing to do has aria-disabled, since `disabled` would take
+// the focus from it.
 pub view Toolbar() {
   <div class="toolbar">
     <button
       class="ghost icon"
       aria-label="Undo"
       data-tip="Undo"
-      disabled={not store.can_undo}
+      aria-disabled={not store.can_undo}
       on.click={store.step_back()}
     >
       <Icon name={icons.undo_2}/>
@@ -17,7 +19,7 @@ pub view Toolbar() {
       class="ghost icon"
       aria-label="Redo"
       data-tip="Redo"
-      disabled={not store.can_redo}
+      aria-disabled={not store.can_redo}
       on.click={store.step_forward()}
     >
       <Icon name={icons.redo_2}/>

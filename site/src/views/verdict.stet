@@ -96,29 +96,31 @@ view Uncovered(quarters: Int) {
 }
 
 // On a narrow screen the verdict is far below the rows, and Undo is far above. So both follow
-// the painter down the page.
+// the painter down the page. Undo stays when it takes back the only night, since it has the focus.
 pub view Glance() {
-  if findings.outcome is some(outcome) {
+  if findings.outcome is not none or store.can_redo {
     <div class="glance">
-      <a href="#verdict">
-        <small>
-          {words.measure(findings.goal)}
-          if outcome.uncovered > 0 {
-            ", with "
-            <em>"{words.length(outcome.uncovered * quarter_minutes)} uncovered"</em>
+      if findings.outcome is some(outcome) {
+        <a href="#verdict">
+          <small>
+            {words.measure(findings.goal)}
+            if outcome.uncovered > 0 {
+              ", with "
+              <em>"{words.length(outcome.uncovered * quarter_minutes)} uncovered"</em>
+            }
+          </small>
+          for adult in Adult.all {
+            <span class={adult.name}>
+              "{store.name(adult)} "
+              <b>{words.length(outcome.minutes(adult, findings.goal))}</b>
+            </span>
           }
-        </small>
-        for adult in Adult.all {
-          <span class={adult.name}>
-            "{store.name(adult)} "
-            <b>{words.length(outcome.minutes(adult, findings.goal))}</b>
-          </span>
-        }
-      </a>
+        </a>
+      }
       <button
         class="ghost icon"
         aria-label="Undo the last change"
-        disabled={not store.can_undo}
+        aria-disabled={not store.can_undo}
         on.click={store.step_back()}
       >
         <Icon name={icons.undo_2}/>
