@@ -10,6 +10,8 @@ THEMES = {
     "a dark high-contrast theme": ["--force-high-contrast", "--force-dark-mode"],
 }
 
+ADULTS = ("first", "second")
+
 # Each ink, and all that's drawn in it: its pieces, and the key that says what it means.
 INKS = {
     "asleep": [".night:not(.unrecorded) .track"],
@@ -18,7 +20,7 @@ INKS = {
     **{
         adult: [f"{it}.{adult}" for it in (".care", ".key-care", ".key-sleep", ".on-duty")]
         + [f".bars .{adult} i"]
-        for adult in ("first", "second")
+        for adult in ADULTS
     },
     "uncovered": [".night .uncovered", ".key-uncovered", ".clash"],
 }
@@ -26,23 +28,28 @@ INKS = {
 # Two colors are alike or distinct by their distance apart, in steps of red, green and blue.
 ALIKE, DISTINCT = 12, 60
 
-# The page runs this to report a point in each piece, which is just inside an edge, clear of any
-# label or hatching. Pieces that a warning lies over are left out.
+# The page runs this to report where things are. An ink's point in each piece is just inside an
+# edge, clear of any label or hatching, and pieces that a warning lies over are left out.
 PROBE = """
-const boxes = selector => [...document.querySelectorAll(selector)].map(it => it.getBoundingClientRect())
+const adults = %s
+const all = selector => [...document.querySelectorAll(selector)]
+const boxes = selector => all(selector).map(it => it.getBoundingClientRect())
 const spot = (selector, box) =>
   selector.endsWith(".track") ? [box.right - 4, box.top + 4]
   : selector.includes("key-care") ? [box.left + box.width / 2, box.bottom - 2]
   : [box.left + box.width / 2, Math.round(box.top) + 1]
 const is_warned_of = ([x, y]) =>
   boxes(".uncovered, .clash").some(it => it.left <= x && x <= it.right && it.top <= y && y <= it.bottom)
-setTimeout(() => fetch("/spots", { method: "POST", body: JSON.stringify(
-  Object.entries(%s).flatMap(([ink, selectors]) => selectors.map(selector => [
+setTimeout(() => fetch("/spots", { method: "POST", body: JSON.stringify({
+  inks: Object.entries(%s).flatMap(([ink, selectors]) => selectors.map(selector => [
     ink, selector,
     boxes(selector).map(box => spot(selector, box)).filter(it => ink == "uncovered" || !is_warned_of(it)),
-  ]))
-) }), 1500)
-""" % json.dumps(INKS)
+  ])),
+  sleep: all(".night:not(.unrecorded)").flatMap(({ dataset: { date } }) => adults.map(adult => [
+    date, adult, boxes(`[data-date="${date}"] .sleep.${adult}`),
+  ])),
+}) }), 1500)
+""" % (json.dumps(ADULTS), json.dumps(INKS))
 
 
 class Site(http.server.SimpleHTTPRequestHandler):
@@ -99,7 +106,7 @@ def read_png(path):
 
 
 def photograph(server, flags):
-    """Returns the color of each piece, with its ink and its selector."""
+    """Returns what the probe reported, and a function from a point to its color."""
     chromium = os.environ.get("CHROME") or os.environ.get("CHROME_PATH") or shutil.which("chromium")
     server.spots = None
     with tempfile.TemporaryDirectory(ignore_cleanup_errors=True) as folder:
@@ -109,21 +116,40 @@ def photograph(server, flags):
             "--virtual-time-budget=4000", f"--user-data-dir={folder}", f"--screenshot={picture}",
             *flags, f"http://127.0.0.1:{server.server_port}/",
         ], check=True, capture_output=True, timeout=120)
-        color_at = read_png(picture)
-
-    for _, selector, spots in server.spots:
-        assert spots, f"the example has no {selector}"
-    return [(ink, selector, color_at(*it)) for ink, selector, spots in server.spots for it in spots]
+        return server.spots, read_png(picture)
 
 
-def faults_in(pieces):
+def faults_in(spots, color_at):
     colors = {}
-    for ink, selector, color in pieces:
-        if math.dist(colors.setdefault(ink, color), color) > ALIKE:
-            yield f"{selector} is {color}, but {ink} is {colors[ink]}"
+    for ink, selector, points in spots["inks"]:
+        assert points, f"the example has no {selector}"
+        for color in itertools.starmap(color_at, points):
+            if math.dist(colors.setdefault(ink, color), color) > ALIKE:
+                yield f"{selector} is {color}, but {ink} is {colors[ink]}"
     for one, other in itertools.combinations(colors, 2):
         if math.dist(colors[one], colors[other]) < DISTINCT:
             yield f"{one} can't be told from {other}"
+
+    yield from faults_in_sleep(spots["sleep"], color_at, colors)
+
+
+def faults_in_sleep(nights, color_at, colors):
+    """Each stretch is its adult's color, faded into the track, but not so far as to be lost."""
+    assert len(nights) == 12 * len(ADULTS), "the example should have 12 compared nights"
+    for date, adult, stretches in nights:
+        tints = [
+            tuple(under + (over - under) * percent / 100 for under, over in zip(colors["asleep"], colors[adult]))
+            for percent in range(101)
+        ]
+        plain_to_see = [tint for tint in tints if math.dist(tint, colors["asleep"]) >= DISTINCT]
+
+        def is_seen(box):
+            # An hour's line may show through one of these two points.
+            x, y = box["x"] + box["width"] / 2, box["y"] + box["height"] / 2
+            return any(math.dist(color_at(at, y), tint) <= ALIKE for at in (x - 1, x + 1) for tint in plain_to_see)
+
+        if not stretches or not all(map(is_seen, stretches)):
+            yield f"the {adult} adult's sleep can't be seen in their color on {date}"
 
 
 site = functools.partial(Site, directory=os.environ["SITE"])
@@ -132,7 +158,7 @@ threading.Thread(target=server.serve_forever, daemon=True).start()
 faults = [
     f"In {theme}, {fault}."
     for theme, flags in THEMES.items()
-    for fault in dict.fromkeys(faults_in(photograph(server, flags)))
+    for fault in dict.fromkeys(faults_in(*photograph(server, flags)))
 ]
 if faults:
     raise SystemExit("\n".join(faults))
