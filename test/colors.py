@@ -48,6 +48,10 @@ setTimeout(() => fetch("/spots", { method: "POST", body: JSON.stringify({
   sleep: all(".night:not(.unrecorded)").flatMap(({ dataset: { date } }) => adults.map(adult => [
     date, adult, boxes(`[data-date="${date}"] .sleep.${adult}`),
   ])),
+  lines: adults.map(adult => all(`polyline.${adult}`).flatMap(line =>
+    [...line.points].map(point => point.matrixTransform(line.getScreenCTM())).map(({ x, y }) => [x, y])
+  )),
+  needle: boxes(".needle")[0].x,
 }) }), 1500)
 """ % (json.dumps(ADULTS), json.dumps(INKS))
 
@@ -112,7 +116,7 @@ def photograph(server, flags):
     with tempfile.TemporaryDirectory(ignore_cleanup_errors=True) as folder:
         picture = os.path.join(folder, "page.png")
         subprocess.run([
-            chromium, "--headless", "--no-sandbox", "--hide-scrollbars", "--window-size=1280,1400",
+            chromium, "--headless", "--no-sandbox", "--hide-scrollbars", "--window-size=1280,1800",
             "--virtual-time-budget=4000", f"--user-data-dir={folder}", f"--screenshot={picture}",
             *flags, f"http://127.0.0.1:{server.server_port}/",
         ], check=True, capture_output=True, timeout=120)
@@ -131,6 +135,7 @@ def faults_in(spots, color_at):
             yield f"{one} can't be told from {other}"
 
     yield from faults_in_sleep(spots["sleep"], color_at, colors)
+    yield from faults_in_chart(spots["lines"], spots["needle"], color_at, colors)
 
 
 def faults_in_sleep(nights, color_at, colors):
@@ -150,6 +155,15 @@ def faults_in_sleep(nights, color_at, colors):
 
         if not stretches or not all(map(is_seen, stretches)):
             yield f"the {adult} adult's sleep can't be seen in their color on {date}"
+
+
+def faults_in_chart(lines, needle, color_at, colors):
+    """Each line is read between every two handovers, except by the dots or the other line."""
+    middles = [[((x + next_x) / 2, (y + next_y) / 2) for (x, y), (next_x, next_y) in zip(it, it[1:])] for it in lines]
+    for adult, own, other in zip(ADULTS, middles, reversed(middles)):
+        clear = [it for it, beside in zip(own, other) if math.dist(it, beside) > 8 and abs(it[0] - needle) > 10]
+        if len(clear) < 40 or any(math.dist(color_at(*it), colors[adult]) > ALIKE for it in clear):
+            yield f"the chart has no line in the {adult} adult's color"
 
 
 site = functools.partial(Site, directory=os.environ["SITE"])
