@@ -52,6 +52,9 @@ setTimeout(() => fetch("/spots", { method: "POST", body: JSON.stringify({
     [...line.points].map(point => point.matrixTransform(line.getScreenCTM())).map(({ x, y }) => [x, y])
   )),
   needle: boxes(".needle")[0].x,
+  away: boxes(".block.away"),
+  in_bed: boxes(".block.in-bed"),
+  quarter_width: boxes(".plan .track")[0].width / 56,
 }) }), 1500)
 """ % (json.dumps(ADULTS), json.dumps(INKS))
 
@@ -136,6 +139,7 @@ def faults_in(spots, color_at):
 
     yield from faults_in_sleep(spots["sleep"], color_at, colors)
     yield from faults_in_chart(spots["lines"], spots["needle"], color_at, colors)
+    yield from faults_in_places(spots["away"], spots["in_bed"], spots["quarter_width"], color_at)
 
 
 def faults_in_sleep(nights, color_at, colors):
@@ -164,6 +168,23 @@ def faults_in_chart(lines, needle, color_at, colors):
         clear = [it for it, beside in zip(own, other) if math.dist(it, beside) > 8 and abs(it[0] - needle) > 10]
         if len(clear) < 40 or any(math.dist(color_at(*it), colors[adult]) > ALIKE for it in clear):
             yield f"the chart has no line in the {adult} adult's color"
+
+
+def faults_in_places(away, in_bed, quarter_width, color_at):
+    """Any one quarter hour of being away, with no label, is mostly unlike all of being in bed."""
+    assert away and in_bed, "the example should have someone away, and someone in bed"
+
+    def quarters_of(box):
+        # These rows of pixels are below the rounded corners, and above the label.
+        for quarter in range(round(box["width"] / quarter_width)):
+            left = box["x"] + quarter * quarter_width
+            yield [color_at(left + x, box["y"] + y) for x in range(1, int(quarter_width)) for y in (5, 6, 7)]
+
+    bed_colors = {color for box in in_bed for quarter in quarters_of(box) for color in quarter}
+    for quarter in (quarter for box in away for quarter in quarters_of(box)):
+        unlike = [it for it in quarter if all(math.dist(it, bed) >= DISTINCT for bed in bed_colors)]
+        if len(unlike) < len(quarter) / 2:
+            yield "being away can't be told from being in bed"
 
 
 site = functools.partial(Site, directory=os.environ["SITE"])
