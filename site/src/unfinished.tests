@@ -156,6 +156,29 @@ test "saying that the baby slept through finishes a night" {
   expect figures(tab) == ["9h", "9h", "9h", "9h"]
 }
 
+test "a tab that missed another's mark keeps it as it paints, and keeps their feed as it marks" {
+  tab = open_with(three_feeds())
+  tab.click("Edit: Night of Sat, Feb 27")
+  marked: List<Change> = three_feeds() + [:mark_unfinished(february(27))]
+  tab.store(:local, "household", json.encode(household_after(marked)), is_heard: false)
+  tab.click("Paint")
+  expect saved_household(tab).is_unfinished(february(27))
+
+  fed: Change = :paint(hours(700, 730), :baby(february(27), :feeding))
+  tab.store(:local, "household", json.encode(household_after(marked + [fed])), is_heard: false)
+  tab.click("That’s the whole night")
+  expect saved_household(tab) == household_after(three_feeds() + [fed])
+}
+
+test "a hand-edited night that's unfinished with no waking isn't counted as peaceful" {
+  peaceful = json.encode(household_after([:mark_slept_through(february(27))]))
+  tab = open_tab("/")
+  open_file(tab, peaceful.replace(`"is_unfinished":false`, `"is_unfinished":true`))
+  expect figures(tab).is_empty() and tab.texts(css("{night(27)} .remark")) == ["Unfinished"]
+  for label in ["Edit: Night of Sat, Feb 27", "Slept through"] { tab.click(label) }
+  expect figures(tab) == ["9h", "9h", "9h", "9h"]
+}
+
 test "nights that were saved or copied before there were marks open as finished" {
   household = household_after(three_feeds() + [sunday_feed()])
   unmarked = json.encode(household).replace(`,"is_unfinished":false`, "")

@@ -116,6 +116,8 @@ pub spec fn Household.is_peaceful(self, date: Date) -> Bool {
 }
 
 pub fn Household.has_waking(self, date: Date) -> Bool {
+  claim result == any quarter: Quarter { not @shows(:baby(date, :asleep), quarter) }
+
   @nights.get(date) is some(night) and not night.is_peaceful()
 }
 
