@@ -12,7 +12,7 @@ It has no server, and what you paint stays in your browser. It's written in Stet
 ## Using it
 
 1. The first visit shows an example family. Press **Start with our own nights**, and say how long each of you takes to fall asleep again.
-2. Pick a brush and drag along a row. Escape abandons a stroke, and Ctrl+Z or ⌘Z undoes one. To enter times without dragging, to mark a night as slept through or unfinished, or to erase it, press the row's name. If you paint tonight as it happens, press **That's the whole night** once it's all there.
+2. Pick a brush and drag along a row. Escape abandons a stroke, and Ctrl+Z or ⌘Z undoes one, in a row's editor too. With Shift, it redoes. To enter times without dragging, to mark a night as slept through or unfinished, or to erase it, press the row's name. If you paint tonight as it happens, press **That's the whole night** once it's all there.
 3. Paint your plan in the same way. There's one for work nights and one for nights off.
 4. Choose whether to even out the longest stretch or the total, and take a suggestion. Or slide along the chart to try any other time.
 
@@ -41,6 +41,7 @@ The brief leaves these open.
 - Starting afresh and opening a copy ask first, unless there's only the example as a first visit shows it. Once the example has been saved, by an edit or by erasing, its nights keep their dates and grow old like any others.
 - **Erase everything** removes all that the browser has saved of the family. Undo can usually still bring it back, until that tab is closed or reloaded.
 - A stroke belongs to the finger or the mouse that began it, and any other is ignored.
+- No button drops the keyboard's focus. One that has nothing left to do is dimmed but keeps it, and one that goes away passes it to something close by. The floating Undo stays after it has taken back the only night.
 
 ## The rules, and what's proved
 
@@ -52,26 +53,30 @@ The rules are in site/src/rules, which has no vars or views. These are proved fo
 
 **Which nights count** (calendar.stet, household.stet, night.stet, comparison.stet)
 
-- Given the date and the hour, the nights compared are the last 14 that have ended. Each is just what was recorded for its date, and none is made up.
-- An unrecorded night changes no figure in the comparison, and with no recorded nights there's no comparison.
+- Given the date and the hour, the nights compared are the last 14 that have ended. Each is just what was recorded for its date, unless that's unfinished, and none is made up.
+- An unrecorded night changes no figure in the comparison, and with no finished nights there's no comparison.
+- An unfinished night counts for no more than an unrecorded one: the comparison, the chart and the suggestions are worked out from just what they would be if it were erased. Leaving it out of the table and its own row's figures is only tested.
+- Given which night is tonight, its first waking makes it unfinished. No other stroke changes the mark of a night that stays recorded, and a past night that's painted from blank is finished.
+- The only edits that finish an unfinished night are saying that it's whole and marking it as slept through, and both always do. Any night with a waking can be marked unfinished.
 - No stroke or other edit makes a night peaceful, except marking it as slept through.
 
 **The figures** (sleep.stet, comparison.stet)
 
 - An adult sleeps for exactly the minutes in which they're in bed, and aren't with the baby or falling asleep again. A night's total is the number of those minutes, and its longest stretch is the longest unbroken run of them.
-- Each compared figure is the average over the recorded nights, to the nearest minute. The uncovered time is all of their waking quarter hours that go to neither adult.
+- Each compared figure is the average over the compared nights, to the nearest minute. The uncovered time is all of their waking quarter hours that go to neither adult.
 
 **Suggestions** (suggestions.stet, rota.stet, household.stet)
 
 - A suggestion never puts someone on duty while they're away, and has someone on duty whenever anyone is at home. Nor does any handover on the chart.
 - One that's called fairer leaves both adults at least 10 minutes a night above what the worse-off one gets now, on the same nights and by the chosen measure.
 - If one handover at any quarter hour, or two on half hours, would win those 10 minutes, the best of them is offered. That says nothing about other hours, such as three shifts each.
-- No duty hours at all would leave less uncovered than a suggestion does. A plan is always offered something if other hours would cover more of the recorded wakings.
+- No duty hours at all would leave less uncovered than a suggestion does. A plan is always offered something if other hours would cover more of the compared nights' wakings.
 - Taking a suggestion gives the hours and the figures that were worked out for it, and changes nothing else. It uncovers no waking that was covered.
 
 **Edits** (household.stet)
 
 - A stroke fills its own span, and leaves the rest of its row, the other rows and the other nights alone. A night is only changed or lost by an edit to that night.
+- Marking a night as unfinished or as whole changes nothing that's painted on it, on any other night or in the plan.
 - Switching between work nights and nights off loses neither plan, and no other edit touches the plan that's out of view.
 
 **Keeping** (app.stet)
@@ -88,13 +93,15 @@ The compiler also checks that the page's code never uses the network, and that i
 
 ### What's only tested
 
-- **That each waking is shown** with its adult or as uncovered. Chromium measures every quarter hour of every night for 24 generated households, and a night's editor is read back for 24 more.
-- **That the inks can be told apart,** and match their keys. test/colors.py reads them from a photograph of the example, in the page's own colors and under light and dark high-contrast themes. It leaves out the sleep lines, the chart, and where each adult is.
+- **That each waking is shown** with its adult or as uncovered, whether or not its night is finished. Chromium measures every quarter hour of every night for 24 generated households, and a night's editor is read back for 24 more.
+- **That the inks can be told apart,** and match their keys. test/colors.py reads them from a photograph of the example, in the page's own colors and under light and dark high-contrast themes. It also checks that every stretch of sleep can be seen in its adult's color, that the chart has a line in each adult's color, and that any one quarter hour of being away can be told from being in bed without a label.
 - **That the figures on the screen are the proved ones.** The verdict, the table, each night's line and the suggestions are read back on generated households. Both they and the drawings are compared with a model that lives through each night a minute at a time (model.tests).
+- **That the page treats an unfinished night as the rules do.** Generated households are read back with some nights unfinished, and again with those erased. The verdict's counts, saving and copying the mark, and opening nights that were saved without one are tested too.
+- **That no button loses the focus.** focus.tests presses the page's buttons by the keyboard, and finds the focus in the window and uncovered. No test sees the ring that's drawn round it.
 - The order of the suggestions, how ties between them are broken, and the words that describe them and the verdict.
-- Reading the device's clock and time zone.
+- Reading the device's clock and time zone, and telling an edit which night is tonight.
 - That erasing leaves nothing behind, and that a tab which missed another's save doesn't overwrite it. A browser has no lock, so two saves within a few milliseconds can still lose one.
-- The chart, the plan's rows, painting by mouse and by one finger or two, the keyboard's focus, undo, saving, and files.
+- The chart, the plan's rows, painting by mouse and by one finger or two, undo, saving, and files.
 
 ## The code
 
