@@ -46,7 +46,12 @@ view NightLine(date: Date, is_tonight: Bool = false) {
     lane_editor.focus_night(date)
   }
 
-  <div class="line night" class.unrecorded={@night is none} class.unfinished={@is_unfinished} data-date="{date}">
+  <div
+    class="line night"
+    class.unrecorded={@night is none}
+    class.unfinished={@is_unfinished}
+    data-date="{date}"
+  >
     <LaneName lane={:night(date)}>
       if is_tonight {
         "Tonight"
