@@ -43,6 +43,20 @@ The brief leaves these open.
 - A stroke belongs to the finger or the mouse that began it, and any other is ignored.
 - No button drops the keyboard's focus. One that has nothing left to do is dimmed but keeps it, and one that goes away passes it to something close by. The floating Undo stays after it has taken back the only night.
 
+### Our week
+
+- Each of the seven evenings is a work night or a night off, and follows that plan. At first, Friday and Saturday are off and every evening is **As planned**. That goes for the example too, and for whatever was saved before there were evenings. A version of the page from before then drops the evenings when it saves, so reload any tab that still has one.
+- Nights off follow the work plan until they have their own. They get one when they're first viewed, or when a card is taken.
+- On an adult's turn, they're on duty whenever they're at home, and the other stands in while they're away, if the other is at home. Beds and feeds are still the plan's. A turn changes neither plan, and stays when the evening's kind or its plan changes.
+- Every evening is replayed against every compared night, whatever that night's weekday. The one that's under way is marked "Tonight". From 9 am to 7 pm, the coming one is marked "Next".
+- The evenings are saved, travel in a copy, can be undone, and can be set before there's a night to compare.
+- The week's figures are an average night of all seven evenings over all the compared nights. That's rounded once, halves up, so it may be a minute from the average of the evenings' rounded figures. Uncovered time is for a whole average week.
+- The week's headline is repeated under the verdict. It says that nobody is on duty only if that's so on all seven evenings. The verdict's own figures, the baby's rows, the chart and the table are about the plan in view, and ignore turns.
+- **A fairer week** has at most one card for each plan. It has the hours, of those that suggestions try, that leave the week's worse-off adult with the most, and must leave both at least 10 minutes a night above what that adult gets now. Ties are broken as for suggestions, but on the week's figures, and a second handover has to give the worse-off adult more than every single one. No card is offered just to fill holes.
+- The fairer card comes first. If the week's figures can't decide, that's the one for work nights.
+- Taking a card brings its plan into view and changes only that plan's duty hours, in one step of undo. Nights off that had no plan keep the hours that they were following.
+- Each suggestion, and the chart's handover, shows the week after it, and warns "Less fair over the week" if the lower figure would fall by 10 minutes or more. Unlike a card, it also changes nights off that are still following the work plan, and its week counts that.
+
 ## The rules, and what's proved
 
 The rules are in site/src/rules, which has no vars or views. These are proved for every input.
