@@ -9,6 +9,7 @@ import ./rota { Rota }
 import ./row { Quarter, Span, quarters }
 import ./sleep { Settling }
 import ./suggestions { Evidence, Trial }
+import ./week { Day, Evening, Evenings, Week, first_evenings }
 
 pub data Family { baby: Text, names: Pair<Text>, settling: Pair<Settling> }
 
@@ -23,6 +24,7 @@ pub data Household {
   routine: Routine = :work_nights,
   plan: Plan,
   other_plan: Plan? = none,
+  evenings: Evenings = first_evenings,
   is_example: Bool,
 }
 
@@ -76,6 +78,18 @@ pub fn Household.evidence(self, fortnight: Fortnight) -> Evidence {
   Evidence { nights, plan: @plan, settling: @family.settling }
 }
 
+// A routine that has no plan of its own follows the other's.
+pub fn Household.week(self, fortnight: Fortnight) -> Week {
+  other = @other_plan else @plan
+  Week {
+    evenings: @evenings,
+    work_plan: if @routine is :work_nights { @plan } else { other },
+    off_plan: if @routine is :nights_off { @plan } else { other },
+    nights: @evidence(fortnight).nights,
+    settling: @family.settling,
+  }
+}
+
 // Erasing an unfinished night changes nothing that the figures and suggestions are made from.
 pub proof fn unfinished_counts_as_unrecorded(
   household: Household,
@@ -109,6 +123,8 @@ pub type Change =
   | forget_night(Date)
   | follow(Rota)
   | switch_to(Routine)
+  | set_routine(Day, Routine)
+  | set_turn(Day, Adult?)
   | set_family(Family)
 
 pub spec fn Household.is_peaceful(self, date: Date) -> Bool {
@@ -251,6 +267,21 @@ pub fn Household.apply(edit self, change: Change, tonight: Date?) {
     @plan == old @plan
   }
 
+  // An evening's kind and its turn each change only by an edit to that very one, which changes
+  // nothing else.
+  claim every day: Day {
+    before = (old @evenings)[day]
+    @evenings[day] == match change {
+      :set_routine(its_day, routine) if its_day == day => Evening { ..before, routine }
+      :set_turn(its_day, turn) if its_day == day => Evening { ..before, turn }
+      else => before
+    }
+  }
+
+  claim if change is :set_routine(_, _) | :set_turn(_, _) {
+    identical(self, Household { ..old self, evenings: @evenings })
+  }
+
   claim @family == if change is :set_family(family) { family } else { old @family }
 
   // A family's own nights never turn into the example.
@@ -268,6 +299,8 @@ pub fn Household.apply(edit self, change: Change, tonight: Date?) {
     :forget_night(date) => @set_night(date, none)
     :follow(rota) => @plan = rota.applied_to(@plan)
     :switch_to(routine) => @switch_to(routine)
+    :set_routine(day, routine) => @evenings[day].routine = routine
+    :set_turn(day, turn) => @evenings[day].turn = turn
     :set_family(family) => @family = family
   }
 }

@@ -38,3 +38,24 @@ test "a household reads back as it was saved" (sketch: PlanSketch, changes: List
   for change in changes { household.apply(change, none) }
   expect json.try_decode<Household>(json.encode(household)) == household
 }
+
+test "nights off follow the work plan until they've been viewed" {
+  fortnight = Fortnight.at(march(20), 12)
+  var household = Household(family)
+  household.apply(:paint(hours(1900, 900), :duty(:first)), none)
+  before = household.week(fortnight)
+  expect before.off_plan == household.plan
+
+  household.apply(:switch_to(:nights_off), none)
+  expect household.week(fortnight) == before
+  household.apply(:paint(hours(1900, 900), :duty(:second)), none)
+  expect household.week(fortnight) == Week { ..before, off_plan: household.plan }
+}
+
+test "a turn stays when its evening's kind or its plan changes" {
+  var household = Household(family)
+  household.apply(:set_turn(2, :second), none)
+  household.apply(:set_routine(2, :nights_off), none)
+  household.apply(:paint(hours(1900, 900), :duty(:first)), none)
+  expect household.evenings[2] == Evening { routine: :nights_off, turn: :second }
+}
