@@ -6,6 +6,7 @@
 @import "./styles/painting.css";
 @import "./styles/verdict.css";
 @import "./styles/advice.css";
+@import "./styles/week.css";
 @import "./styles/curves.css";
 @import "./styles/dialogs.css";
 

@@ -119,7 +119,7 @@ def photograph(server, flags):
     with tempfile.TemporaryDirectory(ignore_cleanup_errors=True) as folder:
         picture = os.path.join(folder, "page.png")
         subprocess.run([
-            chromium, "--headless", "--no-sandbox", "--hide-scrollbars", "--window-size=1280,1800",
+            chromium, "--headless", "--no-sandbox", "--hide-scrollbars", "--window-size=1280,3000",
             "--virtual-time-budget=4000", f"--user-data-dir={folder}", f"--screenshot={picture}",
             *flags, f"http://127.0.0.1:{server.server_port}/",
         ], check=True, capture_output=True, timeout=120)

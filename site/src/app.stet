@@ -13,6 +13,7 @@ import ./views/keeping { Keeping, UnreadableNotice }
 import ./views/lane_editor { LaneEditor }
 import ./views/night_table { NightTable }
 import ./views/nights { Nights }
+import ./views/our_week { OurWeek }
 import ./views/plan_board { PlanBoard }
 import ./views/toolbar { Toolbar }
 import ./views/verdict { Glance, Verdict }
@@ -81,7 +82,10 @@ view Page() {
         <Verdict/>
         if findings.outcome is some(now) { <Advice now={now}/> }
       </div>
-      if findings.outcome is some(now) { <div class="board"><Curves now={now}/><NightTable/></div> }
+      <div class="board">
+        <OurWeek/>
+        if findings.outcome is some(now) { <Curves now={now}/><NightTable/> }
+      </div>
     </main>
     <Keeping/>
     // A key press never leaves a dialog.

@@ -10,3 +10,5 @@ pub fn choose_goal(measure: Measure) { @goal = measure }
 pub live evidence = store.household.evidence(store.fortnight)
 pub live unfinished = store.fortnight.ended().count(date => store.household.is_unfinished(date))
 pub live outcome = @evidence.outcome()
+
+pub live week = store.household.week(store.fortnight)

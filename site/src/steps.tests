@@ -65,6 +65,12 @@ pub fn three_feeds() -> List<Change> {
   ]
 }
 
+// It's `three_feeds`, but Bo is on duty throughout on nights off. Work nights are in view.
+pub fn split_week() -> List<Change> {
+  three_feeds()
+    + [:switch_to(:nights_off), :paint(hours(1900, 900), :duty(:second)), :switch_to(:work_nights)]
+}
+
 pub fn night(day: time.Day) -> Text { "[data-date=\"{february(day)}\"]" }
 
 // How many pixels along a line's track the middle of a quarter hour is.

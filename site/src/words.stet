@@ -46,3 +46,8 @@ pub table routine(of: Routine) -> Str {
   :work_nights => "Work nights"
   :nights_off  => "Nights off"
 }
+
+pub table kind(of: Routine) -> Str {
+  :work_nights => "Work night"
+  :nights_off  => "Night off"
+}

@@ -1,5 +1,6 @@
 // Which nights the page is about. A night is known by the date of its evening.
 import time { Date }
+import ./week { Day }
 
 pub const nights_compared = 14
 
@@ -32,6 +33,9 @@ pub fn Fortnight.ended(self) -> List<Date> {
 
   shifted(@last_night, 1 - nights_compared).through(@last_night)
 }
+
+// The evening that's under way, or else the next.
+pub fn Fortnight.coming_evening(self) -> Day { shifted(@last_night, 1).weekday() - 1 }
 
 fn shifted(date: Date, days: Int) -> Date {
   date.plus_days(days) else panic("the device's clock is thousands of years out")

@@ -1,0 +1,99 @@
+// The seven evenings, each with its kind, its turn and the duty hours that follow from them.
+import fields
+import locale
+import extra/data_table
+import ../findings
+import ../rules/household { Routine }
+import ../rules/plan { Adult, Duty }
+import ../rules/row
+import ../rules/week { Day, days }
+import ../store
+import ../words
+import ./duty_strip { DutyStrip }
+
+pub data Line { day: Day }
+
+pub Line is fields.Fields
+
+fn column(field: Str, label: Str) -> data_table.Column {
+  data_table.column(field, label, has_data: false)
+}
+
+pub view Evenings() {
+  live columns = [
+    column("evening", "Evening"),
+    column("kind", "Kind"),
+    column("turn", "Turn"),
+    column("duty", "On duty"),
+  ]
+  live lines = List.filled_by(days, day => Line { day })
+  live table = data_table.table(@lines, it => "{it.day}", @columns)
+
+  <data_table.Table table={@table} label="The evenings of our week" class="evenings">
+    view row(index, line) {
+      <data_table.TableRow
+        table={@table}
+        index={index}
+        row={line}
+        cell={Cell}
+        class.marked={line.record.day == store.fortnight.coming_evening()}
+      />
+    }
+  </data_table.Table>
+}
+
+view Cell(line: Line, field: Text) {
+  live evening = store.household.evenings[line.day]
+  live name = locale.weekday_name(line.day + 1)
+
+  match field {
+    "evening" => <div class="day">
+      <b>{@name}</b>
+      if line.day == store.fortnight.coming_evening() {
+        " "
+        <span class="badge primary">
+          if store.fortnight.tonight is none { "Next" } else { "Tonight" }
+        </span>
+      }
+    </div>
+    "kind" => <select
+      aria-label="Kind: {@name}"
+      value={@evening.routine}
+      on.change={store.make(:set_routine(line.day, value))}
+    >
+      for routine in Routine.all {
+        <option value={routine.name}>{words.kind(routine)}</option>
+      }
+    </select>
+    "turn" => <select
+      aria-label="Turn: {@name}"
+      value={@evening.turn}
+      on.change={store.make(:set_turn(line.day, value))}
+    >
+      <option value="">"As planned"</option>
+      for adult in Adult.all {
+        <option value={adult.name}>"{store.name(adult)}’s night"</option>
+      }
+    </select>
+    else => {
+      duty = findings.week.plan_on(@evening).duty
+      <DutyStrip duty={duty}/>
+      <p class="shifts">{shifts(duty)}</p>
+    }
+  }
+}
+
+// Such as "Sam until 11 pm, Maya until 4 am, then nobody". A plan may have holes, so it tells all.
+fn shifts(duty: Duty) -> Text {
+  runs = row.runs(duty)
+  var told = List<Text>()
+  for i, run in runs {
+    who: Text = run.value.map(store.name) else if i == 0 { "Nobody" } else { "nobody" }
+    if runs.size == 1 { return "{who} all night" }
+    told.push(
+      if i + 1 < runs.size { "{who} until {words.clock(run.span.to)}" } else { "then {who}" }
+    )
+  }
+
+  told.join(", ")
+}
