@@ -85,11 +85,21 @@ pub fn Replay.minutes(self, adult: Adult, measure: Measure) -> Int {
 
 pub fn Replay.uncovered(self) -> Int { @care.count(care => care is :uncovered) }
 
-// One adult's minutes of sleep in an average night.
+// One adult's minutes of sleep, by each measure.
 pub data Rest { longest: Int, total: Int }
 
-// `uncovered` counts quarter hours, over all of the nights.
-pub data Comparison { nights: Int, rest: Pair<Rest>, uncovered: Int }
+pub fn Rest.by(self, measure: Measure) -> Int {
+  if measure is :longest { @longest } else { @total }
+}
+
+// `rest` is an average night. `sums` adds up all of the nights, and so does `uncovered`, which
+// counts quarter hours.
+pub data Comparison { nights: Int, rest: Pair<Rest>, sums: Pair<Rest>, uncovered: Int }
+
+fn Comparison.new(nights: Int, sums: Pair<Rest>, uncovered: Int) -> Comparison {
+  rest = Pair { first: average_rest(sums.first, nights), second: average_rest(sums.second, nights) }
+  Comparison { nights, rest, sums, uncovered }
+}
 
 pub spec fn sum_of_recorded(nights: [Night?], figure: fn(Night) -> Int) -> Int {
   nights.sum(it => if it is some(night) { figure(night) } else { 0 })
@@ -105,7 +115,8 @@ pub fn compare(nights: [Night?], plan: Plan, settling: Pair<Settling>) -> Compar
     every adult: Adult {
       every measure: Measure {
         slept = sum_of_recorded(nights, it => replay(it, plan, settling).minutes(adult, measure))
-        is_rounded_average(found.minutes(adult, measure), slept, found.nights)
+        found.sums.of(adult).by(measure) == slept
+          and is_rounded_average(found.minutes(adult, measure), slept, found.nights)
       }
     }
   }
@@ -134,11 +145,15 @@ pub fn compare(nights: [Night?], plan: Plan, settling: Pair<Settling>) -> Compar
   }
 
   prove replays.sum(it => it.uncovered()) == recorded.sum(it => quarters_uncovered(it, plan))
-  Comparison {
-    nights: replays.size,
-    rest: Pair { first: average_rest(replays, :first), second: average_rest(replays, :second) },
-    uncovered: replays.sum(it => it.uncovered()),
-  }
+  sums = Pair { first: summed_rest(replays, :first), second: summed_rest(replays, :second) }
+  Comparison(replays.size, sums, replays.sum(it => it.uncovered()))
+}
+
+// Several comparisons as one, of all their nights. It starts from their sums, so it only rounds
+// once.
+pub fn pooled(parts: [Comparison]) -> Comparison {
+  sums = Pair { first: pooled_rest(parts, :first), second: pooled_rest(parts, :second) }
+  Comparison(parts.sum(it => it.nights), sums, parts.sum(it => it.uncovered))
 }
 
 // An unrecorded night changes no figure, wherever it falls among the others.
@@ -154,35 +169,37 @@ pub proof fn unrecorded_nights_are_left_out(
   claim compare(with_gap, plan, settling) == compare(without_gap, plan, settling)
 }
 
-fn average_rest(replays: [Replay], adult: Adult) -> Rest {
-  proved require not replays.is_empty()
-  claim is_rounded_average(
-    result.longest,
-    replays.sum(it => it.minutes(adult, :longest)),
-    replays.size,
-  )
-  claim is_rounded_average(result.total, replays.sum(it => it.minutes(adult, :total)), replays.size)
-
+fn summed_rest(replays: [Replay], adult: Adult) -> Rest {
   Rest {
-    longest: rounded_average(replays.sum(it => it.minutes(adult, :longest)), replays.size),
-    total: rounded_average(replays.sum(it => it.minutes(adult, :total)), replays.size),
+    longest: replays.sum(it => it.minutes(adult, :longest)),
+    total: replays.sum(it => it.minutes(adult, :total)),
   }
 }
 
+fn pooled_rest(parts: [Comparison], adult: Adult) -> Rest {
+  Rest {
+    longest: parts.sum(it => it.sums.of(adult).longest),
+    total: parts.sum(it => it.sums.of(adult).total),
+  }
+}
+
+fn average_rest(sum: Rest, nights: Int) -> Rest {
+  Rest { longest: rounded_average(sum.longest, nights), total: rounded_average(sum.total, nights) }
+}
+
 // It's the nearest whole number to the true average, and a half is rounded up.
-spec fn is_rounded_average(average: Int, sum: Int, count: Int) -> Bool {
+pub spec fn is_rounded_average(average: Int, sum: Int, count: Int) -> Bool {
   (2 * average - 1) * count <= 2 * sum < (2 * average + 1) * count
 }
 
-fn rounded_average(sum: Int, count: Int) -> Int {
+pub fn rounded_average(sum: Int, count: Int) -> Int {
   claim if sum >= 0 and count > 0 { is_rounded_average(result, sum, count) }
 
   (sum + count / 2) / count
 }
 
 pub fn Comparison.minutes(self, adult: Adult, measure: Measure) -> Int {
-  rest = @rest.of(adult)
-  if measure is :longest { rest.longest } else { rest.total }
+  @rest.of(adult).by(measure)
 }
 
 // What the worse-off adult gets.

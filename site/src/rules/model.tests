@@ -2,6 +2,7 @@
 // calls none of the rules, so that a slip in one of those can't be in here too.
 import ./night { Night }
 import ./plan { Adult, Place, Plan }
+import ./week { Evening, Week }
 
 fn place_of(plan: Plan, adult: Adult, quarter: Int) -> Place {
   if adult is :first { plan.places.first[quarter] } else { plan.places.second[quarter] }
@@ -45,4 +46,41 @@ pub fn live_through(night: Night, plan: Plan, adult: Adult, time_to_settle: Int)
   }
 
   (longest, total)
+}
+
+fn plan_for(week: Week, evening: Evening) -> Plan {
+  var plan = copy if evening.routine is :nights_off { week.off_plan } else { week.work_plan }
+  whose = evening.turn else return plan
+  for quarter in 0..56 {
+    at_home = Adult.all.filter(it => place_of(plan, it, quarter) is not :away)
+    plan.duty[quarter] = if at_home.has(whose) { whose } else { at_home.first() }
+  }
+
+  plan
+}
+
+// Lives through every night on each of these evenings. Returns the first adult's average longest
+// stretch and total, and then the second's.
+pub fn average_over(week: Week, evenings: [Evening]) -> List<Int> {
+  var lived = List<List<Int>>()
+  for evening in evenings {
+    plan = plan_for(week, evening)
+    for night in week.nights.filter_map(it => it) {
+      first = live_through(night, plan, :first, week.settling.first)
+      second = live_through(night, plan, :second, week.settling.second)
+      lived.push([first.0, first.1, second.0, second.1])
+    }
+  }
+
+  List.filled_by(4, i => nearest(lived.sum(it => it[i]), lived.size))
+}
+
+pub fn minutes_alone_a_week(week: Week) -> Int {
+  nights = week.nights.filter_map(it => it)
+  alone = nights.sum(night => week.evenings.sum(it => quarters_alone(night, plan_for(week, it))))
+  nearest(alone * 15, nights.size)
+}
+
+fn nearest(sum: Int, count: Int) -> Int {
+  (F64(sum) / F64(count) + 0.5).floor().to_int() else panic("no night is recorded")
 }

@@ -5,6 +5,7 @@ import ./plan { Adult, Duty, Pair, Place, Plan }
 import ./row { Quarter, Span, quarters }
 import ./sleep { Settling }
 import ./suggestions { Evidence }
+import ./week { Evening, Week, first_evenings }
 
 // The quarter hour that starts at a time such as 2315 or 130.
 pub fn at(time: Int) -> Int { (time / 100 + 24 - 19) % 24 * 4 + time % 100 / 15 }
@@ -73,6 +74,18 @@ pub fn lifelike(seed: Int, nights: Int) -> Evidence {
 
   settling = Pair<Settling> { first: rng.between(0, 60), second: rng.between(0, 60) }
   Evidence { nights: List.filled_by(nights, _ => lifelike_night(edit rng)), plan, settling }
+}
+
+// Its two plans have nothing in common, and about a third of its evenings are someone's turn.
+pub fn lifelike_week(seed: Int, nights: Int) -> Week {
+  var rng = random.new(seed), evenings = first_evenings
+  (work, off) = (lifelike(rng.below(1_000_000), nights), lifelike(rng.below(1_000_000), 0))
+  for edit evening in evenings {
+    evening = Evening { routine: if rng.chance(0.6) { :work_nights } else { :nights_off } }
+    if rng.chance(0.3) { evening.turn = Adult.all[rng.below(2)] }
+  }
+
+  Week { evenings, work_plan: work.plan, off_plan: off.plan, nights: work.nights, settling: work.settling }
 }
 
 fn lifelike_places(edit rng: Rng) -> [Place; quarters] {

@@ -1,9 +1,10 @@
 // The seven evenings of a week, each under one of the two plans.
+import ./comparison { Comparison, Measure, compare, is_rounded_average, replay, sum_of_recorded }
 import ./household { Routine }
 import ./night { Baby, Night }
 import ./plan { Adult, Pair, Plan }
 import ./rota { Rota }
-import ./row { Quarter, quarters }
+import ./row { Quarter, quarter_minutes, quarters }
 import ./sleep { Settling }
 
 pub const days = 7
@@ -66,4 +67,53 @@ pub fn Week.plan_on(self, evening: Evening) -> Plan {
 
   adult = evening.turn else return @plan(evening.routine)
   Rota.starting_with(adult, quarters).applied_to(@plan(evening.routine))
+}
+
+// Each evening's figures, from Monday on. There are none until there's a night to compare.
+pub fn Week.outcomes(self) -> List<Comparison>? {
+  var found = List<Comparison>()
+  for evening in @evenings {
+    found.push(try compare(@nights, @plan_on(evening), @settling))
+  }
+
+  found
+}
+
+spec fn Week.slept_on(self, evening: Evening, adult: Adult, measure: Measure) -> Int {
+  plan = @plan_on(evening)
+  sum_of_recorded(@nights, it => replay(it, plan, @settling).minutes(adult, measure))
+}
+
+spec fn Week.uncovered_on(self, evening: Evening) -> Int {
+  plan = @plan_on(evening)
+  sum_of_recorded(@nights, it => comparison.quarters_uncovered(it, plan))
+}
+
+// An average night of the week. Each compared night counts seven times, once for each evening.
+pub fn Week.outcome(self) -> Comparison? {
+  spec compared = @nights.count(night => night is not none)
+  claim (result is none) == @nights.all(night => night is none)
+  claim if result is some(found) {
+    every adult: Adult {
+      every measure: Measure {
+        slept = @evenings.sum(it => @slept_on(it, adult, measure))
+        is_rounded_average(found.minutes(adult, measure), slept, 7 * compared)
+      }
+    }
+  }
+
+  claim if result is some(found) {
+    found.nights == 7 * compared and found.uncovered == @evenings.sum(it => @uncovered_on(it))
+  }
+
+  comparison.pooled(try @outcomes())
+}
+
+// The minutes that are uncovered in an average week, given the week's outcome.
+pub fn uncovered_minutes(outcome: Comparison) -> Int {
+  claim if outcome.uncovered >= 0 and outcome.nights > 0 {
+    is_rounded_average(result, outcome.uncovered * 15 * 7, outcome.nights)
+  }
+
+  comparison.rounded_average(outcome.uncovered * quarter_minutes * days, outcome.nights)
 }

@@ -1,6 +1,7 @@
+import ./model { average_over, minutes_alone_a_week }
 import ./plan { Place }
 import ./row { Span }
-import ./samples { all_on, hours, row_of }
+import ./samples { all_on, hours, lifelike_week, night_of, row_of }
 
 // The first adult has the work nights, and the second the nights off.
 fn split_week(nights: List<Night?>) -> Week {
@@ -27,4 +28,30 @@ test "on a turn, the other adult stands in for one who's away, and nobody does i
   shifts: List<(Span, Adult?)> = [(hours(430, 800), some(Adult.first)), (hours(800, 900), none)]
   expect week.plan_on(Evening { routine: :work_nights, turn: :second })
     == Plan { ..week.work_plan, duty: row_of(some(Adult.second), shifts) }
+}
+
+fn figures(outcome: Comparison) -> List<Int> {
+  Adult.all.flat_map(adult => Measure.all.map(measure => outcome.minutes(adult, measure)))
+}
+
+test "the week is rounded once, halves up, and not evening by evening" {
+  // Five evenings of 522.5 minutes and two of 540 make 527.5.
+  var week = split_week([night_of([(hours(100, 115), :awake)]), Night.slept_through()])
+  expect week.outcome()?.rest.first.total == 528
+
+  // Five of 528.33 make 531.67, where five of 528 would make 531.43.
+  week.nights.push(Night.slept_through())
+  expect week.outcome()?.rest.first.total == 532
+}
+
+test "the week's figures, and each evening's, agree with living through them" (seed: Int) {
+  week = lifelike_week(seed, each(1, 4))
+  (some(whole), some(by_day)) = (week.outcome(), week.outcomes()) else {
+    expect week.nights.all(night => night is none)
+    return
+  }
+
+  expect figures(whole) == average_over(week, week.evenings)
+  expect by_day.map(figures) == week.evenings.map(it => average_over(week, [it]))
+  expect uncovered_minutes(whole) == minutes_alone_a_week(week)
 }
