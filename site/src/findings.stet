@@ -12,3 +12,5 @@ pub live unfinished = store.fortnight.ended().count(date => store.household.is_u
 pub live outcome = @evidence.outcome()
 
 pub live week = store.household.week(store.fortnight)
+pub live week_outcome = @week.outcome()
+pub live evening_outcomes = @week.outcomes()

@@ -6,6 +6,7 @@ import ./rules/household { Change, Family, Household }
 import ./rules/plan { Pair }
 import ./rules/samples { at, hours }
 import ./rules/suggestions { Evidence }
+import ./rules/week { Week }
 
 pub fn february(day: time.Day) -> Date { Date { year: 2027, month: 2, day } }
 
@@ -27,6 +28,11 @@ pub fn household_of(evidence: Evidence) -> Household {
   }
 
   made
+}
+
+pub fn household_of_week(week: Week) -> Household {
+  made = household_of(Evidence { nights: week.nights, plan: week.work_plan, settling: week.settling })
+  Household { ..made, other_plan: week.off_plan, evenings: week.evenings }
 }
 
 pub fn open_with(changes: [Change]) -> BrowserTab { open_household(household_after(changes)) }
@@ -54,6 +60,11 @@ pub fn two_nights() -> List<Change> {
 
 // Ana's and Bo's longest stretches, and then their totals.
 pub fn figures(tab: BrowserTab) -> List<Text> { tab.texts(css(".bars b")) }
+
+// Ana's longest stretch and her total, and then Bo's.
+pub fn week_figures(tab: BrowserTab) -> List<Text> {
+  tab.texts(css(".week-bars .first b")) + tab.texts(css(".week-bars .second b"))
+}
 
 // Ana is on duty throughout. Kit feeds at 11 pm, 2 am and 5 am on Saturday the 27th.
 pub fn three_feeds() -> List<Change> {

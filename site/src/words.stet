@@ -42,6 +42,12 @@ pub table measure(of: Measure) -> Str {
   :total   => "Total sleep"
 }
 
+// What follows a figure, as in "4h unbroken".
+pub table measured(by: Measure) -> Str {
+  :longest => "unbroken"
+  :total   => "in all"
+}
+
 pub table routine(of: Routine) -> Str {
   :work_nights => "Work nights"
   :nights_off  => "Nights off"

@@ -1,12 +1,13 @@
 /* The comparison, which stays beside the rows where there's room. */
-#verdict {
-  h2 { font-size: 1.5rem; line-height: 1.2; overflow-wrap: anywhere; }
+#verdict h2, #week .headline { font-size: 1.5rem; line-height: 1.2; overflow-wrap: anywhere; }
+
+#verdict, #week {
   .routine { margin: 0 0 0.2rem; font-size: 0.7rem; letter-spacing: 0.08em; text-transform: uppercase; color: var(--quiet); }
   .steps { margin-block: 0.7rem; font-size: 0.9rem; }
   .basis { margin: 0.35rem 0 0; font-size: 0.82rem; color: var(--quiet); }
 }
 
-.bars {
+.bars, .week-bars {
   margin-top: 0.7rem;
 
   h3 { font-size: 0.8rem; font-weight: 600; }
@@ -18,10 +19,10 @@
 }
 
 @media (prefers-reduced-motion: no-preference) {
-  .bars i { transition: width 0.4s; }
+  :is(.bars, .week-bars) i { transition: width 0.4s; }
 }
 
-.shortfall {
+.shortfall, .week-shortfall {
   display: flex;
   gap: 0.5rem;
   margin: 0.8rem 0 0;
@@ -31,6 +32,18 @@
   font-size: 0.8rem;
 
   svg { flex: none; margin-top: 0.15rem; color: var(--uncovered); }
+}
+
+.weekly {
+  display: grid;
+  margin-top: 0.8rem;
+  padding-top: 0.7rem;
+  border-top: 1px solid var(--rule);
+  border-radius: 0;
+  color: inherit;
+  text-decoration: none;
+
+  b { font-size: 0.95rem; font-weight: 600; text-decoration: underline dotted #6b72ad; text-underline-offset: 4px; }
 }
 
 .glance {

@@ -94,7 +94,7 @@ pub view Gains(before: Comparison, after: Comparison) {
           minutes = after.minutes(adult, measure)
           <dd>
             <b>{words.length(minutes)}</b>
-            if measure is :longest { " unbroken " } else { " in all " }
+            " {words.measured(measure)} "
             <small>{words.difference(minutes - before.minutes(adult, measure))}</small>
           </dd>
         }

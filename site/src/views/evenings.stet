@@ -3,6 +3,7 @@ import fields
 import locale
 import extra/data_table
 import ../findings
+import ../rules/comparison { Measure }
 import ../rules/household { Routine }
 import ../rules/plan { Adult, Duty }
 import ../rules/row
@@ -20,16 +21,17 @@ fn column(field: Str, label: Str) -> data_table.Column {
 }
 
 pub view Evenings() {
+  live adults: List<Adult> = if findings.evening_outcomes is none { [] } else { Adult.all }
   live columns = [
     column("evening", "Evening"),
     column("kind", "Kind"),
     column("turn", "Turn"),
     column("duty", "On duty"),
-  ]
+  ][..] + @adults.map(adult => column(adult.name, store.name(adult)))
   live lines = List.filled_by(days, day => Line { day })
   live table = data_table.table(@lines, it => "{it.day}", @columns)
 
-  <data_table.Table table={@table} label="The evenings of our week" class="evenings">
+  <data_table.Table table={@table} label="The evenings of our week" cards={false} class="evenings">
     view row(index, line) {
       <data_table.TableRow
         table={@table}
@@ -75,11 +77,25 @@ view Cell(line: Line, field: Text) {
         <option value={adult.name}>"{store.name(adult)}’s night"</option>
       }
     </select>
-    else => {
+    "duty" => {
       duty = findings.week.plan_on(@evening).duty
       <DutyStrip duty={duty}/>
       <p class="shifts">{shifts(duty)}</p>
     }
+    "first" => <Slept day={line.day} adult={:first}/>
+    else => <Slept day={line.day} adult={:second}/>
+  }
+}
+
+view Slept(day: Day, adult: Adult) {
+  outcomes = findings.evening_outcomes else return
+
+  <div class="whose {adult.name}">{store.name(adult)}</div>
+  for measure in Measure.all {
+    <div class="slept {adult.name}">
+      <b>{words.length(outcomes[day].minutes(adult, measure))}</b>
+      " {words.measured(measure)}"
+    </div>
   }
 }
 

@@ -1,7 +1,10 @@
 import json
 import test_tabs { BrowserTab, css, open_blank_tab, open_tab, wait }
+import ../rules/plan { Pair }
 import ../rules/samples { hours }
-import ../steps { household_after, open_file, open_with, saved_household, split_week, three_feeds }
+import ../steps {
+  household_after, open_file, open_household, open_with, saved_household, split_week, three_feeds,
+}
 
 with test_tabs
 
@@ -109,4 +112,17 @@ test "a tab that missed another's turn keeps it as it changes that evening's kin
   tab.type("Kind: Monday", "Night off")
   expect saved_household(tab)
     == household_after([:set_turn(0, :second), :set_routine(0, :nights_off)])
+}
+
+test "nothing in an evening overlaps or is cut off, in any window and with the longest names" {
+  set_time_limit(120s)
+  var household = household_after(split_week() + [:set_turn(2, :second)])
+  household.family.names = Pair { first: "W".repeat(20), second: "M".repeat(20) }
+  tab = open_household(household)
+  for width in [320, 390, 740, 900, 1120, 1280] {
+    tab.resize(width, 800)
+    expect not tab.overflows_horizontally(css(".evenings"))
+    boxes = tab.bounding_boxes(css(".evenings :is(.day b, select, .strip, .shifts, .slept)"))
+    for i, box in boxes { expect not boxes[..i].any(it => it.overlaps(box)) }
+  }
 }

@@ -1,5 +1,9 @@
 // The whole week, in which one adult's bad nights may be made up for by their good ones.
+import ../findings
+import ../rules/comparison { Comparison, Measure }
+import ../rules/week { days }
 import ./evenings { Evenings }
+import ./verdict { Bars, Uncovered }
 
 pub view OurWeek() {
   <section id="week" aria-labelledby="week-title">
@@ -12,6 +16,32 @@ pub view OurWeek() {
         </p>
       </hgroup>
     </header>
+    if findings.week_outcome is some(now) {
+      <Average now={now}/>
+    } else {
+      <p class="basis">
+        "You can set the evenings now. Their figures come once a night is compared."
+      </p>
+    }
     <Evenings/>
   </section>
+}
+
+view Average(now: Comparison) {
+  compared = (now.nights / days).with_noun("compared night", "compared nights")
+
+  <h3 class="headline" aria-live="polite">{verdict.week_headline(now)}</h3>
+  <p class="basis">"An average night, from all seven evenings over {compared}."</p>
+  <div class="measures">
+    for measure in Measure.all {
+      <Bars outcome={now} measure={measure} class="week-bars"/>
+    }
+  </div>
+  if now.uncovered > 0 {
+    <Uncovered
+      minutes={week.uncovered_minutes(now)}
+      period="in an average week"
+      class="week-shortfall"
+    />
+  }
 }

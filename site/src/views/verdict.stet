@@ -3,7 +3,7 @@ import icons { Icon }
 import ../findings
 import ../rules/calendar { nights_compared }
 import ../rules/comparison { Comparison, Measure }
-import ../rules/plan { Adult }
+import ../rules/plan { Adult, Plan }
 import ../rules/row { quarter_minutes }
 import ../rules/suggestions { worthwhile_minutes }
 import ../store
@@ -13,10 +13,27 @@ pub view Verdict() {
   <section id="verdict" aria-labelledby="verdict-title">
     if findings.outcome is some(outcome) {
       <p class="routine">{words.routine(store.household.routine)}</p>
-      <h2 id="verdict-title" aria-live="polite">{headline(outcome, findings.goal)}</h2>
+      <h2 id="verdict-title" aria-live="polite">
+        {headline(outcome, [store.plan], findings.goal)}
+      </h2>
       <p class="basis">{basis(outcome.nights)}</p>
-      for measure in Measure.all { <Bars outcome={outcome} measure={measure}/> }
-      if outcome.uncovered > 0 { <Uncovered quarters={outcome.uncovered}/> }
+      for measure in Measure.all {
+        <Bars outcome={outcome} measure={measure} class="bars" id="bars-{measure.name}"/>
+      }
+      if outcome.uncovered > 0 {
+        <Uncovered
+          minutes={outcome.uncovered * quarter_minutes}
+          period="over those nights"
+          class="shortfall"
+        />
+      }
+      if findings.week_outcome is some(week) {
+        <a class="weekly" href="#week">
+          <span class="routine">"Our week"</span>
+          " "
+          <b>{week_headline(week)}</b>
+        </a>
+      }
     } else {
       <h2 id="verdict-title">"No nights to compare yet"</h2>
       if findings.unfinished > 0 { <p class="basis">{left_out(0).join(" ")}</p> }
@@ -33,8 +50,12 @@ pub view Verdict() {
   </section>
 }
 
-fn headline(outcome: Comparison, goal: Measure) -> Text {
-  if store.plan.duty.all(adult => adult is none) { return "Nobody is on duty yet" }
+pub fn week_headline(outcome: Comparison) -> Text {
+  headline(outcome, findings.week.evenings.map(it => findings.week.plan_on(it)), findings.goal)
+}
+
+fn headline(outcome: Comparison, plans: [Plan], goal: Measure) -> Text {
+  if plans.all(plan => plan.duty.all(adult => adult is none)) { return "Nobody is on duty yet" }
 
   what = if goal is :longest { "unbroken sleep" } else { "sleep" }
   gap = (outcome.minutes(:first, goal) - outcome.minutes(:second, goal)).abs()
@@ -69,10 +90,10 @@ fn left_out(compared: Int) -> List<Text> {
 }
 
 // Both measures are drawn to one scale, so that a stretch can be seen as a part of the total.
-view Bars(outcome: Comparison, measure: Measure) {
+pub view Bars(outcome: Comparison, measure: Measure, ...div) {
   live full = max(9 * 60, max(outcome.rest.first.total, outcome.rest.second.total))
 
-  <div class="bars" id="bars-{measure.name}">
+  <div ...>
     <h3>{words.measure(measure)}</h3>
     for adult in Adult.all {
       minutes = outcome.minutes(adult, measure)
@@ -85,12 +106,12 @@ view Bars(outcome: Comparison, measure: Measure) {
   </div>
 }
 
-view Uncovered(quarters: Int) {
-  <p class="shortfall">
+pub view Uncovered(minutes: Int, period: Str, ...p) {
+  <p ...>
     <Icon name={icons.triangle_alert}/>
     <span>
-      <b>"{words.length(quarters * quarter_minutes)} of waking is uncovered"</b>
-      " over those nights. It costs nobody any sleep in these figures, so they may look too good."
+      <b>"{words.length(minutes)} of waking is uncovered"</b>
+      " {period}. It costs nobody any sleep in these figures, so they may look too good."
     </span>
   </p>
 }
