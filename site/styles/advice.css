@@ -30,3 +30,15 @@
   b { color: var(--foreground); }
   small { display: block; color: var(--adult); font-size: 0.74rem; }
 }
+
+.week-after {
+  display: flex;
+  flex-wrap: wrap;
+  gap: 0.1rem 0.5rem;
+  margin: 0;
+  font-size: 0.78rem;
+  color: var(--quiet);
+
+  :is(.first, .second) { color: var(--adult); font-weight: 600; }
+  strong { display: flex; flex-basis: 100%; align-items: center; gap: 0.35rem; font-size: 0.85rem; color: #ff9aac; }
+}

@@ -58,4 +58,5 @@
   .segmented button { max-width: 100%; overflow: hidden; }
   h3 { flex: 1 1 12rem; font-size: 0.95rem; font-weight: 600; }
   .gains { flex: 1 1 18rem; }
+  .week-after { flex: 1 1 65%; }
 }

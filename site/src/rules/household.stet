@@ -78,13 +78,20 @@ pub fn Household.evidence(self, fortnight: Fortnight) -> Evidence {
   Evidence { nights, plan: @plan, settling: @family.settling }
 }
 
-// A routine that has no plan of its own follows the other's.
-pub fn Household.week(self, fortnight: Fortnight) -> Week {
-  other = @other_plan else @plan
+pub fn Household.week(self, fortnight: Fortnight) -> Week { @week_with(@plan, fortnight) }
+
+// The week as it would be if the plan in view followed a rota.
+pub fn Household.week_after(self, rota: Rota, fortnight: Fortnight) -> Week {
+  @week_with(rota.applied_to(@plan), fortnight)
+}
+
+// A routine that has no plan of its own follows the one in view.
+fn Household.week_with(self, in_view: Plan, fortnight: Fortnight) -> Week {
+  other = @other_plan else in_view
   Week {
     evenings: @evenings,
-    work_plan: if @routine is :work_nights { @plan } else { other },
-    off_plan: if @routine is :nights_off { @plan } else { other },
+    work_plan: if @routine is :work_nights { in_view } else { other },
+    off_plan: if @routine is :nights_off { in_view } else { other },
     nights: @evidence(fortnight).nights,
     settling: @family.settling,
   }
@@ -224,6 +231,19 @@ pub fn Household.apply(edit self, change: Change, tonight: Date?) {
             and compare(evidence.nights, @plan, @family.settling) == trial.outcome
         }
       }
+    }
+  }
+
+  // It gives the week that it showed too, and switching the plan in view never changes the week.
+  claim every fortnight: Fortnight {
+    if change is :follow(rota) and (old self).week_after(rota, fortnight) returns shown {
+      @week(fortnight) == shown
+    }
+  }
+
+  claim every fortnight: Fortnight {
+    if change is :switch_to(_) and (old self).week(fortnight) returns before {
+      @week(fortnight) == before
     }
   }
 

@@ -156,8 +156,8 @@ fn quarters_in_common(a: Duty, b: Duty) -> Int {
   same
 }
 
-fn Trial.is_fairer_than(self, other: Comparison, goal: Measure) -> Bool {
-  @outcome.least(goal) >= other.least(goal) + worthwhile_minutes
+pub fn is_fairer(outcome: Comparison, than: Comparison, goal: Measure) -> Bool {
+  outcome.least(goal) >= than.least(goal) + worthwhile_minutes
 }
 
 // A plan with holes looks better than it is, since nobody loses sleep over an uncovered waking. So
@@ -222,7 +222,7 @@ pub fn advise(evidence: Evidence, goal: Measure) -> Advice {
     no_hours_cover_more(evidence, trial, duty)
   }
 
-  fairer = shortlist.filter(trial => trial.is_fairer_than(now, goal))
+  fairer = shortlist.filter(trial => is_fairer(trial.outcome, now, goal))
   if not fairer.is_empty() { return :fairer(fairer) }
 
   fairest = best(shortlist, evidence.plan.duty, goal) else return :keep

@@ -1,8 +1,10 @@
 // The suggested handovers, each with what it would do for both adults.
+import icons { Icon }
 import locale
 import ../findings
 import ../rules/comparison { Comparison, Measure }
 import ../rules/plan { Adult, Duty }
+import ../rules/rota { Rota }
 import ../rules/row
 import ../rules/suggestions { Trial, worthwhile_minutes }
 import ../store
@@ -63,6 +65,7 @@ view Suggestion(trial: Trial, now: Comparison, is_foremost: Bool) {
     </header>
     <DutyStrip duty={trial.duty}/>
     <Gains before={now} after={trial.outcome}/>
+    <WeekAfter rota={trial.rota}/>
   </article>
 }
 
@@ -101,4 +104,25 @@ pub view Gains(before: Comparison, after: Comparison) {
       </dl>
     }
   </div>
+}
+
+// What's fairer for the plan in view may take away the nights that make up for the other's.
+pub view WeekAfter(rota: Rota) {
+  live outcome = store.household.week_after(rota, store.fortnight).outcome()
+
+  if findings.week_outcome is some(now) and @outcome is some(after) {
+    <p class="week-after">
+      <span>"Our week, {words.measured(findings.goal)}:"</span>
+      for adult in Adult.all {
+        " "
+        <span class={adult.name}>
+          "{store.name(adult)} {words.length(after.minutes(adult, findings.goal))}"
+        </span>
+      }
+      if suggestions.is_fairer(now, after, findings.goal) {
+        " "
+        <strong><Icon name={icons.triangle_alert}/>"Less fair over the week"</strong>
+      }
+    </p>
+  }
 }

@@ -1,6 +1,9 @@
-import test_tabs { BrowserTab, css }
-import ../rules/samples { hours }
-import ../steps { drag, drawn, night, open_with, two_nights }
+import test_tabs { BrowserTab, css, role }
+import ../rules/samples { at, hours, lifelike_week }
+import ../steps {
+  drag, drawn, household_of_week, night, open_household, open_with, split_week, two_nights,
+  week_figures,
+}
 
 with test_tabs
 
@@ -67,4 +70,50 @@ test "a plan with nobody on duty is offered a way to cover the wakings" {
   expect tab.has_text(css("#advice"), "Your plan leaves wakings to nobody")
   tab.click(css(".suggestion button"))
   expect tab.count(css(".uncovered, .shortfall")) == 0
+}
+
+test "a suggestion that's less fair over the week says so, and can still be taken" {
+  tab = open_with(split_week() + [:switch_to(:nights_off)])
+  offer = each(".suggestion:first-of-type", "#curves footer")
+  expect tab.texts(css("{offer} dd:first-of-type b")) == ["7h", "4h 20m"]
+  expect tab.texts(css("{offer} .week-after"))
+    == ["Our week, unbroken: Ana 3h 33m Bo 7h 40m Less fair over the week"]
+
+  tab.click(css("{offer} button"))
+  expect week_figures(tab)[0] == "3h 33m" and week_figures(tab)[2] == "7h 40m"
+}
+
+test "the warning comes when the week's lower figure would fall by 10 minutes, and not by 9" {
+  // On Friday, the only night off, Ana would lose a half-hour feed and the time that she settles.
+  (settling, before, after) = each(
+    (35, "6h 13m", "Ana 6h 04m Bo 8h 49m"),
+    (40, "6h", "Ana 5h 50m Bo 8h 49m Less fair over the week"),
+  )
+  var household =
+    steps.household_after(split_week() + [:set_routine(5, :work_nights), :switch_to(:nights_off)])
+  household.family.settling.first = settling
+  tab = open_household(household)
+  for label in ["Total sleep", "Ana first"] { tab.click(css("button", text: label)) }
+  tab.type("Handover time", "{at(100)}")
+  expect week_figures(tab)[1] == before
+  expect tab.texts(css("#curves .week-after")) == ["Our week, in all: {after}"]
+}
+
+test "each suggestion, and the chart's handover, gives the week that it showed" {
+  set_time_limit(120s)
+  seed = each(600..612)
+  var household = household_of_week(lifelike_week(seed, 5))
+  if seed % 3 == 0 { household.other_plan = none }
+  tab = open_household(household)
+  if seed % 3 == 1 { tab.click(role(:tab, "Nights off")) }
+  if seed % 2 == 1 { tab.click(css("button", text: "Total sleep")) }
+
+  cards = List.filled_by(tab.count(css(".suggestion")), i => ".suggestion:nth-of-type({i + 1})")
+  for offer in cards + ["#curves footer"] {
+    shown = tab.texts(css("{offer} .week-after :is(.first, .second)"))
+    tab.click(css("{offer} button"))
+    given = week_figures(tab)
+    expect shown == ["Ana {given[seed % 2]}", "Bo {given[2 + seed % 2]}"]
+    tab.click("Undo")
+  }
 }

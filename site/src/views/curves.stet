@@ -6,7 +6,7 @@ import ../rules/row { quarter_minutes, quarters }
 import ../rules/suggestions { Trial }
 import ../store
 import ../words
-import ./advice { Gains }
+import ./advice { Gains, WeekAfter }
 import ./timeline { Hours }
 
 pub view Curves(now: Comparison) {
@@ -46,6 +46,7 @@ pub view Curves(now: Comparison) {
       <footer>
         <h3>{advice.describe(picked.duty)}</h3>
         <Gains before={now} after={picked.outcome}/>
+        <WeekAfter rota={picked.rota}/>
         is_in_use = picked.duty == store.plan.duty
         <button aria-disabled={is_in_use} on.click={if not is_in_use { advice.follow(picked) }}>
           "Use this handover"
