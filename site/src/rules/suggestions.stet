@@ -60,7 +60,7 @@ pub fn Evidence.trial(self, rota: Rota) -> Trial? {
 }
 
 // A trial for each time at which `starter` could hand over, from the earliest to the latest.
-pub fn Evidence.with_one_handover(self, starter: Adult) -> List<Trial> {
+fn Evidence.with_one_handover(self, starter: Adult) -> List<Trial> {
   claim every trial in result { @is_sound(trial) }
   claim result.size == if @has_nights() { quarters } else { 0 }
   claim every i, trial in result {
@@ -124,6 +124,44 @@ fn middle_shifts() -> List<Span> {
   shifts
 }
 
+// A trial of every rota that the page tries. They're most of the work that follows a stroke, so
+// they're made once and shared.
+pub type Search {
+  pub readonly evidence: Evidence,
+  // These are by the adult who starts.
+  pub readonly one_handover: Pair<List<Trial>>,
+  pub readonly two_handovers: List<Trial>,
+}
+  claim every starter: Adult {
+    trials = @one_handover.of(starter)
+    trials.size == (if @evidence.has_nights() { quarters } else { 0 })
+      and every i, trial in trials {
+        @evidence.is_sound(trial)
+          and trial.rota.adult == starter
+          and trial.rota.shift.from == 0
+          and trial.rota.shift.to == i + 1
+      }
+  }
+  claim every trial in @two_handovers { @evidence.is_sound(trial) }
+  claim every rota: Rota {
+    if @evidence.has_nights() and is_middle_shift(rota.shift) {
+      @two_handovers.any(trial => trial.rota == rota)
+    }
+  }
+
+pub fn Search.new(evidence: Evidence) -> Search {
+  one_handover = Pair {
+    first: evidence.with_one_handover(:first),
+    second: evidence.with_one_handover(:second),
+  }
+
+  Search { evidence, one_handover, two_handovers: evidence.with_two_handovers() }
+}
+
+pub fn Search.with_either_starter(self) -> List<Trial> {
+  @one_handover.first + @one_handover.second
+}
+
 // The best trial leaves the worse-off adult with the most. Ties go to the one that's best for the
 // other adult, then to the kinder by the other measure, no needless handovers, the smallest
 // change, and the most even hours.
@@ -172,7 +210,8 @@ pub fn Advice.trials(self) -> List<Trial> {
   }
 }
 
-pub fn advise(evidence: Evidence, goal: Measure) -> Advice {
+pub fn advise(search: Search, goal: Measure) -> Advice {
+  spec evidence = search.evidence
   spec as_it_stands = compare(evidence.nights, evidence.plan, evidence.settling)
 
   // No suggestion puts someone on duty while they're away, or leaves a hole that could be filled.
@@ -214,8 +253,8 @@ pub fn advise(evidence: Evidence, goal: Measure) -> Advice {
     every duty: Duty { evidence.leaves_at_least(duty, now.uncovered) }
   }
 
-  now = evidence.outcome() else return :keep
-  shortlist = shortlist(evidence, goal)
+  now = search.evidence.outcome() else return :keep
+  shortlist = shortlist(search, goal)
   prove every duty: Duty {
     every trial in shortlist { evidence.leaves_at_least(duty, trial.outcome.uncovered) }
   } by {
@@ -225,13 +264,14 @@ pub fn advise(evidence: Evidence, goal: Measure) -> Advice {
   fairer = shortlist.filter(trial => is_fairer(trial.outcome, now, goal))
   if not fairer.is_empty() { return :fairer(fairer) }
 
-  fairest = best(shortlist, evidence.plan.duty, goal) else return :keep
+  fairest = best(shortlist, search.evidence.plan.duty, goal) else return :keep
   if fairest.outcome.uncovered < now.uncovered { :fill_holes(fairest) } else { :keep }
 }
 
 // The best rota that each adult starts, with the fairer first. A second handover is more trouble,
 // so a rota with one comes last, and only if it beats them both.
-fn shortlist(evidence: Evidence, goal: Measure) -> List<Trial> {
+fn shortlist(search: Search, goal: Measure) -> List<Trial> {
+  spec evidence = search.evidence
   claim every trial in result { evidence.is_sound(trial) }
   claim result.is_empty() == not evidence.has_nights()
   claim every rota: Rota {
@@ -250,8 +290,8 @@ fn shortlist(evidence: Evidence, goal: Measure) -> List<Trial> {
       }
     }
 
-    trials = evidence.with_one_handover(starter)
-    trial = best(trials, evidence.plan.duty, goal) else continue
+    trials = search.one_handover.of(starter)
+    trial = best(trials, search.evidence.plan.duty, goal) else continue
     prove every rota: Rota {
       if has_one_handover(rota) and rota.adult == starter {
         trials[rota.shift.to - 1].rota == rota
@@ -267,7 +307,7 @@ fn shortlist(evidence: Evidence, goal: Measure) -> List<Trial> {
   }
 
   found.sort_by(trial => -trial.outcome.least(goal))
-  if best(evidence.with_two_handovers(), evidence.plan.duty, goal) is some(trial) {
+  if best(search.two_handovers, search.evidence.plan.duty, goal) is some(trial) {
     prove every rota: Rota {
       if is_middle_shift(rota.shift) {
         evidence.gives_at_most(rota, goal, trial.outcome.least(goal))

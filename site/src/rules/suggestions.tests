@@ -10,7 +10,7 @@ fn two_feeds(on: Plan) -> Evidence {
 }
 
 test "two feeds are shared out, with the smallest change to the plan" {
-  :fairer(trials) = advise(two_feeds(all_on(:first)), :longest) else panic("no advice")
+  :fairer(trials) = advise(Search(two_feeds(all_on(:first))), :longest) else panic("no advice")
   expect trials.map(it => it.rota)
     == [Rota.starting_with(:first, at(400)), Rota.starting_with(:second, at(30))]
 
@@ -21,28 +21,30 @@ test "two feeds are shared out, with the smallest change to the plan" {
 
 test "a plan that can't be bettered is kept" {
   shared = Rota.starting_with(:first, at(200)).applied_to(all_on(none))
-  expect advise(two_feeds(shared), :longest) is :keep
-  expect advise(two_feeds(shared), :total) is :keep
+  expect advise(Search(two_feeds(shared)), :longest) is :keep
+  expect advise(Search(two_feeds(shared)), :total) is :keep
 }
 
 test "with no recorded nights, nothing is suggested" {
-  expect advise(Evidence { ..two_feeds(all_on(none)), nights: [none, none] }, :longest) is :keep
+  expect advise(Search(Evidence { ..two_feeds(all_on(none)), nights: [none, none] }), :longest)
+    is :keep
 }
 
 test "a plan that only looks good because of its holes has them filled" {
-  :fill_holes(trial) = advise(two_feeds(all_on(none)), :longest) else panic("no advice")
+  :fill_holes(trial) = advise(Search(two_feeds(all_on(none))), :longest) else panic("no advice")
   expect (trial.outcome.uncovered, trial.outcome.least(:longest)) == (0, 360)
 }
 
 test "where sleep can't decide, the hours are split evenly and not all left to one adult" {
   evidence = Evidence { ..two_feeds(all_on(none)), nights: [night_of([(hours(0, 30), :feeding)])] }
-  expect advise(evidence, :longest).trials().map(it => rota.handovers(it.duty)) == [[at(200)]]
+  expect advise(Search(evidence), :longest).trials().map(it => rota.handovers(it.duty))
+    == [[at(200)]]
 }
 
 test "nothing is asked of someone who is away all night" {
   var alone = all_on(:first)
   alone.places.second = [Place.away; quarters]
-  expect advise(two_feeds(alone), :longest) is :keep
+  expect advise(Search(two_feeds(alone)), :longest) is :keep
 }
 
 test "a second handover is suggested when it does better than one" {
@@ -51,7 +53,8 @@ test "a second handover is suggested when it does better than one" {
     (hours(200, 315), Baby.awake),
     (hours(600, 630), Baby.awake),
   ])
-  trials = advise(Evidence { ..two_feeds(all_on(:first)), nights: [wakings] }, :total).trials()
+  trials =
+    advise(Search(Evidence { ..two_feeds(all_on(:first)), nights: [wakings] }), :total).trials()
 
   // Taking the long waking or the two short ones costs 90 minutes. Splitting it costs someone 105.
   expect trials.map(it => (rota.handovers(it.duty).size, it.outcome.least(:total)))
@@ -67,7 +70,7 @@ test "no single handover does better than the advice, whose figures are its own"
   nights: List<Night?> = [sketches.0.night(), sketches.1.map(it => it.night())]
   evidence = Evidence { nights, plan: sketch.plan(), settling }
   now = evidence.outcome() else panic("a night is recorded")
-  advice = advise(evidence, goal)
+  advice = advise(Search(evidence), goal)
   for trial in advice.trials() {
     expect compare(nights, Plan { ..sketch.plan(), duty: trial.duty }, settling) == trial.outcome
   }
@@ -119,7 +122,7 @@ test "the best rota with one handover or two is found, if it's worthwhile" (
     }
   }
 
-  if advise(evidence, goal) is :fairer(trials) {
+  if advise(Search(evidence), goal) is :fairer(trials) {
     expect trials.map(it => it.outcome.least(goal)).max() == most
   } else {
     expect most < now.least(goal) + 10
@@ -141,7 +144,7 @@ test "a plan with holes that could be filled is offered a way to fill them all" 
   evidence = lifelike(seed, 3)
   recorded = evidence.nights.filter_map(night => night)
   past_help = recorded.sum(night => quarters_past_help(night, evidence.plan))
-  trials = advise(evidence, goal).trials()
+  trials = advise(Search(evidence), goal).trials()
   if recorded.sum(night => quarters_alone(night, evidence.plan)) > past_help {
     expect not trials.is_empty()
   }

@@ -12,7 +12,7 @@ import ../words
 import ./duty_strip { DutyStrip }
 
 pub view Advice(now: Comparison) {
-  live advice = suggestions.advise(findings.evidence, findings.goal)
+  live advice = suggestions.advise(findings.search, findings.goal)
 
   <section id="advice" aria-labelledby="advice-title" tabindex="-1">
     <header>

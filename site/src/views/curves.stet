@@ -14,7 +14,7 @@ pub view Curves(now: Comparison) {
   var chosen_starter: Adult? = none
   var chosen_time: Int? = none
   live starter = @chosen_starter else fairest_starter()
-  live trials = findings.evidence.with_one_handover(@starter)
+  live trials = findings.search.one_handover.of(@starter)
   live picked = @trials.first_where(trial => handover(trial) == @chosen_time) else fairest(@trials)
 
   <section id="curves" aria-labelledby="curves-title">
@@ -61,8 +61,7 @@ fn handover(trial: Trial) -> Int { trial.rota.shift.to }
 fn fairest(trials: [Trial]) -> Trial? { suggestions.best(trials, store.plan.duty, findings.goal) }
 
 fn fairest_starter() -> Adult {
-  trials = Adult.all.flat_map(adult => findings.evidence.with_one_handover(adult))
-  fairest(trials)?.rota.adult else :first
+  fairest(findings.search.with_either_starter())?.rota.adult else :first
 }
 
 fn minutes(trial: Trial, adult: Adult) -> Int { trial.outcome.minutes(adult, findings.goal) }
