@@ -84,3 +84,16 @@ pub fn minutes_alone_a_week(week: Week) -> Int {
 fn nearest(sum: Int, count: Int) -> Int {
   (F64(sum) / F64(count) + 0.5).floor().to_int() else panic("no night is recorded")
 }
+
+// The hours in which `adult` is asked to take a shift, and the other to take the rest of the night.
+// It's written without Rota, so that it can disagree with it.
+pub fn shared_out(plan: Plan, adult: Adult, from: Int, to: Int) -> Plan {
+  var changed = copy plan
+  for quarter in 0..56 {
+    at_home = Adult.all.filter(it => plan.places.of(it)[quarter] is not :away)
+    asked = at_home.first_where(it => (it == adult) == (from <= quarter < to))
+    changed.duty[quarter] = if asked is none { at_home.first() } else { asked }
+  }
+
+  changed
+}

@@ -34,9 +34,9 @@ spec fn Evidence.leaves_at_least(self, duty: Duty, uncovered: Int) -> Bool {
   comparison.sum_of_recorded(@nights, it => comparison.quarters_uncovered(it, changed)) >= uncovered
 }
 
-spec fn is_tried(rota: Rota) -> Bool { has_one_handover(rota) or is_middle_shift(rota.shift) }
+pub spec fn is_tried(rota: Rota) -> Bool { has_one_handover(rota) or is_middle_shift(rota.shift) }
 
-spec fn has_one_handover(rota: Rota) -> Bool { rota.shift.from == 0 }
+pub spec fn has_one_handover(rota: Rota) -> Bool { rota.shift.from == 0 }
 
 // A shift that has a handover at each end, both on the hour or the half hour.
 spec fn is_middle_shift(shift: Span) -> Bool {
@@ -173,16 +173,21 @@ pub fn best(trials: [Trial], current: Duty, goal: Measure) -> Trial? {
   }
 
   trials.max_by(trial => {
-    outcome = trial.outcome
     (
-      outcome.least(goal),
-      outcome.minutes(:first, goal) + outcome.minutes(:second, goal),
-      outcome.least(if goal is :longest { :total } else { :longest }),
+      fairness(trial.outcome, goal),
       -max(1, rota.handovers(trial.duty).size),
       quarters_in_common(trial.duty, current),
       min(trial.duty.count(it => it == Adult.first), trial.duty.count(it => it == Adult.second)),
     )
   })
+}
+
+pub fn fairness(outcome: Comparison, goal: Measure) -> (Int, Int, Int) {
+  (
+    outcome.least(goal),
+    outcome.minutes(:first, goal) + outcome.minutes(:second, goal),
+    outcome.least(if goal is :longest { :total } else { :longest }),
+  )
 }
 
 fn quarters_in_common(a: Duty, b: Duty) -> Int {

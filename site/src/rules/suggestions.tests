@@ -1,4 +1,4 @@
-import ./model { is_left_alone, quarters_alone }
+import ./model { is_left_alone, quarters_alone, shared_out }
 import ./night { Baby }
 import ./plan { Place }
 import ./samples { NightSketch, PlanSketch, all_on, at, hours, lifelike, night_of }
@@ -87,19 +87,6 @@ test "no single handover does better than the advice, whose figures are its own"
       expect (compare(nights, changed, settling)?.least(goal) else 0) <= to_beat
     }
   }
-}
-
-// The hours in which `adult` is asked to take a shift, and the other to take the rest of the night.
-// It's written without Rota, so that it can disagree with it.
-fn shared_out(plan: Plan, adult: Adult, from: Int, to: Int) -> Plan {
-  var changed = copy plan
-  for quarter in 0..56 {
-    at_home = Adult.all.filter(it => plan.places.of(it)[quarter] is not :away)
-    asked = at_home.first_where(it => (it == adult) == (from <= quarter < to))
-    changed.duty[quarter] = if asked is none { at_home.first() } else { asked }
-  }
-
-  changed
 }
 
 test "the best rota with one handover or two is found, if it's worthwhile" (

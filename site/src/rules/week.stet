@@ -6,6 +6,7 @@ import ./plan { Adult, Pair, Plan }
 import ./rota { Rota }
 import ./row { Quarter, quarter_minutes, quarters }
 import ./sleep { Settling }
+import ./suggestions { Evidence }
 
 pub const days = 7
 
@@ -41,6 +42,18 @@ pub data Week {
 
 pub fn Week.plan(self, routine: Routine) -> edit Plan {
   if routine is :work_nights { @work_plan } else { @off_plan }
+}
+
+pub fn Week.evidence(self, routine: Routine) -> Evidence {
+  Evidence { nights: @nights, plan: @plan(routine), settling: @settling }
+}
+
+// The week with a rota's duty hours in one of its plans, and nothing else changed.
+pub spec fn Week.following(self, routine: Routine, rota: Rota) -> Week {
+  match routine {
+    :work_nights => Week { ..self, work_plan: rota.applied_to(@work_plan) }
+    :nights_off => Week { ..self, off_plan: rota.applied_to(@off_plan) }
+  }
 }
 
 // A turn is a rota with no handover.

@@ -1,0 +1,112 @@
+// Finds the duty hours for each plan that are fairest over the whole week.
+import ./comparison { Comparison, Measure }
+import ./household { Routine }
+import ./plan { Adult }
+import ./rota { Rota }
+import ./suggestions { Search, Trial, best, has_one_handover, is_tried }
+import ./week { Week, days }
+
+// New duty hours for one plan. The trial's outcome is the whole week's.
+pub data Card { routine: Routine, trial: Trial }
+
+// The trial's hours are staffed, and its figures are those of the week that its rota would make.
+pub spec fn is_sound(week: Week, routine: Routine, trial: Trial) -> Bool {
+  rota.is_staffed(trial.duty, week.plan(routine))
+    and trial.duty == trial.rota.applied_to(week.plan(routine)).duty
+    and week.following(routine, trial.rota).outcome() == trial.outcome
+}
+
+// Whether the week's worse-off adult gets no more than this, if one plan follows a rota.
+spec fn gives_at_most(
+  week: Week,
+  routine: Routine,
+  rota: Rota,
+  goal: Measure,
+  minutes: Int,
+) -> Bool {
+  if week.following(routine, rota).outcome() returns some(outcome) {
+    outcome.least(goal) <= minutes
+  }
+}
+
+pub fn cards(week: Week, work: Search, off: Search, goal: Measure) -> List<Card> {
+  require work.evidence == week.evidence(:work_nights), off.evidence == week.evidence(:nights_off)
+  claim every card in result { is_sound(week, card.routine, card.trial) }
+
+  // There's at most one for each plan, and the fairer comes first.
+  claim result.size <= 2
+  claim if result is [first, second] {
+    first.routine != second.routine
+      and first.trial.outcome.least(goal) >= second.trial.outcome.least(goal)
+  }
+
+  // A card gives the worse-off adult more, and doesn't just swap who suffers.
+  claim every card in result {
+    week.outcome() is some(now) and every adult: Adult {
+      card.trial.outcome.minutes(adult, goal) >= now.least(goal) + 10
+    }
+  }
+
+  // No rota that's tried beats a card, and one with two handovers beats every single one.
+  claim every card in result { is_fairest(week, card.routine, card.trial, goal) }
+
+  // If a plan has no card, that's because no rota wins 10 minutes.
+  claim every routine: Routine {
+    if week.outcome() is some(now) and not result.any(card => card.routine == routine) {
+      every rota: Rota {
+        if is_tried(rota) {
+          gives_at_most(week, routine, rota, goal, now.least(goal) + 9)
+        }
+      }
+    }
+  }
+
+  now = week.outcome() else return []
+  var found = [fairest(week, :work_nights, work, goal), fairest(week, :nights_off, off, goal)]
+    .filter_map(card => card)
+    .filter(card => suggestions.is_fairer(card.trial.outcome, now, goal))
+
+  if found is [first, second]
+      and suggestions.fairness(second.trial.outcome, goal)
+        > suggestions.fairness(first.trial.outcome, goal) {
+    found.reverse()
+  }
+
+  found
+}
+
+spec fn is_fairest(week: Week, routine: Routine, trial: Trial, goal: Measure) -> Bool {
+  least = trial.outcome.least(goal)
+  every rota: Rota {
+    is_simpler = has_one_handover(rota) and not has_one_handover(trial.rota)
+    if is_tried(rota) {
+      gives_at_most(week, routine, rota, goal, if is_simpler { least - 1 } else { least })
+    }
+  }
+}
+
+fn fairest(week: Week, routine: Routine, search: Search, goal: Measure) -> Card? {
+  current = week.plan(routine).duty
+  single = try best(over_the_week(week, routine, search.with_either_starter()), current, goal)
+  double = try best(over_the_week(week, routine, search.two_handovers), current, goal)
+  is_worth_it = double.outcome.least(goal) > single.outcome.least(goal)
+  Card { routine, trial: if is_worth_it { double } else { single } }
+}
+
+// Gives each of a plan's trials the week's outcome in place of its own. No night is replayed for
+// it, since an evening either has the trial's hours or stays as it is.
+fn over_the_week(week: Week, routine: Routine, trials: [Trial]) -> List<Trial> {
+  as_they_are = week.outcomes() else return []
+  trials.map(trial => {
+    outcomes: List<Comparison> = List.filled_by(days, day => {
+      evening = week.evenings[day]
+      if evening.routine == routine and evening.turn is none {
+        trial.outcome
+      } else {
+        as_they_are[day]
+      }
+    })
+
+    Trial { ..trial, outcome: comparison.pooled(outcomes) }
+  })
+}
