@@ -14,6 +14,7 @@ const scenes: List<(Text, Text)> = [
   ("", ".nights header, .night:not(.unrecorded)"),
   ("", ".plan"),
   ("", ".findings, #curves, #night-table"),
+  ("", "#week"),
   ("Use this handover", ".masthead, .glance, #curves"),
   ("Use this handover|Undo", ".masthead"),
   ("Edit: Night of Sat, Feb 27|Unfinished|Done|That’s the whole night: Sun, Feb 28", ".glance"),
@@ -100,8 +101,8 @@ test "it's in sight after a handover is used or taken back, in each shape of win
   set_time_limit(120s)
   tab = open_tab("/")
   tab.resize(each(360, 900, 1120, 1280), height)
-  for button in [css("#curves footer button"), css(".suggestion:first-of-type button")] {
-    tab.press_in(button, "enter")
+  for offer in ["#curves footer", ".suggestion:first-of-type", ".week-card:last-of-type"] {
+    tab.press_in(css("{offer} button"), "enter")
     expect is_focus_in_sight(tab)
     for key in ["f8", "enter"] { tab.press(key) }
     expect tab.is_disabled("Undo") and is_focus_in_sight(tab)

@@ -31,8 +31,15 @@ pub fn household_of(evidence: Evidence) -> Household {
 }
 
 pub fn household_of_week(week: Week) -> Household {
-  made = household_of(Evidence { nights: week.nights, plan: week.work_plan, settling: week.settling })
+  made =
+    household_of(Evidence { nights: week.nights, plan: week.work_plan, settling: week.settling })
   Household { ..made, other_plan: week.off_plan, evenings: week.evenings }
+}
+
+pub fn saved_before_evenings(changes: [Change]) -> Text {
+  saved = json.encode(household_after(changes))
+  (start, some(_)) = saved.cut_text(`"evenings":`) else panic("the evenings aren't saved")
+  start + `"is_example":false}`
 }
 
 pub fn open_with(changes: [Change]) -> BrowserTab { open_household(household_after(changes)) }

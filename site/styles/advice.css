@@ -5,7 +5,7 @@
   .remark { margin: 0; font-size: 0.85rem; color: var(--quiet); }
 }
 
-.suggestion {
+.suggestion, .week-card {
   display: grid;
   gap: 0.45rem;
   margin-top: 0.6rem;
@@ -14,7 +14,7 @@
   background: var(--track);
 
   header { display: flex; align-items: center; justify-content: space-between; gap: 0.5rem; }
-  h3 { font-size: 0.9rem; font-weight: 600; overflow-wrap: anywhere; }
+  h3, h4 { margin: 0; font-size: 0.9rem; font-weight: 600; overflow-wrap: anywhere; }
   button { flex: none; }
 }
 

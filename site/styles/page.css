@@ -31,7 +31,7 @@ hgroup p, small { color: var(--quiet); }
 hgroup p { margin: 0; font-size: 0.875rem; }
 
 /* The look draws no ring on what takes over the focus from a button, and fades a dimmed button's. */
-#nights-title:focus-visible, .entries:focus-visible { outline: 2px solid var(--ring); outline-offset: 3px; }
+:is(#nights-title, #fairer-week-title, .entries):focus-visible { outline: 2px solid var(--ring); outline-offset: 3px; }
 #advice:focus-visible { outline: 2px solid var(--ring); outline-offset: -2px; }
 [aria-disabled="true"]:focus-visible { opacity: 1; color: var(--input); }
 

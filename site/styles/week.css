@@ -51,3 +51,13 @@
     .shifts { font-size: 0.95rem; }
   }
 }
+
+#fairer-week {
+  display: grid;
+  grid-template-columns: repeat(auto-fill, minmax(min(19rem, 100%), 1fr));
+  column-gap: 0.5rem;
+  margin-top: 1.1rem;
+
+  hgroup { grid-column: 1 / -1; }
+  h3 { font-family: var(--font-heading); font-size: 1.3rem; font-weight: 500; }
+}

@@ -129,6 +129,7 @@ pub type Change =
   | mark_finished(Date)
   | forget_night(Date)
   | follow(Rota)
+  | follow_on(Routine, Rota)
   | switch_to(Routine)
   | set_routine(Day, Routine)
   | set_turn(Day, Adult?)
@@ -242,6 +243,12 @@ pub fn Household.apply(edit self, change: Change, tonight: Date?) {
   }
 
   claim every fortnight: Fortnight {
+    if change is :follow_on(routine, rota) and (old self).week(fortnight) returns before {
+      @week(fortnight) == before.following(routine, rota)
+    }
+  }
+
+  claim every fortnight: Fortnight {
     if change is :switch_to(_) and (old self).week(fortnight) returns before {
       @week(fortnight) == before
     }
@@ -279,6 +286,12 @@ pub fn Household.apply(edit self, change: Change, tonight: Date?) {
       and every each: Routine {
         each == routine or @plan_for(each) == (old self).plan_for(each)
       }
+  } else if change is :follow_on(routine, rota) {
+    // A card changes only its own plan's duty hours. The other routine keeps what it was following.
+    @routine == routine and every each: Routine {
+      followed = (old self).plan_for(each) else old @plan
+      @plan_for(each) == if each == routine { rota.applied_to(followed) } else { followed }
+    }
   } else {
     @routine == old @routine and @other_plan == old @other_plan
   }
@@ -318,6 +331,7 @@ pub fn Household.apply(edit self, change: Change, tonight: Date?) {
     :mark_finished(date) => @set_unfinished(date, false)
     :forget_night(date) => @set_night(date, none)
     :follow(rota) => @plan = rota.applied_to(@plan)
+    :follow_on(routine, rota) => @follow_on(routine, rota)
     :switch_to(routine) => @switch_to(routine)
     :set_routine(day, routine) => @evenings[day].routine = routine
     :set_turn(day, turn) => @evenings[day].turn = turn
@@ -331,6 +345,13 @@ fn Household.switch_to(edit self, routine: Routine) {
   next = @other_plan else @plan
   @other_plan = replace(edit @plan, next)
   @routine = routine
+}
+
+// If the other routine was following this one's plan, it keeps the hours that it had.
+fn Household.follow_on(edit self, routine: Routine, rota: Rota) {
+  if @other_plan is none { @other_plan = @plan }
+  @switch_to(routine)
+  @plan = rota.applied_to(@plan)
 }
 
 fn Household.set_night(edit self, date: Date, take night: Night?) {

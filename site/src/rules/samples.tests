@@ -85,7 +85,13 @@ pub fn lifelike_week(seed: Int, nights: Int) -> Week {
     if rng.chance(0.3) { evening.turn = Adult.all[rng.below(2)] }
   }
 
-  Week { evenings, work_plan: work.plan, off_plan: off.plan, nights: work.nights, settling: work.settling }
+  Week {
+    evenings,
+    work_plan: work.plan,
+    off_plan: off.plan,
+    nights: work.nights,
+    settling: work.settling,
+  }
 }
 
 fn lifelike_places(edit rng: Rng) -> [Place; quarters] {

@@ -3,7 +3,8 @@ import test_tabs { BrowserTab, css, open_blank_tab, open_tab, wait }
 import ../rules/plan { Pair }
 import ../rules/samples { hours }
 import ../steps {
-  household_after, open_file, open_household, open_with, saved_household, split_week, three_feeds,
+  household_after, open_file, open_household, open_with, saved_before_evenings, saved_household,
+  split_week, three_feeds,
 }
 
 with test_tabs
@@ -83,10 +84,7 @@ test "the marked evening is the one that's under way, or else the next" {
 }
 
 test "what was saved or copied before there were evenings opens with the first settings" {
-  (start, rest) = json.encode(household_after(split_week())).cut_text(`"evenings":`)
-  earlier = start + `"is_example":false}`
-  expect rest is not none
-
+  earlier = saved_before_evenings(split_week())
   laptop = open_blank_tab()
   laptop.store(:local, "household", earlier)
   laptop.visit("/")

@@ -4,6 +4,7 @@ import ../rules/comparison { Comparison, Measure }
 import ../rules/week { days }
 import ./evenings { Evenings }
 import ./verdict { Bars, Uncovered }
+import ./week_cards { WeekCards }
 
 pub view OurWeek() {
   <section id="week" aria-labelledby="week-title">
@@ -24,6 +25,7 @@ pub view OurWeek() {
       </p>
     }
     <Evenings/>
+    if findings.week_outcome is some(now) { <WeekCards now={now}/> }
   </section>
 }
 
