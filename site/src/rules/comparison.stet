@@ -96,11 +96,6 @@ pub fn Rest.by(self, measure: Measure) -> Int {
 // counts quarter hours.
 pub data Comparison { nights: Int, rest: Pair<Rest>, sums: Pair<Rest>, uncovered: Int }
 
-fn Comparison.new(nights: Int, sums: Pair<Rest>, uncovered: Int) -> Comparison {
-  rest = Pair { first: average_rest(sums.first, nights), second: average_rest(sums.second, nights) }
-  Comparison { nights, rest, sums, uncovered }
-}
-
 pub spec fn sum_of_recorded(nights: [Night?], figure: fn(Night) -> Int) -> Int {
   nights.sum(it => if it is some(night) { figure(night) } else { 0 })
 }
@@ -125,14 +120,14 @@ pub fn compare(nights: [Night?], plan: Plan, settling: Pair<Settling>) -> Compar
     found.uncovered == sum_of_recorded(nights, it => quarters_uncovered(it, plan))
   }
 
-  replays = nights.filter_map(night => night).map(night => replay(night, plan, settling))
-  if replays.is_empty() { return none }
+  recorded = nights.filter_map(night => night)
+  if recorded.is_empty() { return none }
+  outcomes = recorded.map(night => compare_one(night, plan, settling))
 
-  // A sum over the replays is a sum over all the nights, in which the unrecorded ones count for 0.
-  spec recorded = nights.filter_map(night => night)
+  // A sum over these is a sum over all the nights, in which the unrecorded ones count for 0.
   prove every adult: Adult {
     every measure: Measure {
-      replays.sum(it => it.minutes(adult, measure))
+      outcomes.sum(it => it.sums.of(adult).by(measure))
         == sum_of_recorded(nights, it => replay(it, plan, settling).minutes(adult, measure))
     }
   } by {
@@ -141,19 +136,26 @@ pub fn compare(nights: [Night?], plan: Plan, settling: Pair<Settling>) -> Compar
 
   proof gaps_add_nothing(nights, it => quarters_uncovered(it, plan))
   prove every i in 0..recorded.size {
-    replays[i].uncovered() == quarters_uncovered(recorded[i], plan)
+    outcomes[i].uncovered == quarters_uncovered(recorded[i], plan)
   }
 
-  prove replays.sum(it => it.uncovered()) == recorded.sum(it => quarters_uncovered(it, plan))
-  sums = Pair { first: summed_rest(replays, :first), second: summed_rest(replays, :second) }
-  Comparison(replays.size, sums, replays.sum(it => it.uncovered()))
+  prove outcomes.sum(it => it.uncovered) == recorded.sum(it => quarters_uncovered(it, plan))
+  pooled(outcomes)
+}
+
+pub fn compare_one(night: Night, plan: Plan, settling: Pair<Settling>) -> Comparison {
+  replayed = replay(night, plan, settling)
+  rest = Pair { first: replayed.rest(:first), second: replayed.rest(:second) }
+  Comparison { nights: 1, rest, sums: rest, uncovered: replayed.uncovered() }
 }
 
 // Several comparisons as one, of all their nights. It starts from their sums, so it only rounds
 // once.
 pub fn pooled(parts: [Comparison]) -> Comparison {
   sums = Pair { first: pooled_rest(parts, :first), second: pooled_rest(parts, :second) }
-  Comparison(parts.sum(it => it.nights), sums, parts.sum(it => it.uncovered))
+  nights = parts.sum(it => it.nights)
+  rest = Pair { first: average_rest(sums.first, nights), second: average_rest(sums.second, nights) }
+  Comparison { nights, rest, sums, uncovered: parts.sum(it => it.uncovered) }
 }
 
 // An unrecorded night changes no figure, wherever it falls among the others.
@@ -169,11 +171,8 @@ pub proof fn unrecorded_nights_are_left_out(
   claim compare(with_gap, plan, settling) == compare(without_gap, plan, settling)
 }
 
-fn summed_rest(replays: [Replay], adult: Adult) -> Rest {
-  Rest {
-    longest: replays.sum(it => it.minutes(adult, :longest)),
-    total: replays.sum(it => it.minutes(adult, :total)),
-  }
+fn Replay.rest(self, adult: Adult) -> Rest {
+  Rest { longest: @minutes(adult, :longest), total: @minutes(adult, :total) }
 }
 
 fn pooled_rest(parts: [Comparison], adult: Adult) -> Rest {

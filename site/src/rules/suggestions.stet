@@ -2,6 +2,7 @@
 import ./comparison { Comparison, Measure, compare }
 import ./night { Night }
 import ./plan { Adult, Duty, Pair, Plan }
+import ./replayer { Replayer }
 import ./rota { Rota }
 import ./row { Span, quarters }
 import ./sleep { Settling }
@@ -51,12 +52,15 @@ pub spec fn Evidence.is_sound(self, trial: Trial) -> Bool {
     and compare(@nights, changed, @settling) == trial.outcome
 }
 
-pub fn Evidence.trial(self, rota: Rota) -> Trial? {
+fn Evidence.trial(self, rota: Rota, edit replayer: Replayer) -> Trial? {
+  proved require replayer.evidence == self
+  claim replayer.evidence == self
   claim (result is not none) == @has_nights()
   claim if result is some(trial) { trial.rota == rota and @is_sound(trial) }
 
-  changed = rota.applied_to(@plan)
-  Trial { rota, duty: changed.duty, outcome: try compare(@nights, changed, @settling) }
+  duty = rota.applied_to(@plan).duty
+  outcome = try replayer.outcome_with(duty)
+  Trial { rota, duty, outcome }
 }
 
 // A trial for each time at which `starter` could hand over, from the earliest to the latest.
@@ -67,11 +71,13 @@ fn Evidence.with_one_handover(self, starter: Adult) -> List<Trial> {
     trial.rota.adult == starter and trial.rota.shift.from == 0 and trial.rota.shift.to == i + 1
   }
 
-  var trials = List<Trial>()
+  var trials = List<Trial>(), replayer = Replayer(self)
   for handover in 1..quarters + 1 {
     invariant trials.size == if @has_nights() { handover - 1 } else { 0 }
 
-    if @trial(Rota.starting_with(starter, handover)) is some(trial) { trials.push(trial) }
+    if @trial(Rota.starting_with(starter, handover), edit replayer) is some(trial) {
+      trials.push(trial)
+    }
   }
 
   trials
@@ -83,7 +89,7 @@ fn Evidence.with_two_handovers(self) -> List<Trial> {
     if @has_nights() and is_middle_shift(rota.shift) { result.any(trial => trial.rota == rota) }
   }
 
-  var trials = List<Trial>()
+  var trials = List<Trial>(), replayer = Replayer(self)
   shifts = middle_shifts()
   for done, adult in Adult.all {
     for i, shift in shifts {
@@ -96,7 +102,7 @@ fn Evidence.with_two_handovers(self) -> List<Trial> {
         }
       }
 
-      if @trial(Rota { adult, shift }) is some(trial) { trials.push(trial) }
+      if @trial(Rota { adult, shift }, edit replayer) is some(trial) { trials.push(trial) }
     }
   }
 
