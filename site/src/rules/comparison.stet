@@ -120,9 +120,14 @@ pub fn compare(nights: [Night?], plan: Plan, settling: Pair<Settling>) -> Compar
     found.uncovered == sum_of_recorded(nights, it => quarters_uncovered(it, plan))
   }
 
-  recorded = nights.filter_map(night => night)
+  // It's each recorded night's own comparison, pooled.
+  claim if result is some(found) {
+    found == pooled(compare_each(recorded_of(nights), plan, settling))
+  }
+
+  recorded = recorded_of(nights)
   if recorded.is_empty() { return none }
-  outcomes = recorded.map(night => compare_one(night, plan, settling))
+  outcomes = compare_each(recorded, plan, settling)
 
   // A sum over these is a sum over all the nights, in which the unrecorded ones count for 0.
   prove every adult: Adult {
@@ -143,6 +148,12 @@ pub fn compare(nights: [Night?], plan: Plan, settling: Pair<Settling>) -> Compar
   pooled(outcomes)
 }
 
+pub fn recorded_of(nights: [Night?]) -> List<Night> { nights.filter_map(night => night) }
+
+pub fn compare_each(nights: [Night], plan: Plan, settling: Pair<Settling>) -> List<Comparison> {
+  nights.map(night => compare_one(night, plan, settling))
+}
+
 pub fn compare_one(night: Night, plan: Plan, settling: Pair<Settling>) -> Comparison {
   replayed = replay(night, plan, settling)
   rest = Pair { first: replayed.rest(:first), second: replayed.rest(:second) }
@@ -152,6 +163,16 @@ pub fn compare_one(night: Night, plan: Plan, settling: Pair<Settling>) -> Compar
 // Several comparisons as one, of all their nights. It starts from their sums, so it only rounds
 // once.
 pub fn pooled(parts: [Comparison]) -> Comparison {
+  claim every adult: Adult {
+    every measure: Measure {
+      slept = parts.sum(it => it.sums.of(adult).by(measure))
+      result.sums.of(adult).by(measure) == slept
+        and if slept >= 0 and result.nights > 0 {
+          is_rounded_average(result.minutes(adult, measure), slept, result.nights)
+        }
+    }
+  }
+
   sums = Pair { first: pooled_rest(parts, :first), second: pooled_rest(parts, :second) }
   nights = parts.sum(it => it.nights)
   rest = Pair { first: average_rest(sums.first, nights), second: average_rest(sums.second, nights) }

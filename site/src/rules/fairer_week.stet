@@ -4,7 +4,7 @@ import ./household { Routine }
 import ./plan { Adult }
 import ./rota { Rota }
 import ./suggestions { Search, Trial, best, has_one_handover, is_tried }
-import ./week { Week, days }
+import ./week { Evening, Week, days }
 
 // New duty hours for one plan. The trial's outcome is the whole week's.
 pub data Card { routine: Routine, trial: Trial }
@@ -13,7 +13,9 @@ pub data Card { routine: Routine, trial: Trial }
 pub spec fn is_sound(week: Week, routine: Routine, trial: Trial) -> Bool {
   rota.is_staffed(trial.duty, week.plan(routine))
     and trial.duty == trial.rota.applied_to(week.plan(routine)).duty
-    and week.following(routine, trial.rota).outcome() == trial.outcome
+    and if week.following(routine, trial.rota).outcome() returns outcome {
+      outcome == trial.outcome
+    }
 }
 
 // Whether the week's worse-off adult gets no more than this, if one plan follows a rota.
@@ -86,27 +88,78 @@ spec fn is_fairest(week: Week, routine: Routine, trial: Trial, goal: Measure) ->
 }
 
 fn fairest(week: Week, routine: Routine, search: Search, goal: Measure) -> Card? {
-  current = week.plan(routine).duty
-  single = try best(over_the_week(week, routine, search.with_either_starter()), current, goal)
-  double = try best(over_the_week(week, routine, search.two_handovers), current, goal)
+  proved require search.evidence == week.evidence(routine)
+  claim (result is none) == week.nights.all(night => night is none)
+  claim if result is some(card) {
+    card.routine == routine and is_sound(week, routine, card.trial)
+  }
+
+  claim if result is some(card) { is_fairest(week, routine, card.trial, goal) }
+
+  evenings = try week.outcomes()
+  singles = over_the_week(week, evenings, routine, search.with_either_starter())
+  doubles = over_the_week(week, evenings, routine, search.two_handovers)
+  single = best(singles, week.plan(routine).duty, goal) else panic("no handover was tried")
+  prove every rota: Rota {
+    if has_one_handover(rota) {
+      gives_at_most(week, routine, rota, goal, single.outcome.least(goal))
+    }
+  }
+
+  double = best(doubles, week.plan(routine).duty, goal) else panic("no second handover was tried")
+  prove every rota: Rota {
+    if is_tried(rota) and not has_one_handover(rota) {
+      gives_at_most(week, routine, rota, goal, double.outcome.least(goal))
+    }
+  }
+
   is_worth_it = double.outcome.least(goal) > single.outcome.least(goal)
   Card { routine, trial: if is_worth_it { double } else { single } }
 }
 
-// Gives each of a plan's trials the week's outcome in place of its own. No night is replayed for
-// it, since an evening either has the trial's hours or stays as it is.
-fn over_the_week(week: Week, routine: Routine, trials: [Trial]) -> List<Trial> {
-  as_they_are = week.outcomes() else return []
-  trials.map(trial => {
-    outcomes: List<Comparison> = List.filled_by(days, day => {
-      evening = week.evenings[day]
-      if evening.routine == routine and evening.turn is none {
-        trial.outcome
-      } else {
-        as_they_are[day]
-      }
-    })
+// Gives each of a plan's trials the week's outcome in place of its own.
+fn over_the_week(
+  week: Week,
+  evenings: [Comparison],
+  routine: Routine,
+  trials: [Trial],
+) -> List<Trial> {
+  proved require week.has_outcomes(evenings)
+  proved require every trial in trials { week.evidence(routine).is_sound(trial) }
+  claim result.size == trials.size
+  claim every i, trial in result {
+    trial.rota == trials[i].rota and is_sound(week, routine, trial)
+  }
 
-    Trial { ..trial, outcome: comparison.pooled(outcomes) }
+  var found = List<Trial>()
+  for done, trial in trials {
+    invariant found.size == done
+    invariant every i, it in found { it.rota == trials[i].rota and is_sound(week, routine, it) }
+
+    found.push(Trial { ..trial, outcome: outcome_with(week, evenings, routine, trial) })
+  }
+
+  found
+}
+
+// No night is replayed for this, since an evening either has the trial's hours or stays as it is.
+fn outcome_with(week: Week, evenings: [Comparison], routine: Routine, trial: Trial) -> Comparison {
+  proved require week.has_outcomes(evenings), week.evidence(routine).is_sound(trial)
+  spec changed = week.following(routine, trial.rota)
+  claim if changed.outcome() returns outcome { outcome == result }
+
+  outcomes: List<Comparison> = List.filled_by(days, day => {
+    evening = week.evenings[day]
+    if evening.routine == routine and evening.turn is none { trial.outcome } else { evenings[day] }
   })
+
+  prove every evening: Evening {
+    if evening.routine != routine or evening.turn is not none {
+      identical(changed.plan_on(evening), week.plan_on(evening))
+    }
+  }
+
+  prove changed.has_outcomes(outcomes)
+  prove if changed.outcomes() returns some(replayed) { identical(replayed, outcomes) }
+  comparison.pooled(outcomes)
 }

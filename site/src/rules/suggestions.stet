@@ -165,6 +165,17 @@ pub fn Search.new(evidence: Evidence) -> Search {
 }
 
 pub fn Search.with_either_starter(self) -> List<Trial> {
+  claim every trial in result { @evidence.is_sound(trial) and has_one_handover(trial.rota) }
+  claim every rota: Rota {
+    if @evidence.has_nights() and has_one_handover(rota) { result.any(trial => trial.rota == rota) }
+  }
+
+  prove every rota: Rota {
+    if @evidence.has_nights() and has_one_handover(rota) {
+      @one_handover.of(rota.adult)[rota.shift.to - 1].rota == rota
+    }
+  }
+
   @one_handover.first + @one_handover.second
 }
 

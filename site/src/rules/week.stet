@@ -84,12 +84,26 @@ pub fn Week.plan_on(self, evening: Evening) -> Plan {
 
 // Each evening's figures, from Monday on. There are none until there's a night to compare.
 pub fn Week.outcomes(self) -> List<Comparison>? {
+  claim (result is none) == @nights.all(night => night is none)
+  claim if result is some(each) { @has_outcomes(each) }
+
   var found = List<Comparison>()
-  for evening in @evenings {
+  for day, evening in @evenings {
+    invariant found.size == day and (day == 0 or not @nights.all(night => night is none))
+    invariant every i, outcome in found {
+      compare(@nights, @plan_on(@evenings[i]), @settling) == outcome
+    }
+
     found.push(try compare(@nights, @plan_on(evening), @settling))
   }
 
   found
+}
+
+pub spec fn Week.has_outcomes(self, outcomes: [Comparison]) -> Bool {
+  outcomes.size == days and every day in 0..days {
+    compare(@nights, @plan_on(@evenings[day]), @settling) == outcomes[day]
+  }
 }
 
 spec fn Week.slept_on(self, evening: Evening, adult: Adult, measure: Measure) -> Int {
@@ -115,11 +129,34 @@ pub fn Week.outcome(self) -> Comparison? {
     }
   }
 
+  claim if @outcomes() is some(each) { result == comparison.pooled(each) }
   claim if result is some(found) {
     found.nights == 7 * compared and found.uncovered == @evenings.sum(it => @uncovered_on(it))
   }
 
-  comparison.pooled(try @outcomes())
+  outcomes = try @outcomes()
+  prove every day in 0..days { outcomes[day].nights == compared }
+  prove outcomes.sum(it => it.nights) == 7 * compared
+  prove every day in 0..days { outcomes[day].uncovered == @uncovered_on(@evenings[day]) }
+  prove outcomes.sum(it => it.uncovered) == @evenings.sum(it => @uncovered_on(it))
+  prove every adult: Adult {
+    every measure: Measure {
+      outcomes.sum(it => it.sums.of(adult).by(measure))
+        == @evenings.sum(it => @slept_on(it, adult, measure))
+    }
+  } by {
+    prove every day in 0..days {
+      outcomes[day].sums.of(adult).by(measure) == @slept_on(@evenings[day], adult, measure)
+    }
+  }
+
+  prove every adult: Adult {
+    every measure: Measure { @evenings.sum(it => @slept_on(it, adult, measure)) >= 0 }
+  } by {
+    prove every day in 0..days { @slept_on(@evenings[day], adult, measure) >= 0 }
+  }
+
+  comparison.pooled(outcomes)
 }
 
 // The minutes that are uncovered in an average week, given the week's outcome.
