@@ -78,7 +78,14 @@ pub fn Household.evidence(self, fortnight: Fortnight) -> Evidence {
   Evidence { nights, plan: @plan, settling: @family.settling }
 }
 
-pub fn Household.week(self, fortnight: Fortnight) -> Week { @week_with(@plan, fortnight) }
+pub fn Household.week(self, fortnight: Fortnight) -> Week {
+  claim result.nights == @evidence(fortnight).nights
+  claim result.evenings == @evenings and result.settling == @family.settling
+  claim result.work_plan == (@plan_for(:work_nights) else @plan)
+  claim result.off_plan == (@plan_for(:nights_off) else result.work_plan)
+
+  @week_with(@plan, fortnight)
+}
 
 // The week as it would be if the plan in view followed a rota.
 pub fn Household.week_after(self, rota: Rota, fortnight: Fortnight) -> Week {
