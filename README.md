@@ -1,6 +1,6 @@
 # Sharing the Night Shift
 
-A web page for two tired parents. You paint the past two weeks of your baby's waking and feeding, and beneath them your plan: who is on duty, when each of you can be in bed, and which feeds only one of you can give. The page replays the nights under that plan, shows who gets how much sleep and how long it goes unbroken, and suggests a fairer time to hand over.
+A web page for two tired parents. You paint the past two weeks of your baby's waking and feeding, and beneath them your plan: who is on duty, when each of you can be in bed, and which feeds only one of you can give. The page replays the nights under that plan, shows who gets how much sleep and how long it goes unbroken, and suggests a fairer time to hand over, for one plan or over the whole week.
 
 It has no server, and what you paint stays in your browser. It's written in Stet, whose pages are experimental, and it has only been tried in Chromium.
 
@@ -15,6 +15,7 @@ It has no server, and what you paint stays in your browser. It's written in Stet
 2. Pick a brush and drag along a row. Escape abandons a stroke, and Ctrl+Z or ⌘Z undoes one, in a row's editor too. With Shift, it redoes. To enter times without dragging, to mark a night as slept through or unfinished, or to erase it, press the row's name. If you paint tonight as it happens, press **That's the whole night** once it's all there.
 3. Paint your plan in the same way. There's one for work nights and one for nights off.
 4. Choose whether to even out the longest stretch or the total, and take a suggestion. Or slide along the chart to try any other time.
+5. Under **Our week**, say which evenings are nights off, and give either of you a night of your own. It adds up the week, and offers the duty hours that would even it out.
 
 **Save a copy** downloads a file that your partner can open on their own device. Opening one replaces what's there, and doesn't merge with it.
 
@@ -87,11 +88,21 @@ The rules are in site/src/rules, which has no vars or views. These are proved fo
 - No duty hours at all would leave less uncovered than a suggestion does. A plan is always offered something if other hours would cover more of the compared nights' wakings.
 - Taking a suggestion gives the hours and the figures that were worked out for it, and changes nothing else. It uncovers no waking that was covered.
 
+**The week** (week.stet, fairer_week.stet, household.stet)
+
+- Each of the week's figures is the average of all seven evenings over the compared nights, rounded once, halves up. Its uncovered quarter hours are all of those evenings'.
+- Nights off follow the work plan until they have their own, and switching the plan in view never changes the week.
+- An evening that's as planned has just its plan. On a turn, that adult is on duty exactly when they're at home, and the other stands in if they can. It keeps the plan's beds and feeds, puts nobody on duty while they're away, and uncovers no waking that the plan covered.
+- A card's hours are a suggestion's kind, so they too ask nobody who's away and uncover nothing. It leaves both adults' weeks at least 10 minutes a night above what the worse-off one gets now.
+- A plan has one card if any hours that are tried would win those 10 minutes, and otherwise none. None of those hours gives the worse-off adult more than the card's, a second handover gives them more than every single one, and the fairer card comes first.
+- Taking a card, a suggestion or the chart's handover gives the week that was worked out for it. A card brings its plan into view and changes only that plan's duty hours, and the other kind of night keeps the plan that it was following.
+
 **Edits** (household.stet)
 
 - A stroke fills its own span, and leaves the rest of its row, the other rows and the other nights alone. A night is only changed or lost by an edit to that night.
 - Marking a night as unfinished or as whole changes nothing that's painted on it, on any other night or in the plan.
-- Switching between work nights and nights off loses neither plan, and no other edit touches the plan that's out of view.
+- Switching between work nights and nights off loses neither plan, and no other edit touches the plan that's out of view, except taking a card.
+- An evening's kind and its turn each change only by an edit to that very one, which changes nothing else.
 
 **Keeping** (app.stet)
 
@@ -112,17 +123,19 @@ The compiler also checks that the page's code never uses the network, and that i
 - **That the figures on the screen are the proved ones.** The verdict, the table, each night's line and the suggestions are read back on generated households. Both they and the drawings are compared with a model that lives through each night a minute at a time (model.tests).
 - **That the page treats an unfinished night as the rules do.** Generated households are read back with some nights unfinished, and again with those erased. The verdict's counts, saving and copying the mark, and opening nights that were saved without one are tested too.
 - **That no button loses the focus.** focus.tests presses the page's buttons by the keyboard, and finds the focus in the window and uncovered. No test sees the ring that's drawn round it.
-- The order of the suggestions, how ties between them are broken, and the words that describe them and the verdict.
+- **That the week on the screen is the proved one.** Its figures, each evening's and the cards' are read back on generated households and compared with the model, and the week that each suggestion shows is compared with the one that it gives. The marked evening, the warning "Less fair over the week", and saving and copying the evenings are tested too.
+- The order of the suggestions, how ties between them or between a card's hours are broken, and the words that describe them, the verdict and the week.
 - Reading the device's clock and time zone, and telling an edit which night is tonight.
 - That erasing leaves nothing behind, and that a tab which missed another's save doesn't overwrite it. A browser has no lock, so two saves within a few milliseconds can still lose one.
 - The chart, the plan's rows, painting by mouse and by one finger or two, undo, saving, and files.
 
 ## The code
 
-site/src/store.stet has the saved household and its history, painting.stet the brushes and the stroke, and findings.stet the comparison. The views are in site/src/views, and their styles in site/styles. The rules' lemmas are in site/src/rules/proofs. saved/ records the layout of what the browser keeps.
+site/src/store.stet has the saved household and its history, painting.stet the brushes and the stroke, and findings.stet the comparison and the week. Each plan's rotas are tried once, for the suggestions, the chart and the cards alike, and rules/replayer.stet skips the nights that a rota doesn't change. The views are in site/src/views, and their styles in site/styles. The rules' lemmas are in site/src/rules/proofs. saved/ records the layout of what the browser keeps.
 
 The page uses Stet's look, icons, dialogs, toasts, tabs, tooltips, shortcuts, file button, data table and undo. It leaves these parts:
 
 - The data table's grid, since a night is painted by dragging over time, and isn't typed into cells.
+- The data table's cards, for the evenings on a phone, since they give each of the six cells a line of its own. week.css lays out the same table's rows in two columns instead.
 - The range slider, since a row can have several spans, and on a phone its thumbs would move five pixels for each quarter hour. A row's editor has two selects instead.
 - extra/zoomable, since it takes the drag that paints.
