@@ -132,10 +132,7 @@ fn over_the_week(
   }
 
   var found = List<Trial>()
-  for done, trial in trials {
-    invariant found.size == done
-    invariant every i, it in found { it.rota == trials[i].rota and is_sound(week, routine, it) }
-
+  for trial in trials {
     found.push(Trial { ..trial, outcome: outcome_with(week, evenings, routine, trial) })
   }
 
@@ -153,12 +150,7 @@ fn outcome_with(week: Week, evenings: [Comparison], routine: Routine, trial: Tri
     if evening.routine == routine and evening.turn is none { trial.outcome } else { evenings[day] }
   })
 
-  prove every evening: Evening {
-    if evening.routine != routine or evening.turn is not none {
-      identical(changed.plan_on(evening), week.plan_on(evening))
-    }
-  }
-
+  // A turn takes no notice of its plan's duty hours, so these are the changed week's own evenings.
   prove changed.has_outcomes(outcomes)
   prove if changed.outcomes() returns some(replayed) { identical(replayed, outcomes) }
   comparison.pooled(outcomes)

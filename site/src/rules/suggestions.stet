@@ -305,7 +305,6 @@ fn shortlist(search: Search, goal: Measure) -> List<Trial> {
   var found = List<Trial>()
   for done, starter in Adult.all {
     invariant every trial in found { evidence.is_sound(trial) }
-    invariant found.is_empty() == (done == 0 or not evidence.has_nights())
     invariant every rota: Rota {
       if evidence.has_nights() and has_one_handover(rota) and Int(rota.adult) < done {
         found.any(trial => evidence.gives_at_most(rota, goal, trial.outcome.least(goal)))

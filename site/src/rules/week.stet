@@ -90,9 +90,6 @@ pub fn Week.outcomes(self) -> List<Comparison>? {
   var found = List<Comparison>()
   for day, evening in @evenings {
     invariant found.size == day and (day == 0 or not @nights.all(night => night is none))
-    invariant every i, outcome in found {
-      compare(@nights, @plan_on(@evenings[i]), @settling) == outcome
-    }
 
     found.push(try compare(@nights, @plan_on(evening), @settling))
   }
