@@ -129,6 +129,9 @@ pub fn compare(nights: [Night?], plan: Plan, settling: Pair<Settling>) -> Compar
   if recorded.is_empty() { return none }
   outcomes = compare_each(recorded, plan, settling)
 
+  prove every outcome in outcomes { outcome.nights == 1 }
+  prove outcomes.sum(it => it.nights) == recorded.size
+
   // A sum over these is a sum over all the nights, in which the unrecorded ones count for 0.
   prove every adult: Adult {
     every measure: Measure {
