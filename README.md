@@ -48,7 +48,10 @@ The brief leaves these open.
 
 - Each of the seven evenings is a work night or a night off, and follows that plan. At first, Friday and Saturday are off and every evening is **As planned**. That goes for the example too, and for whatever was saved before there were evenings. A version of the page from before then drops the evenings when it saves, so reload any tab that still has one.
 - Nights off follow the work plan until they have their own. They get one when they're first viewed, or when a card is taken.
-- On an adult's turn, they're on duty whenever they're at home, and the other stands in while they're away, if the other is at home. Beds and feeds are still the plan's. A turn changes neither plan, and stays when the evening's kind or its plan changes.
+- On an adult's night, they're on duty whenever they're at home, and the other stands in while they're away, if the other is at home.
+- On a **Swapped** evening, each adult takes the duty hours that its plan gives the other, as that plan is now. Hours for which the plan has nobody stay nobody's. The cards and each suggestion's week count the new hours as traded, and the page never suggests which evenings to swap.
+- No turn puts someone on duty while they're away, or uncovers a waking that its plan covered, and that outranks the trade. So hours that would pass to someone who's away stay with the adult who had them, or are nobody's if both are away. Swapping an evening is then not quite the same as repainting its plan the other way round.
+- On any turn, beds and feeds are still the plan's. A turn changes neither plan and no other evening, and stays when the evening's kind or its plan changes.
 - Every evening is replayed against every compared night, whatever that night's weekday. The one that's under way is marked "Tonight". From 9 am to 7 pm, the coming one is marked "Next".
 - The evenings are saved, travel in a copy, can be undone, and can be set before there's a night to compare.
 - The week's figures are an average night of all seven evenings over all the compared nights. That's rounded once, halves up, so it may be a minute from the average of the evenings' rounded figures. Uncovered time is for a whole average week.
