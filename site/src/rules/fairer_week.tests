@@ -2,7 +2,7 @@ import ./model { shared_out }
 import ./night { Baby, Night }
 import ./plan { Duty, Pair }
 import ./samples { all_on, hours, lifelike_week, night_of }
-import ./week { Evening, first_evenings }
+import ./week { Evening, Turn, first_evenings }
 
 fn cards_for(week: Week, goal: Measure) -> List<Card> {
   cards(week, Search(week.evidence(:work_nights)), Search(week.evidence(:nights_off)), goal)
@@ -36,7 +36,7 @@ test "the fairer card comes first, and on a tie that's the one for work nights" 
   week.evenings[0].turn = :first
   expect cards_for(week, :total).map(it => it.routine) == [Routine.nights_off, :work_nights]
 
-  (week.evenings[0].turn, week.evenings[6].turn) = (none, some(Adult.first))
+  (week.evenings[0].turn, week.evenings[6].turn) = (none, some(Turn.first))
   expect cards_for(week, :total).map(it => it.routine) == [Routine.work_nights, :nights_off]
 }
 

@@ -9,7 +9,7 @@ import ./rota { Rota }
 import ./row { Quarter, Span, quarters }
 import ./sleep { Settling }
 import ./suggestions { Evidence, Trial }
-import ./week { Day, Evening, Evenings, Week, first_evenings }
+import ./week { Day, Evening, Evenings, Turn, Week, first_evenings }
 
 pub data Family { baby: Text, names: Pair<Text>, settling: Pair<Settling> }
 
@@ -139,7 +139,7 @@ pub type Change =
   | follow_on(Routine, Rota)
   | switch_to(Routine)
   | set_routine(Day, Routine)
-  | set_turn(Day, Adult?)
+  | set_turn(Day, Turn?)
   | set_family(Family)
 
 pub spec fn Household.is_peaceful(self, date: Date) -> Bool {

@@ -50,8 +50,14 @@ pub fn live_through(night: Night, plan: Plan, adult: Adult, time_to_settle: Int)
 
 fn plan_for(week: Week, evening: Evening) -> Plan {
   var plan = copy if evening.routine is :nights_off { week.off_plan } else { week.work_plan }
-  whose = evening.turn else return plan
+  turn = evening.turn else return plan
   for quarter in 0..56 {
+    whose: Adult = match (turn, plan.duty[quarter]) {
+      (:first, _) | (:swapped, some(:second)) => :first
+      (:second, _) | (:swapped, some(:first)) => :second
+      (:swapped, none) => continue
+    }
+
     at_home = Adult.all.filter(it => place_of(plan, it, quarter) is not :away)
     plan.duty[quarter] = if at_home.has(whose) { whose } else { at_home.first() }
   }

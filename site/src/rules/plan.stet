@@ -35,6 +35,34 @@ pub fn Plan.is_away(self, adult: Adult, quarter: Quarter) -> Bool {
   @places.of(adult)[quarter] is :away
 }
 
+// Who is on duty if this adult is asked. Whoever is at home stands in for someone who's away.
+pub fn Plan.or_stand_in(self, adult: Adult, quarter: Quarter) -> Adult? {
+  if not @is_away(adult, quarter) { return adult }
+  if not @is_away(adult.other(), quarter) { return adult.other() }
+  none
+}
+
+// Returns the plan with each adult's duty hours given to the other.
+pub fn Plan.swapped(self) -> Plan {
+  claim identical(result, Plan { ..self, duty: result.duty })
+
+  // Nobody's hours stay nobody's, and an adult keeps any that the other isn't at home to take.
+  claim every quarter: Quarter {
+    result.duty[quarter] == match @duty[quarter] {
+      some(adult) if not @is_away(adult.other(), quarter) => some(adult.other())
+      some(adult) if not @is_away(adult, quarter) => some(adult)
+      else => none
+    }
+  }
+
+  var duty: Duty = [none; quarters]
+  for quarter, planned in @duty {
+    if planned is some(adult) { duty[quarter] = @or_stand_in(adult.other(), quarter) }
+  }
+
+  Plan { ..self, duty }
+}
+
 // What happens when a plan meets a quarter hour of a night.
 pub type Care = not_needed | given(Adult) | uncovered
 

@@ -13,12 +13,8 @@ pub fn Rota.starting_with(adult: Adult, handover: Handover) -> Rota {
   Rota { adult, shift: Span { from: 0, to: handover } }
 }
 
-// Whoever is at home stands in for someone who's away.
 fn Rota.on_duty(self, plan: Plan, quarter: Quarter) -> Adult? {
-  adult = if @shift.has(quarter) { @adult } else { @adult.other() }
-  if not plan.is_away(adult, quarter) { return adult }
-  if not plan.is_away(adult.other(), quarter) { return adult.other() }
-  none
+  plan.or_stand_in(if @shift.has(quarter) { @adult } else { @adult.other() }, quarter)
 }
 
 // Nobody is on duty while they're away, and somebody is whenever anyone is at home.

@@ -5,7 +5,7 @@ import ./plan { Adult, Duty, Pair, Place, Plan }
 import ./row { Quarter, Span, quarters }
 import ./sleep { Settling }
 import ./suggestions { Evidence }
-import ./week { Evening, Week, first_evenings }
+import ./week { Evening, Turn, Week, first_evenings }
 
 // The quarter hour that starts at a time such as 2315 or 130.
 pub fn at(time: Int) -> Int { (time / 100 + 24 - 19) % 24 * 4 + time % 100 / 15 }
@@ -82,7 +82,7 @@ pub fn lifelike_week(seed: Int, nights: Int) -> Week {
   (work, off) = (lifelike(rng.below(1_000_000), nights), lifelike(rng.below(1_000_000), 0))
   for edit evening in evenings {
     evening = Evening { routine: if rng.chance(0.6) { :work_nights } else { :nights_off } }
-    if rng.chance(0.3) { evening.turn = Adult.all[rng.below(2)] }
+    if rng.chance(0.3) { evening.turn = [Turn.first, :second][rng.below(2)] }
   }
 
   Week {

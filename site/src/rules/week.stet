@@ -13,8 +13,19 @@ pub const days = 7
 // Monday is 0.
 pub type Day = Int where 0 <= it < days
 
-// `turn` is the adult whose night it is. It's none when the duty hours are as planned.
-pub data Evening { routine: Routine, turn: Adult? = none }
+// The first adult's night, the second's, or one on which they trade shifts.
+pub type Turn = first | second | swapped
+
+pub fn Turn.whose_night(self) -> Adult? {
+  match self {
+    :first => Adult.first
+    :second => Adult.second
+    :swapped => none
+  }
+}
+
+// `turn` is none when the duty hours are as planned.
+pub data Evening { routine: Routine, turn: Turn? = none }
 
 pub type Evenings = [Evening; days]
 
@@ -56,16 +67,27 @@ pub spec fn Week.following(self, routine: Routine, rota: Rota) -> Week {
   }
 }
 
-// A turn is a rota with no handover.
+// An adult's night is a rota with no handover.
 pub fn Week.plan_on(self, evening: Evening) -> Plan {
   spec planned = if evening.routine is :work_nights { @work_plan } else { @off_plan }
   claim if evening.turn is none { result == planned }
   claim result.places == planned.places and result.only_feeder == planned.only_feeder
 
-  // The adult is on duty whenever they're at home, and the other stands in if they can.
-  claim if evening.turn is some(adult) {
+  // On their night, an adult is on duty whenever they're at home, and the other stands in if they
+  // can.
+  claim if evening.turn is some(:first | :second) {
+    adult = if evening.turn == Turn.first { Adult.first } else { Adult.second }
     rota.is_staffed(result.duty, planned) and every quarter: Quarter {
       (result.duty[quarter] == adult) == not planned.is_away(adult, quarter)
+    }
+  }
+
+  claim if evening.turn is some(:swapped) { result == planned.swapped() }
+
+  // A turn never puts someone on duty while they're away.
+  claim every quarter: Quarter {
+    if evening.turn is not none and result.duty[quarter] is some(adult) {
+      not planned.is_away(adult, quarter)
     }
   }
 
@@ -78,7 +100,8 @@ pub fn Week.plan_on(self, evening: Evening) -> Plan {
     }
   }
 
-  adult = evening.turn else return @plan(evening.routine)
+  turn = evening.turn else return @plan(evening.routine)
+  adult = turn.whose_night() else return @plan(evening.routine).swapped()
   Rota.starting_with(adult, quarters).applied_to(@plan(evening.routine))
 }
 

@@ -30,6 +30,30 @@ test "on a turn, the other adult stands in for one who's away, and nobody does i
     == Plan { ..week.work_plan, duty: row_of(some(Adult.second), shifts) }
 }
 
+const swapped_work_night = Evening { routine: :work_nights, turn: :swapped }
+
+test "a swapped evening trades the duty hours, but not nobody's, the beds or the feeds" {
+  var week = split_week([])
+  (early, late) = (hours(1900, 100), hours(100, 400))
+  week.work_plan.duty = row_of(none, [(early, some(Adult.first)), (late, some(Adult.second))])
+  row.paint(edit week.work_plan.places.first, hours(2100, 2200), Place.in_bed)
+  row.paint(edit week.work_plan.only_feeder, hours(2300, 0), some(Adult.first))
+
+  duty = row_of(none, [(early, some(Adult.second)), (late, some(Adult.first))])
+  expect week.plan_on(swapped_work_night) == Plan { ..week.work_plan, duty }
+}
+
+test "a swap passes no hours to someone who's away" {
+  // The plan has the first adult all night, even while she's away.
+  var week = split_week([])
+  row.paint(edit week.work_plan.places.first, hours(1900, 2000), Place.away)
+  row.paint(edit week.work_plan.places.second, hours(430, 900), Place.away)
+  row.paint(edit week.work_plan.places.first, hours(800, 900), Place.away)
+
+  shifts: List<(Span, Adult?)> = [(hours(430, 800), some(Adult.first)), (hours(800, 900), none)]
+  expect week.plan_on(swapped_work_night).duty == row_of(some(Adult.second), shifts)
+}
+
 fn figures(outcome: Comparison) -> List<Int> {
   Adult.all.flat_map(adult => Measure.all.map(measure => outcome.minutes(adult, measure)))
 }
