@@ -1,7 +1,7 @@
 // Finds the duty hours for each plan that are fairest over the whole week.
 import ./comparison { Comparison, Measure }
 import ./household { Routine }
-import ./plan { Adult }
+import ./plan { Adult, Pair }
 import ./rota { Rota }
 import ./suggestions { Search, Trial, best, has_one_handover, is_tried }
 import ./week { Evening, Week, days }
@@ -97,7 +97,7 @@ fn fairest(week: Week, routine: Routine, search: Search, goal: Measure) -> Card?
   claim if result is some(card) { is_fairest(week, routine, card.trial, goal) }
 
   evenings = try week.outcomes()
-  singles = over_the_week(week, evenings, routine, search.with_either_starter())
+  singles = over_the_week(week, evenings, routine, search.one_handover)
   doubles = over_the_week(week, evenings, routine, search.two_handovers)
   single = best(singles, week.plan(routine).duty, goal) else panic("no handover was tried")
   prove every rota: Rota {
@@ -122,35 +122,52 @@ fn over_the_week(
   week: Week,
   evenings: [Comparison],
   routine: Routine,
-  trials: [Trial],
+  trials: Pair<List<Trial>>,
 ) -> List<Trial> {
   proved require week.has_outcomes(evenings)
-  proved require every trial in trials { week.evidence(routine).is_sound(trial) }
-  claim result.size == trials.size
+  proved require week.evidence(routine).are_opposites(trials.first, trials.second)
+  claim result.size == 2 * trials.first.size
   claim every i, trial in result {
-    trial.rota == trials[i].rota and is_sound(week, routine, trial)
+    trial.rota == (trials.first + trials.second)[i].rota and is_sound(week, routine, trial)
   }
 
   var found = List<Trial>()
-  for trial in trials {
-    found.push(Trial { ..trial, outcome: outcome_with(week, evenings, routine, trial) })
+  for adult in Adult.all {
+    for i, trial in trials.of(adult) {
+      opposite = trials.of(adult.other())[i]
+      found.push(Trial { ..trial, outcome: outcome_with(week, evenings, routine, trial, opposite) })
+    }
   }
 
   found
 }
 
-// No night is replayed for this, since an evening either has the trial's hours or stays as it is.
-fn outcome_with(week: Week, evenings: [Comparison], routine: Routine, trial: Trial) -> Comparison {
+// No night is replayed for this. An evening either stays as it is, or has the trial's hours, or
+// swaps them, which gives the hours of the opposite rota's trial.
+fn outcome_with(
+  week: Week,
+  evenings: [Comparison],
+  routine: Routine,
+  trial: Trial,
+  opposite: Trial,
+) -> Comparison {
   proved require week.has_outcomes(evenings), week.evidence(routine).is_sound(trial)
+  proved require week.evidence(routine).is_sound(opposite), opposite.rota == trial.rota.opposite()
   spec changed = week.following(routine, trial.rota)
   claim if changed.outcome() returns outcome { outcome == result }
 
   outcomes: List<Comparison> = List.filled_by(days, day => {
     evening = week.evenings[day]
-    if evening.routine == routine and evening.turn is none { trial.outcome } else { evenings[day] }
+    match evening.turn {
+      none if evening.routine == routine => trial.outcome
+      some(:swapped) if evening.routine == routine => opposite.outcome
+      else => evenings[day]
+    }
   })
 
-  // A turn takes no notice of its plan's duty hours, so these are the changed week's own evenings.
+  // An adult's night takes no notice of its plan's duty hours, so these are the changed week's own
+  // evenings.
+  proof rota.swaps_to_its_opposite(trial.rota, week.plan(routine))
   prove changed.has_outcomes(outcomes)
   prove if changed.outcomes() returns some(replayed) { identical(replayed, outcomes) }
   comparison.pooled(outcomes)

@@ -1,8 +1,9 @@
 import ./model { shared_out }
 import ./night { Baby, Night }
 import ./plan { Duty, Pair }
-import ./samples { all_on, hours, lifelike_week, night_of }
+import ./samples { all_on, at, hours, lifelike_week, night_of }
 import ./week { Evening, Turn, first_evenings }
+import ./row
 
 fn cards_for(week: Week, goal: Measure) -> List<Card> {
   cards(week, Search(week.evidence(:work_nights)), Search(week.evidence(:nights_off)), goal)
@@ -58,6 +59,20 @@ test "a second handover is used when it does better than any one" {
   expect (rota.handovers(card.trial.duty).size, card.trial.outcome.least(:total)) == (2, 450)
 }
 
+test "a plan whose evenings are all swapped has a card, whose hours are the other way round" {
+  // Only he can give the first feed, so the second has to be hers.
+  var week = Week { ..one_sided(two_feeds), evenings: [Evening { routine: :work_nights }; 7] }
+  row.paint(edit week.work_plan.only_feeder, hours(0, 30), some(Adult.second))
+  week.work_plan.duty = all_on(:second).duty
+  [planned] = cards_for(week, :total) else panic("only work nights can change")
+
+  week.work_plan.duty = all_on(:first).duty
+  for edit evening in week.evenings { evening.turn = :swapped }
+  [swapped] = cards_for(week, :total) else panic("only work nights can change")
+  expect [planned, swapped].map(it => it.trial.duty[at(400)]) == [some(Adult.first), Adult.second]
+  expect swapped.trial.outcome == planned.trial.outcome
+}
+
 // Replays the whole week for every set of hours, and ranks them as the ticket says.
 fn slowly_found(week: Week, routine: Routine, goal: Measure) -> (Duty, Comparison) {
   other_measure = if goal is :total { Measure.longest } else { :total }
@@ -88,7 +103,7 @@ fn slowly_found(week: Week, routine: Routine, goal: Measure) -> (Duty, Compariso
 
 test "the cards are those that replaying the whole week for every rota would find" {
   set_time_limit(120s)
-  (week, goal) = (lifelike_week(each(0..40), 3), each(Measure.longest, Measure.total))
+  (week, goal) = (lifelike_week(each(0..60), 3), each(Measure.longest, Measure.total))
   now = week.outcome() else return
   found = cards_for(week, goal)
   for routine in Routine.all {

@@ -53,6 +53,14 @@ pub proof fn nothing_is_newly_uncovered(rota: Rota, plan: Plan, baby: Baby, quar
   }
 }
 
+// The same shift, taken by the other adult.
+pub spec fn Rota.opposite(self) -> Rota { Rota { ..self, adult: @adult.other() } }
+
+// Swapping a rota's hours gives its opposite's, whoever is away.
+pub proof fn swaps_to_its_opposite(rota: Rota, plan: Plan) {
+  claim rota.applied_to(plan).swapped() == rota.opposite().applied_to(plan)
+}
+
 // The quarter hours at which one adult takes over from the other.
 pub fn handovers(duty: Duty) -> List<Int> {
   claim every quarter: Int {

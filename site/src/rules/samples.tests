@@ -76,13 +76,20 @@ pub fn lifelike(seed: Int, nights: Int) -> Evidence {
   Evidence { nights: List.filled_by(nights, _ => lifelike_night(edit rng)), plan, settling }
 }
 
-// Its two plans have nothing in common, and about a third of its evenings are someone's turn.
+// Its two plans have nothing in common, and about a third of its evenings are someone's night. Half
+// of such weeks have some swapped evenings too.
 pub fn lifelike_week(seed: Int, nights: Int) -> Week {
   var rng = random.new(seed), evenings = first_evenings
   (work, off) = (lifelike(rng.below(1_000_000), nights), lifelike(rng.below(1_000_000), 0))
   for edit evening in evenings {
     evening = Evening { routine: if rng.chance(0.6) { :work_nights } else { :nights_off } }
     if rng.chance(0.3) { evening.turn = [Turn.first, :second][rng.below(2)] }
+  }
+
+  if rng.chance(0.5) {
+    for edit evening in evenings {
+      if evening.turn is none and rng.chance(0.4) { evening.turn = :swapped }
+    }
   }
 
   Week {

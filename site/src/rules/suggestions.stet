@@ -52,6 +52,15 @@ pub spec fn Evidence.is_sound(self, trial: Trial) -> Bool {
     and compare(@nights, changed, @settling) == trial.outcome
 }
 
+// Both lists are sound, and have the same shifts in the same order, each for the other adult.
+pub spec fn Evidence.are_opposites(self, trials: [Trial], opposites: [Trial]) -> Bool {
+  trials.size == opposites.size and every i in 0..trials.size {
+    @is_sound(trials[i])
+      and @is_sound(opposites[i])
+      and opposites[i].rota == trials[i].rota.opposite()
+  }
+}
+
 fn Evidence.trial(self, rota: Rota, edit replayer: Replayer) -> Trial? {
   proved require replayer.evidence == self
   claim replayer.evidence == self
@@ -83,27 +92,17 @@ fn Evidence.with_one_handover(self, starter: Adult) -> List<Trial> {
   trials
 }
 
-fn Evidence.with_two_handovers(self) -> List<Trial> {
+// A trial for each of these shifts that `adult` could take in the middle of the night.
+fn Evidence.with_two_handovers(self, adult: Adult, shifts: [Span]) -> List<Trial> {
   claim every trial in result { @is_sound(trial) }
-  claim every rota: Rota {
-    if @has_nights() and is_middle_shift(rota.shift) { result.any(trial => trial.rota == rota) }
-  }
+  claim result.size == if @has_nights() { shifts.size } else { 0 }
+  claim every i, trial in result { trial.rota == Rota { adult, shift: shifts[i] } }
 
   var trials = List<Trial>(), replayer = Replayer(self)
-  shifts = middle_shifts()
-  for done, adult in Adult.all {
-    for i, shift in shifts {
-      // Every shift has been tried for an earlier adult, and the earlier shifts for this one.
-      invariant every rota: Rota {
-        if @has_nights()
-            and (shifts.has(rota.shift) and Int(rota.adult) < done
-              or rota.adult == adult and shifts[..i].has(rota.shift)) {
-          trials.any(trial => trial.rota == rota)
-        }
-      }
+  for i, shift in shifts {
+    invariant trials.size == if @has_nights() { i } else { 0 }
 
-      if @trial(Rota { adult, shift }, edit replayer) is some(trial) { trials.push(trial) }
-    }
+    if @trial(Rota { adult, shift }, edit replayer) is some(trial) { trials.push(trial) }
   }
 
   trials
@@ -136,7 +135,8 @@ pub type Search {
   pub readonly evidence: Evidence,
   // These are by the adult who starts.
   pub readonly one_handover: Pair<List<Trial>>,
-  pub readonly two_handovers: List<Trial>,
+  // These are by the adult who takes the middle shift.
+  pub readonly two_handovers: Pair<List<Trial>>,
 }
   claim every starter: Adult {
     trials = @one_handover.of(starter)
@@ -148,10 +148,10 @@ pub type Search {
           and trial.rota.shift.to == i + 1
       }
   }
-  claim every trial in @two_handovers { @evidence.is_sound(trial) }
+  claim @evidence.are_opposites(@two_handovers.first, @two_handovers.second)
   claim every rota: Rota {
     if @evidence.has_nights() and is_middle_shift(rota.shift) {
-      @two_handovers.any(trial => trial.rota == rota)
+      @two_handovers.of(rota.adult).any(trial => trial.rota == rota)
     }
   }
 
@@ -161,7 +161,13 @@ pub fn Search.new(evidence: Evidence) -> Search {
     second: evidence.with_one_handover(:second),
   }
 
-  Search { evidence, one_handover, two_handovers: evidence.with_two_handovers() }
+  shifts = middle_shifts()
+  two_handovers = Pair {
+    first: evidence.with_two_handovers(:first, shifts),
+    second: evidence.with_two_handovers(:second, shifts),
+  }
+
+  Search { evidence, one_handover, two_handovers }
 }
 
 pub fn Search.with_either_starter(self) -> List<Trial> {
@@ -328,7 +334,8 @@ fn shortlist(search: Search, goal: Measure) -> List<Trial> {
   }
 
   found.sort_by(trial => -trial.outcome.least(goal))
-  if best(search.two_handovers, search.evidence.plan.duty, goal) is some(trial) {
+  doubles = search.two_handovers.first + search.two_handovers.second
+  if best(doubles, search.evidence.plan.duty, goal) is some(trial) {
     prove every rota: Rota {
       if is_middle_shift(rota.shift) {
         evidence.gives_at_most(rota, goal, trial.outcome.least(goal))
