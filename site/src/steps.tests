@@ -73,6 +73,11 @@ pub fn week_figures(tab: BrowserTab) -> List<Text> {
   tab.texts(css(".week-bars .first b")) + tab.texts(css(".week-bars .second b"))
 }
 
+// An evening's duty hours, and then its figures as `week_figures` has them. Monday is 1.
+pub fn evening(tab: BrowserTab, day: Int) -> List<Text> {
+  tab.texts(css(".evenings tbody tr:nth-of-type({day}) :is(.shifts, .slept b)"))
+}
+
 // Ana is on duty throughout. Kit feeds at 11 pm, 2 am and 5 am on Saturday the 27th.
 pub fn three_feeds() -> List<Change> {
   [

@@ -76,6 +76,7 @@ view Cell(line: Line, field: Text) {
       for adult in Adult.all {
         <option value={adult.name}>"{store.name(adult)}’s night"</option>
       }
+      <option value="swapped">"Swapped"</option>
     </select>
     "duty" => {
       duty = findings.week.plan_on(@evening).duty

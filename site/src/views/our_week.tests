@@ -2,7 +2,7 @@ import test_tabs { BrowserTab, css, open_tab, role }
 import ../rules/model { average_over, minutes_alone_a_week }
 import ../rules/samples { hours, lifelike_week }
 import ../steps {
-  february, figures, household_of_week, open_file, open_household, open_with, split_week,
+  evening, february, figures, household_of_week, open_file, open_household, open_with, split_week,
   week_figures,
 }
 import ../words
@@ -10,11 +10,6 @@ import ../words
 with test_tabs
 
 const as_planned: List<Text> = ["4h 07m", "7h 13m", "7h 06m", "8h 26m"]
-
-// An evening's duty hours, and then its figures as `week_figures` has them. Monday is 1.
-fn evening(tab: BrowserTab, day: Int) -> List<Text> {
-  tab.texts(css(".evenings tbody tr:nth-of-type({day}) :is(.shifts, .slept b)"))
-}
 
 fn warnings(tab: BrowserTab) -> List<Text> { tab.texts(css(".week-shortfall b")) }
 
