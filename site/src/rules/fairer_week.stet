@@ -5,6 +5,7 @@ import ./plan { Adult, Pair }
 import ./rota { Rota }
 import ./suggestions { Search, Trial, best, has_one_handover, is_tried }
 import ./week { Evening, Week, days }
+import ./row
 
 // New duty hours for one plan. The trial's outcome is the whole week's.
 pub data Card { routine: Routine, trial: Trial }
@@ -102,14 +103,16 @@ fn fairest(week: Week, routine: Routine, search: Search, goal: Measure) -> Card?
   single = best(singles, week.plan(routine).duty, goal) else panic("no handover was tried")
   prove every rota: Rota {
     if has_one_handover(rota) {
-      gives_at_most(week, routine, rota, goal, single.outcome.least(goal))
+      singles[Int(rota.adult) * row.quarters + rota.shift.to - 1].rota == rota
+        and gives_at_most(week, routine, rota, goal, single.outcome.least(goal))
     }
   }
 
   double = best(doubles, week.plan(routine).duty, goal) else panic("no second handover was tried")
   prove every rota: Rota {
     if is_tried(rota) and not has_one_handover(rota) {
-      gives_at_most(week, routine, rota, goal, double.outcome.least(goal))
+      doubles.any(trial => trial.rota == rota)
+        and gives_at_most(week, routine, rota, goal, double.outcome.least(goal))
     }
   }
 
@@ -127,8 +130,11 @@ fn over_the_week(
   proved require week.has_outcomes(evenings)
   proved require week.evidence(routine).are_opposites(trials.first, trials.second)
   claim result.size == 2 * trials.first.size
-  claim every i, trial in result {
-    trial.rota == (trials.first + trials.second)[i].rota and is_sound(week, routine, trial)
+  claim every trial in result { is_sound(week, routine, trial) }
+  claim every adult: Adult {
+    every i, trial in trials.of(adult) {
+      result[Int(adult) * trials.first.size + i].rota == trial.rota
+    }
   }
 
   var found = List<Trial>()
