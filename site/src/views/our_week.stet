@@ -13,7 +13,7 @@ pub view OurWeek() {
         <h2 id="week-title">"Our week"</h2>
         <p>
           "Each evening follows its plan. On someone’s own night, they’re on duty whenever they’re "
-          "at home. On a swapped evening you trade shifts, apart from hours when one of you is away."
+          "at home. On a swapped evening, you take each other’s shifts while you’re at home."
         </p>
       </hgroup>
     </header>
