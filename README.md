@@ -15,7 +15,7 @@ It has no server, and what you paint stays in your browser. It's written in Stet
 2. Pick a brush and drag along a row. Escape abandons a stroke, and Ctrl+Z or ⌘Z undoes one, in a row's editor too. With Shift, it redoes. To enter times without dragging, to mark a night as slept through or unfinished, or to erase it, press the row's name. If you paint tonight as it happens, press **That's the whole night** once it's all there.
 3. Paint your plan in the same way. There's one for work nights and one for nights off.
 4. Choose whether to even out the longest stretch or the total, and take a suggestion. Or slide along the chart to try any other time.
-5. Under **Our week**, say which evenings are nights off, and give either of you a night of your own. It adds up the week, and offers the duty hours that would even it out.
+5. Under **Our week**, say which evenings are nights off, give either of you a night of your own, or swap an evening's shifts. It adds up the week, and offers the duty hours that would even it out.
 
 **Save a copy** downloads a file that your partner can open on their own device. Opening one replaces what's there, and doesn't merge with it.
 
@@ -50,10 +50,11 @@ The brief leaves these open.
 - Nights off follow the work plan until they have their own. They get one when they're first viewed, or when a card is taken.
 - On an adult's night, they're on duty whenever they're at home, and the other stands in while they're away, if the other is at home.
 - On a **Swapped** evening, each adult takes the duty hours that its plan gives the other, as that plan is now. Hours for which the plan has nobody stay nobody's. The cards and each suggestion's week count the new hours as traded, and the page never suggests which evenings to swap.
-- No turn puts someone on duty while they're away, or uncovers a waking that its plan covered, and that outranks the trade. So hours that would pass to someone who's away stay with the adult who had them, or are nobody's if both are away. Swapping an evening is then not quite the same as repainting its plan the other way round.
+- No turn puts someone on duty while they're away, or uncovers a waking that its plan covered, and that outranks the trade. So hours that would pass to someone who's away stay with the adult who had them, or are nobody's if both are away.
 - On any turn, beds and feeds are still the plan's. A turn changes neither plan and no other evening, and stays when the evening's kind or its plan changes.
 - Every evening is replayed against every compared night, whatever that night's weekday. The one that's under way is marked "Tonight". From 9 am to 7 pm, the coming one is marked "Next".
 - The evenings are saved, travel in a copy, can be undone, and can be set before there's a night to compare.
+- Turns that were saved before there were swaps open as they were. A version of the page from before then can't read a household that has a swapped evening: it refuses such a copy, and shows the example in place of such a save. An edit there would replace the family's nights, as for any saved text that can't be read, so reload any tab that still has one.
 - The week's figures are an average night of all seven evenings over all the compared nights. That's rounded once, halves up, so it may be a minute from the average of the evenings' rounded figures. Uncovered time is for a whole average week.
 - The week's headline is repeated under the verdict. It says that nobody is on duty only if that's so on all seven evenings. The verdict's own figures, the baby's rows, the chart and the table are about the plan in view, and ignore turns.
 - **A fairer week** has at most one card for each plan. It has the hours, of those that suggestions try, that leave the week's worse-off adult with the most, and must leave both at least 10 minutes a night above what that adult gets now. Ties are broken as for suggestions, but on the week's figures, and a second handover has to give the worse-off adult more than every single one. No card is offered just to fill holes.
@@ -95,7 +96,9 @@ The rules are in site/src/rules, which has no vars or views. These are proved fo
 
 - Each of the week's figures is the average of all seven evenings over the compared nights, rounded once, halves up. Its uncovered quarter hours are all of those evenings'.
 - Nights off follow the work plan until they have their own, and switching the plan in view never changes the week.
-- An evening that's as planned has just its plan. On a turn, that adult is on duty exactly when they're at home, and the other stands in if they can. It keeps the plan's beds and feeds, puts nobody on duty while they're away, and uncovers no waking that the plan covered.
+- An evening that's as planned has just its plan. On an adult's night, they're on duty exactly when they're at home, and the other stands in if they can.
+- On a swapped evening, each quarter hour that its plan gives one adult goes to the other. If the other is away, it stays where it was, or is nobody's if both are. Nobody's hours stay nobody's.
+- Every turn keeps the plan's beds and feeds, puts nobody on duty while they're away, and uncovers no waking that the plan covered.
 - A card's hours are a suggestion's kind, so they too ask nobody who's away and uncover nothing. It leaves both adults' weeks at least 10 minutes a night above what the worse-off one gets now.
 - A plan has one card if any hours that are tried would win those 10 minutes, and otherwise none. None of those hours gives the worse-off adult more than the card's, a second handover gives them more than every single one, and the fairer card comes first.
 - Taking a card, a suggestion or the chart's handover gives the week that was worked out for it. A card brings its plan into view and changes only that plan's duty hours, and the other kind of night keeps the plan that it was following.
@@ -126,7 +129,7 @@ The compiler also checks that the page's code never uses the network, and that i
 - **That the figures on the screen are the proved ones.** The verdict, the table, each night's line and the suggestions are read back on generated households. Both they and the drawings are compared with a model that lives through each night a minute at a time (model.tests).
 - **That the page treats an unfinished night as the rules do.** Generated households are read back with some nights unfinished, and again with those erased. The verdict's counts, saving and copying the mark, and opening nights that were saved without one are tested too.
 - **That no button loses the focus.** focus.tests presses the page's buttons by the keyboard, and finds the focus in the window and uncovered. No test sees the ring that's drawn round it.
-- **That the week on the screen is the proved one.** Its figures, each evening's and the cards' are read back on generated households and compared with the model, and the week that each suggestion shows is compared with the one that it gives. The marked evening, the warning "Less fair over the week", and saving and copying the evenings are tested too.
+- **That the week on the screen is the proved one.** Its figures, each evening's and the cards' are read back on generated households and compared with the model, and the week that each suggestion shows is compared with the one that it gives. The marked evening, the warning "Less fair over the week", and saving and copying the evenings are tested too, as is opening turns that were saved before there were swaps.
 - The order of the suggestions, how ties between them or between a card's hours are broken, and the words that describe them, the verdict and the week.
 - Reading the device's clock and time zone, and telling an edit which night is tonight.
 - That erasing leaves nothing behind, and that a tab which missed another's save doesn't overwrite it. A browser has no lock, so two saves within a few milliseconds can still lose one.
@@ -134,7 +137,7 @@ The compiler also checks that the page's code never uses the network, and that i
 
 ## The code
 
-site/src/store.stet has the saved household and its history, painting.stet the brushes and the stroke, and findings.stet the comparison and the week. Each plan's rotas are tried once, for the suggestions, the chart and the cards alike, and rules/replayer.stet skips the nights that a rota doesn't change. The views are in site/src/views, and their styles in site/styles. The rules' lemmas are in site/src/rules/proofs. saved/ records the layout of what the browser keeps.
+site/src/store.stet has the saved household and its history, painting.stet the brushes and the stroke, and findings.stet the comparison and the week. Each plan's rotas are tried once, for the suggestions, the chart and the cards alike. A card reads a swapped evening's figures from the trial of the same shift for the other adult, and rules/replayer.stet skips the nights that a rota doesn't change. The views are in site/src/views, and their styles in site/styles. The rules' lemmas are in site/src/rules/proofs. saved/ records the layout of what the browser keeps.
 
 The page uses Stet's look, icons, dialogs, toasts, tabs, tooltips, shortcuts, file button, data table and undo. It leaves these parts:
 
