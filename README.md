@@ -64,63 +64,68 @@ The brief leaves these open.
 
 ## The rules, and what's proved
 
-The rules are in site/src/rules, which has no vars or views. These are proved for every input.
+The rules are in site/src/rules, which has no vars or views. These are proved for every input, within the limits under "Where the proofs stop".
 
 **Who goes to the baby** (plan.stet)
 
 - Every waking quarter hour is given to an adult or is uncovered. It's never given to someone who's away, or who can't give that feed.
+- A feed that only one adult can give goes to them, and any other waking to whoever is on duty. It's uncovered only if that's nobody, or they're away.
 
 **Which nights count** (calendar.stet, household.stet, night.stet, comparison.stet)
 
-- Given the date and the hour, the nights compared are the last 14 that have ended. Each is just what was recorded for its date, unless that's unfinished, and none is made up.
-- An unrecorded night changes no figure in the comparison, and with no finished nights there's no comparison.
-- An unfinished night counts for no more than an unrecorded one: the comparison, the chart and the suggestions are worked out from just what they would be if it were erased. Leaving it out of the table and its own row's figures is only tested.
-- Given which night is tonight, its first waking makes it unfinished. No other stroke changes the mark of a night that stays recorded, and a past night that's painted from blank is finished.
-- The only edits that finish an unfinished night are saying that it's whole and marking it as slept through, and both always do. Any night with a waking can be marked unfinished.
-- No stroke or other edit makes a night peaceful, except marking it as slept through.
+- Of the last 14 nights that have ended, those that are recorded and finished are compared, just as they were painted. If there are none, there's no comparison.
+- An unrecorded or unfinished night changes nothing in the comparison, the chart, the suggestions or the week. Leaving it out of the table and its own row's figures is only tested.
+- Tonight's first waking makes it unfinished. A past night that's painted from blank counts at once, even with a single quarter hour on it.
+- Any night with a waking can be marked unfinished. **That's the whole night** and **Slept through** always finish it, and nothing else does while it stays recorded. But rubbing out its last waking makes it blank, so a past night that's then painted again counts.
+- Only **Slept through** makes a night count as having no wakings.
 
 **The figures** (sleep.stet, comparison.stet)
 
 - An adult sleeps for exactly the minutes in which they're in bed, and aren't with the baby or falling asleep again. A night's total is the number of those minutes, and its longest stretch is the longest unbroken run of them.
-- Each compared figure is the average over the compared nights, to the nearest minute. The uncovered time is all of their waking quarter hours that go to neither adult.
+- Each compared figure is the average over the compared nights, to the nearest minute. The uncovered time adds up those nights' waking quarter hours that go to neither adult. An uncovered waking costs nobody any sleep, here or in the rules below.
 
 **Suggestions** (suggestions.stet, rota.stet, household.stet)
 
-- A suggestion never puts someone on duty while they're away, and has someone on duty whenever anyone is at home. Nor does any handover on the chart.
+- A suggestion never puts someone on duty while they're away, and has someone on duty whenever anyone is at home. The same goes for every handover on the chart.
 - One that's called fairer leaves both adults at least 10 minutes a night above what the worse-off one gets now, on the same nights and by the chosen measure.
 - If one handover at any quarter hour, or two on half hours, would win those 10 minutes, the best of them is offered. That says nothing about other hours, such as three shifts each.
-- No duty hours at all would leave less uncovered than a suggestion does. A plan is always offered something if other hours would cover more of the compared nights' wakings.
-- Taking a suggestion gives the hours and the figures that were worked out for it, and changes nothing else. It uncovers no waking that was covered.
+- A suggestion covers as many of the compared nights' wakings as any duty hours could. If other hours would cover more than the plan does, there's always a suggestion.
+- Taking a suggestion gives the hours and the figures that were worked out for it. It changes only the duty hours of the plan in view, and uncovers no waking that was covered.
 
 **The week** (week.stet, fairer_week.stet, household.stet)
 
-- Each of the week's figures is the average of all seven evenings over the compared nights, rounded once, halves up. Its uncovered quarter hours are all of those evenings'.
-- Nights off follow the work plan until they have their own, and switching the plan in view never changes the week.
-- An evening that's as planned has just its plan. On an adult's night, they're on duty exactly when they're at home, and the other stands in if they can.
-- On a swapped evening, each quarter hour that its plan gives one adult goes to the other. If the other is away, it stays where it was, or is nobody's if both are. Nobody's hours stay nobody's.
-- Every turn keeps the plan's beds and feeds, puts nobody on duty while they're away, and uncovers no waking that the plan covered.
-- A card's hours are a suggestion's kind, so they too ask nobody who's away and uncover nothing. It leaves both adults' weeks at least 10 minutes a night above what the worse-off one gets now.
-- A plan has one card if any hours that are tried would win those 10 minutes, and otherwise none. None of those hours gives the worse-off adult more than the card's, a second handover gives them more than every single one, and the fairer card comes first.
-- Taking a card, a suggestion or the chart's handover gives the week that was worked out for it. A card brings its plan into view and changes only that plan's duty hours, and the other kind of night keeps the plan that it was following.
+- Each of the week's figures is the average of all seven evenings over the compared nights, rounded once, halves up. Its uncovered time is the seven evenings' added up, for an average week.
+- Nights off follow the work plan until they're first viewed or a card is taken. Until then, any change to the work plan changes them too, even one that the rules here say changes nothing else.
+- Switching the plan in view never changes the week.
+- An evening that's **As planned** has its plan's duty hours, even where those count on someone who's away.
+- On an adult's night, they're on duty exactly when they're at home, and the other stands in if they can.
+- On a swapped evening, each quarter hour that its plan gives one adult goes to the other. If the other is away, it stays with the adult who had it, or is nobody's if both are away. Nobody's hours stay nobody's.
+- An adult's night, a swap and a card all keep the plan's beds and feeds. None of them puts someone on duty while they're away, or uncovers a waking that the plan covered.
+- A card leaves both adults' weeks at least 10 minutes a night above what the worse-off one gets now, by the chosen measure.
+- Cards try the same hours as suggestions. A plan has a card if any of those would win the 10 minutes, and the card has the ones that give the worse-off adult the most. It only has two handovers if that beats every way of having one. The fairer of two cards comes first.
+- Taking a card, a suggestion or the chart's handover gives the week that was worked out for it.
+- Taking a card brings its plan into view, and changes only that plan's duty hours. The other kind of night keeps the hours that it had.
 
 **Edits** (household.stet)
 
 - A stroke fills its own span, and leaves the rest of its row, the other rows and the other nights alone. A night is only changed or lost by an edit to that night.
 - Marking a night as unfinished or as whole changes nothing that's painted on it, on any other night or in the plan.
-- Switching between work nights and nights off loses neither plan, and no other edit touches the plan that's out of view, except taking a card.
-- An evening's kind and its turn each change only by an edit to that very one, which changes nothing else.
+- Switching between work nights and nights off loses neither plan. Apart from taking a card, no edit changes the plan that's out of view.
+- Setting an evening's kind or its turn changes nothing else, and no other edit changes them.
 
 **Keeping** (app.stet)
 
-- Erasing only follows a yes. Starting afresh and opening a copy only follow a yes, or a finding that the example is untouched. That finding is only tested, and so are the question's words.
+- **Erase everything** only erases after a yes. **Erase this night** and **Slept through** replace a night's painting without asking.
+- Starting afresh and opening a copy only go ahead after a yes, unless the page finds that it's showing the untouched example. That includes the example that's shown in place of a save that can't be read. Recognizing the example is only tested, and so are the question's words.
 
 The compiler also checks that the page's code never uses the network, and that it only saves by making an edit, by undo or redo, or by replacing or erasing the whole household.
 
 ### Where the proofs stop
 
-- They end at the values that the views are given. Cutting a row into blocks is proved to lose or alter no quarter hour (row.stet), but no claim says what's drawn, or which edit a press makes.
-- Undo, redo, starting, erasing and opening a copy replace the whole household, so the rules about edits don't cover them. A copy is checked as it's read, for its shape and ranges, and is then believed.
-- They're about calls that return. Replaying one night is proved never to panic, and the rest isn't. The page panics on purpose if the device's clock is thousands of years out.
+- They cover the figures and the edits, but not what's drawn, or which edit a press makes. Cutting a row into blocks for drawing is proved to lose or alter no quarter hour (row.stet).
+- They take the page's date and hour on trust, and so which night is tonight. The page reads the clock once a minute, so it can be out of date just after a device wakes.
+- Undo, redo, starting afresh, erasing everything and opening a copy replace the whole household, so the rules about edits don't cover them. A copy is checked as it's read, for its shape and ranges, and is then believed.
+- They say that an answer is right, and not that there always is one. Replaying one night is proved never to crash, and the rest isn't. The page crashes on purpose if the device's clock is thousands of years out.
 
 ### What's only tested
 
