@@ -1,0 +1,42 @@
+// A row takes no paint just after the page has moved, and takes it as ever at any other time.
+import json
+import test_tabs { BrowserTab, css, open_blank_tab, wait }
+import ./steps { drag, drawn, household_after, night, open_with, saved_household, x_of }
+
+with test_tabs
+
+// The window is tall enough to show every row.
+fn open_phone() -> BrowserTab {
+  tab = open_blank_tab()
+  tab.add_touch_screen()
+  tab.resize(390, 1400)
+  tab.store(:local, "household", json.encode(household_after([])))
+  tab.visit("/")
+  tab
+}
+
+test "a finger paints a row only if it lands once the page has been still for half a second" {
+  set_time_limit(120s)
+  line = each(night(24), "#duty", "#place-second", "#feeds")
+  (pause, is_meant) = each((0ms, false), (400ms, false), (500ms, true))
+  tab = open_phone()
+  tab.finger_down(css("{night(20)} .track"), 100.0, 10.0)
+  tab.finger_move(css("{night(20)} .track"), 100.0, -60.0)
+  tab.finger_up()
+  wait(pause)
+
+  // It makes no difference how long the finger then stays, or where it goes.
+  tab.finger_down(css("{line} .track"), x_of(tab, line, 2000), 10.0)
+  wait(1s)
+  tab.finger_move(css("{line} .track"), x_of(tab, line, 2345), 10.0)
+  tab.finger_up()
+  expect (saved_household(tab) != household_after([])) == is_meant
+  tab.close()
+}
+
+test "a mouse paints straight after its wheel has scrolled the page" {
+  tab = open_with([])
+  tab.scroll_by(css("#nights-title"), 0.0, 100.0)
+  drag(tab, night(24), 100, 145)
+  expect drawn(tab, night(24), ".awake") == ["1:00-2:00"]
+}
