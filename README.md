@@ -5,7 +5,7 @@ A web page for two tired parents. You paint the past two weeks of your baby's wa
 It has no server, and what you paint stays in your browser. It's written in Stet, whose pages are experimental, and it has only been tried in Chromium.
 
     stet run --watch    # serves it at http://127.0.0.1:8080
-    stet test           # --scripts checks the colors too, with Python and Chromium
+    stet test           # --scripts checks colors and real touches too, with Python and Chromium
     stet prove
     stet release        # writes the site to site/dist
 
@@ -42,6 +42,7 @@ The brief leaves these open.
 - Starting afresh and opening a copy ask first, unless there's only the example as a first visit shows it. Once the example has been saved, by an edit or by erasing, its nights keep their dates and grow old like any others.
 - **Erase everything** removes all that the browser has saved of the family. Undo can usually still bring it back, until that tab is closed or reloaded.
 - A stroke belongs to the finger or the mouse that began it, and any other is ignored.
+- A row takes no paint from a finger or a pen for **half a second** after the page has scrolled, so a touch that stops a scroll does nothing else.
 - No button drops the keyboard's focus. One that has nothing left to do is dimmed but keeps it, and one that goes away passes it to something close by. The floating Undo stays after it has taken back the only night.
 
 ### Our week

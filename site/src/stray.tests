@@ -9,7 +9,7 @@ with test_tabs
 fn open_phone() -> BrowserTab {
   tab = open_blank_tab()
   tab.add_touch_screen()
-  tab.resize(390, 1400)
+  tab.resize(390, 1600)
   tab.store(:local, "household", json.encode(household_after([])))
   tab.visit("/")
   tab

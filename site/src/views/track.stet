@@ -2,6 +2,7 @@
 import ../lanes { Lane }
 import ../painting
 import ../rules/row { Quarter, Span, quarters }
+import ../stray { is_stray }
 import ../words
 import ./timeline { Block }
 
@@ -9,7 +10,7 @@ pub view Track(lane: Lane, children: view()) {
   var hovered: Quarter? = none
 
   fn press(event: PointerEvent) {
-    if event.button == 0 { painting.begin(lane, event.id, quarter_under(event)) }
+    if event.button == 0 and not is_stray(event) { painting.begin(lane, event.id, quarter_under(event)) }
   }
 
   fn move(event: PointerEvent) {
