@@ -3,7 +3,7 @@
 import functools, http.server, json, os, shutil, subprocess, tempfile, threading, time
 
 PHONE, LAPTOP = (390, 844), (1280, 900)
-SATURDAY, SUNDAY, MONDAY = "2027-02-27", "2027-02-28", "2027-03-01"
+FRIDAY, SATURDAY, SUNDAY, MONDAY = "2027-02-26", "2027-02-27", "2027-02-28", "2027-03-01"
 
 
 def quarter(clock):
@@ -203,6 +203,15 @@ class Tab:
     def press(self, selector, text=""):
         self.stroke(self.middle(selector, text))
         self.rest()
+
+    def press_twice(self, selector, text=""):
+        at, point = time.time(), self.middle(selector, text)
+        self.stroke(point, at=at)
+        self.stroke(point, at=at + 0.15, clicks=2)
+        self.rest()
+
+    def edit(self, date):
+        self.press(f'[data-date="{date}"] .name')
 
 
 def expect(found, wanted, when=""):

@@ -1,0 +1,39 @@
+#!/usr/bin/env python3
+# A button that's pressed twice acts once, and paints nothing.
+from chromium import FRIDAY, LAPTOP, PHONE, SATURDAY, SATURDAY_ALONE, Tab, expect, household, quarter, run, track
+
+
+def erasing_a_night(browser):
+    with Tab(browser, household(), LAPTOP) as tab:
+        tab.edit(SATURDAY)
+        tab.press_twice("dialog button", "Erase this night")
+        expect((tab.wakings(), tab.figures()), ({}, []))
+        tab.press(".toast button", "Undo that")
+        expect(tab.wakings(), SATURDAY_ALONE)
+
+
+def sleeping_through(browser):
+    for size in (LAPTOP, PHONE):
+        with Tab(browser, household(), size) as tab:
+            tab.edit(FRIDAY)
+            tab.press_twice("dialog button", "Slept through")
+            expect((tab.wakings(), tab.figures()), ({**SATURDAY_ALONE, FRIDAY: []}, ["8h 05m", "6h 30m"]))
+
+
+def saving_the_family(browser):
+    with Tab(browser, household()) as tab:
+        tab.press(".toolbar button", "Family")
+        tab.press_twice("dialog button", "Save")
+        expect(tab.wakings(), SATURDAY_ALONE)
+
+
+def starting_to_paint(browser):
+    with Tab(browser, None) as tab:
+        tab.press(".banner button")
+        tab.press_twice("dialog button", "Start painting")
+        expect(tab.wakings(), {})
+        tab.stroke(tab.spot(track("2027-02-23"), 400))
+        expect(tab.wakings(), {"2027-02-23": [quarter(400)]})
+
+
+run(erasing_a_night, sleeping_through, saving_the_family, starting_to_paint)
