@@ -101,7 +101,7 @@ class Tab:
     """A phone's presses are a finger's, and a laptop's are a mouse's."""
 
     def __init__(self, browser, saved, size=PHONE, now="2027-03-01T10:00"):
-        self.browser, self.is_phone = browser, size != LAPTOP
+        self.browser, self.is_phone = browser, size[0] < 500
         self.target = browser.call("Target.createTarget", url="about:blank")
         self.session = browser.call("Target.attachToTarget", flatten=True, **self.target)
         width, height = size
@@ -178,11 +178,15 @@ class Tab:
 
     def scroll_to(self, top):
         self.run(f"scrollTo(0, {top})")
-        self.rest()
+        self.rest() if self.is_phone else self.draw()
 
     def center(self, selector):
         self.run(f"{self.element(selector)}.scrollIntoView({{ block: 'center' }})")
         self.rest()
+
+    def put_level(self, selector, point):
+        """Scrolls an element level with a point, as nearly as the page can."""
+        self.scroll_to(f"scrollY + {self.middle(selector)[1] - point[1]}")
 
     def stroke(self, *points, radius=1, at=None, clicks=1):
         """Presses the first point, and lets go at the last. Each step is stamped 16 ms after the

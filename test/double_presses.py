@@ -1,6 +1,6 @@
 #!/usr/bin/env python3
 # A button that's pressed twice acts once, and paints nothing.
-from chromium import FRIDAY, LAPTOP, PHONE, SATURDAY, SATURDAY_ALONE, Tab, expect, household, quarter, run, track
+from chromium import FRIDAY, LAPTOP, PHONE, SATURDAY, SATURDAY_ALONE, Tab, expect, feeds, household, quarter, run, track
 
 
 def erasing_a_night(browser):
@@ -36,4 +36,19 @@ def starting_to_paint(browser):
         expect(tab.wakings(), {"2027-02-23": [quarter(400)]})
 
 
-run(erasing_a_night, sleeping_through, saving_the_family, starting_to_paint)
+def a_button_behind_the_dialog_is_not_pressed(browser):
+    unfinished = household({f"2027-02-{day}": feeds(2300, is_unfinished=True) for day in range(15, 29)})
+    with Tab(browser, unfinished) as tab:
+        tab.press(".toolbar button", "Family")
+        tab.put_level(f'[data-date="{FRIDAY}"] .aside button', tab.middle("dialog button", "Save"))
+        tab.press_twice("dialog button", "Save")
+        expect(tab.saved()["nights"], unfinished["nights"])
+
+
+run(
+    erasing_a_night,
+    sleeping_through,
+    saving_the_family,
+    starting_to_paint,
+    a_button_behind_the_dialog_is_not_pressed,
+)
