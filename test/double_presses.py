@@ -1,5 +1,6 @@
 #!/usr/bin/env python3
 # A button that's pressed twice acts once, and paints nothing.
+import time
 from chromium import FRIDAY, LAPTOP, PHONE, SATURDAY, SATURDAY_ALONE, Tab, expect, feeds, household, quarter, run, track
 
 
@@ -36,6 +37,18 @@ def starting_to_paint(browser):
         expect(tab.wakings(), {"2027-02-23": [quarter(400)]})
 
 
+def a_slow_device_counts_from_when_the_dialog_has_closed(browser):
+    with Tab(browser, household(), LAPTOP) as tab:
+        tab.edit(SATURDAY)
+        tab.run("""addEventListener("click", () => {
+          for (const end = Date.now() + 700; Date.now() < end;);
+        }, { capture: true, once: true })""")
+        at, point = time.time(), tab.middle("dialog button", "Erase this night")
+        tab.stroke(point, at=at)
+        tab.stroke(point, at=at + 0.8)
+        expect(tab.wakings(), {})
+
+
 def a_button_behind_the_dialog_is_not_pressed(browser):
     unfinished = household({f"2027-02-{day}": feeds(2300, is_unfinished=True) for day in range(15, 29)})
     with Tab(browser, unfinished) as tab:
@@ -50,5 +63,6 @@ run(
     sleeping_through,
     saving_the_family,
     starting_to_paint,
+    a_slow_device_counts_from_when_the_dialog_has_closed,
     a_button_behind_the_dialog_is_not_pressed,
 )

@@ -40,3 +40,30 @@ test "a mouse paints straight after its wheel has scrolled the page" {
   drag(tab, night(24), 100, 145)
   expect drawn(tab, night(24), ".awake") == ["1:00-2:00"]
 }
+
+test "a row paints again half a second after a dialog has closed" {
+  set_time_limit(120s)
+  (pause, is_meant) = each((490ms, false), (500ms, true))
+  tab = open_with([])
+  tab.resize(900, 800)
+  tab.click("Family")
+  save = tab.bounding_box("Save")
+  tracks = tab.bounding_boxes(css(".night .track"))
+  behind = tracks.find_where(it => it.overlaps(save)) else panic("no night is behind Save")
+  tab.click("Save")
+  wait(pause)
+  tab.point_at(css("{night(15 + behind)} .track"), save.x - tracks[behind].x, 10.0)
+  tab.pointer_down()
+  tab.pointer_up()
+  expect (saved_household(tab) != household_after([])) == is_meant
+}
+
+test "a row paints straight after a button that stays put, and after another stroke" {
+  tab = open_with([])
+  tab.click("Feeding")
+  drag(tab, night(24), 100, 145)
+  drag(tab, night(24), 300, 345)
+  tab.click("Undo")
+  drag(tab, night(24), 500, 545)
+  expect drawn(tab, night(24), ".feeding") == ["1:00-2:00", "5:00-6:00"]
+}

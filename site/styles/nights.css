@@ -37,14 +37,11 @@
   .aside button { width: 100%; height: 1.9rem; min-height: 0; padding: 0; font-size: 0.68rem; line-height: 1.1; white-space: normal; }
 }
 
-/* With no column for it, the button goes under the track. Its room is given up a moment after it's
-   pressed, so that a double tap can't paint the night below. */
+/* With no column for it, the button goes under the track. */
 @media (width < 46rem) {
-  .night { position: relative; transition: padding-bottom 0s 0.6s; }
-
   .night.unfinished {
+    position: relative;
     padding-bottom: 2.6rem;
-    transition: none;
 
     .aside { display: block; position: absolute; right: 0; bottom: 0.15rem; }
     .aside button { height: 2.3rem; padding-inline: 0.8rem; font-size: 0.78rem; }

@@ -10,7 +10,9 @@ pub view Track(lane: Lane, children: view()) {
   var hovered: Quarter? = none
 
   fn press(event: PointerEvent) {
-    if event.button == 0 and not is_stray(event) { painting.begin(lane, event.id, quarter_under(event)) }
+    if event.button == 0 and not is_stray(event) {
+      painting.begin(lane, event.id, quarter_under(event))
+    }
   }
 
   fn move(event: PointerEvent) {
