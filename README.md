@@ -42,6 +42,7 @@ The brief leaves these open.
 - Starting afresh and opening a copy ask first, unless there's only the example as a first visit shows it. Once the example has been saved, by an edit or by erasing, its nights keep their dates and grow old like any others.
 - **Erase everything** removes all that the browser has saved of the family. Undo can usually still bring it back, until that tab is closed or reloaded.
 - A stroke belongs to the finger or the mouse that began it, and any other is ignored.
+- On a page at rest, a touch that lands on a row, right up to its edges, paints that row and presses nothing else. One that lands beside it paints nothing.
 - A row takes no paint for **half a second** after the page has moved under the pointer, so neither stopping a scroll nor pressing a button twice paints. It has moved if it has scrolled, or if a button that was pressed within 100 pixels has gone from there, as a dialog's does. A mouse needn't wait after a scroll, and nothing waits after a button that stays put, such as a brush. If a double press's second half lands on another button, Stet drops it, for the same half second.
 - No button drops the keyboard's focus. One that has nothing left to do is dimmed but keeps it, and one that goes away passes it to something close by. The floating Undo stays after it has taken back the only night.
 

@@ -62,6 +62,18 @@ def any_edge_of_any_row_paints_it(browser):
     expect(faults, [])
 
 
+def a_row_paints_right_up_to_what_floats_over_it(browser):
+    for cover in (".glance button", ".toast button"):
+        with Tab(browser, BEGUN, (390, 640), now=EARLY) as tab:
+            if cover == ".toast button":
+                tab.edit("2027-02-20")
+                tab.press("dialog button", "Slept through")
+            x, y = tab.middle(cover)[0], tab.box(cover.split()[0])["top"] - 2
+            tab.put_level(track("2027-02-25"), (x, y))
+            tab.stroke((x, y), (x - 30, y), radius=20)
+            assert "2027-02-25" in tab.wakings(), f"nothing was painted above {cover}"
+
+
 def a_touch_beside_a_row_paints_nothing(browser):
     with Tab(browser, BEGUN, now=EARLY) as tab:
         tab.center(track(SUNDAY))
@@ -95,6 +107,7 @@ def a_finger_still_scrolls_from_a_row(browser):
 run(
     a_low_tap_leaves_tonight_unfinished,
     any_edge_of_any_row_paints_it,
+    a_row_paints_right_up_to_what_floats_over_it,
     a_touch_beside_a_row_paints_nothing,
     a_tap_does_not_press_what_it_brings_up,
     a_finger_still_scrolls_from_a_row,

@@ -48,11 +48,15 @@
   cursor: crosshair;
   user-select: none;
 
-  /* A finger paints along a row, and scrolls across it. */
-  touch-action: pan-y pinch-zoom;
-
   > span { position: absolute; pointer-events: none; }
+
+  /* Its rounded corners take paint too. */
+  &::before { content: ""; position: absolute; inset: 0; }
 }
+
+/* A finger paints along a row, and scrolls across it. At a row's edge, the browser goes by the rule
+   of any button that's near. */
+.track, :is(.nights, .plan, .glance, .toast) :is(button, a) { touch-action: pan-y pinch-zoom; }
 
 @media (width < 46rem) {
   .line { grid-template-columns: 3.3rem minmax(0, 1fr); column-gap: 0.25rem; }

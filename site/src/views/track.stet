@@ -1,4 +1,5 @@
 // A row that takes paint, and the brushes to paint it with.
+import browser
 import ../lanes { Lane }
 import ../painting
 import ../rules/row { Quarter, Span, quarters }
@@ -8,6 +9,7 @@ import ./timeline { Block }
 
 pub view Track(lane: Lane, children: view()) {
   var hovered: Quarter? = none
+  var is_touched = false
 
   fn press(event: PointerEvent) {
     if event.button == 0 and not is_stray(event) {
@@ -20,8 +22,26 @@ pub view Track(lane: Lane, children: view()) {
     @hovered = if event.touch { none } else { quarter_under(event) }
   }
 
+  // The browser hands a touch to any button that's near it. The track takes back those that landed
+  // on it, and drops their clicks, which could also press a button that the paint had brought up.
+  fn keep_touches(track: HTMLElement) {
+    window.on_pointerdown(event => {
+      @is_touched = event.pointer_type != "mouse"
+        and document.element_from_point(event.client_x, event.client_y) == track
+      if @is_touched and event.target_element != track {
+        track.set_pointer_capture(event.pointer_id)
+        press(as_touch_on(track, event))
+      }
+    })
+
+    window.on_touchend(event => {
+      if @is_touched and event.cancelable { event.prevent_default() }
+    })
+  }
+
   <div
     class="track"
+    on.mount={keep_touches(element)}
     on.pointerdown={press(event)}
     on.pointermove={move(event)}
     on.pointerup={painting.finish(event.id)}
@@ -38,6 +58,20 @@ pub view Track(lane: Lane, children: view()) {
       <Readout span={Span.between(quarter, quarter)}>{words.clock(quarter)}</Readout>
     }
   </div>
+}
+
+// What the track's own handler would have been given.
+fn as_touch_on(track: Element, event: browser.PointerEvent) -> PointerEvent {
+  box = track.get_bounding_client_rect()
+  PointerEvent {
+    x: event.client_x - box.x,
+    width: box.width,
+    client_x: event.client_x,
+    client_y: event.client_y,
+    id: event.pointer_id,
+    touch: true,
+    time_stamp: event.time_stamp,
+  }
 }
 
 // A drag that runs off either end of the track stays on its last quarter hour.
