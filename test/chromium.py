@@ -214,6 +214,12 @@ class Tab:
         self.stroke(point, at=at + 0.15, clicks=2)
         self.rest()
 
+    def sleep_until(self, now, events=("document.visibilitychange", "window.pageshow", "window.focus")):
+        """The clock moves on while the timers stand still, and the page is then shown again."""
+        self.run(f"ahead += Date.parse('{now}Z') - Date.now()")
+        for target, name in (event.split(".") for event in events):
+            self.run(f"{target}.dispatchEvent(new Event('{name}'))")
+
     def edit(self, date):
         self.press(f'[data-date="{date}"] .name')
 
