@@ -1,7 +1,7 @@
 #!/usr/bin/env python3
 # When the device wakes, the page shows what a fresh load would.
-import time
-from chromium import MONDAY, SUNDAY, Tab, expect, feeds, household, quarter, run, track
+import json, time
+from chromium import LAPTOP, MONDAY, SUNDAY, Tab, expect, feeds, household, quarter, run, track
 
 TWO_NIGHTS = household({SUNDAY: feeds(200, 500)})
 MORNING, LATE = "2027-03-01T07:30", "2027-03-01T23:35"
@@ -22,4 +22,42 @@ def tonight_is_mondays(browser):
         expect(tab.figures(), ["8h 05m", "4h"])
 
 
-run(tonight_is_mondays)
+def shown(tab):
+    return tab.run("document.querySelector('main').innerText")
+
+
+def any_sleep_ends_as_a_fresh_load(browser):
+    # They cross 9 am, 7 pm, both and a whole month, and one clock is put back.
+    sleeps = [
+        (MORNING, "2027-03-01T09:00"),
+        ("2027-03-01T18:00", "2027-03-01T19:00"),
+        (MORNING, LATE),
+        (LATE, "2027-04-02T03:00"),
+        (LATE, MORNING),
+    ]
+    events = ["document.visibilitychange", "window.pageshow", "window.focus"]
+    theirs = household({SUNDAY: feeds(100)})
+
+    # The second is the example, and in the third another tab saves while this one is frozen.
+    for i, (before, after) in enumerate([(TWO_NIGHTS, TWO_NIGHTS), (None, None), (TWO_NIGHTS, theirs)]):
+        for j, (start, end) in enumerate(sleeps):
+            with Tab(browser, after, now=end) as tab:
+                fresh = shown(tab)
+            with Tab(browser, before, now=start) as tab:
+                if after != before:
+                    tab.run(f"localStorage.household = {json.dumps(json.dumps(after))}")
+                event = events[(i + j) % len(events)]
+                tab.sleep_until(end, [event])
+                tab.draw()
+                assert shown(tab) == fresh, f"household {i}, from {start} to {end}, with {event}"
+
+
+def a_page_that_is_not_told_of_waking_paints_no_stale_night(browser):
+    with Tab(browser, TWO_NIGHTS, LAPTOP, now=MORNING) as tab:
+        tab.sleep_until(LATE, events=[])
+        tab.stroke(tab.spot(track(SUNDAY), 2300))
+        expect(tab.saved()["nights"], TWO_NIGHTS["nights"])
+        expect(tab.texts(".night .name")[-2:], ["Sun 28", "Tonight"])
+
+
+run(tonight_is_mondays, any_sleep_ends_as_a_fresh_load, a_page_that_is_not_told_of_waking_paints_no_stale_night)
