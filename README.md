@@ -25,6 +25,7 @@ The brief leaves these open.
 
 - A night runs from 7 pm to 9 am by the clock on the wall, and is known by its evening. Naps aren't counted, and nor is the hour that's won or lost when the clocks change.
 - The last 14 nights that have ended are compared, apart from any that are unrecorded or unfinished. Tonight can be painted, but never counts before 9 am. Older nights stay saved, but aren't shown.
+- When the page is shown again, as after a device's sleep, it shows at once the nights that a fresh load would. An editor that was left open stays on the night that it names. If a device wakes without telling the page, that takes up to a minute, and the first press on a row that's out of date only brings the page up to date.
 - A night is recorded once it has a waking, and the rest of it then counts as the baby asleep. Rubbing out its last waking makes it unrecorded again, and so does **Erase this night**.
 - A night that gets its first waking while it's "Tonight" is **unfinished** until someone presses **That's the whole night**, on its row or in its editor. That may be pressed before 9 am. A past night that's painted from blank counts at once, however little is on it. Any night with a waking can be marked **Unfinished** in its editor.
 - An unfinished night changes no figure, table, chart or suggestion. Its row shows its wakings and who takes them, but no sleep. The verdict says how many of the 14 are unfinished, apart from the unrecorded ones.
@@ -125,7 +126,7 @@ The compiler also checks that the page's code never uses the network, and that i
 ### Where the proofs stop
 
 - They cover the figures and the edits, but not what's drawn, or which edit a press makes. Cutting a row into blocks for drawing is proved to lose or alter no quarter hour (row.stet).
-- They take the page's date and hour on trust, and so which night is tonight. The page reads the clock once a minute, so it can be out of date just after a device wakes.
+- They take the page's date and hour on trust, and so which night is tonight. The page reads the clock on each minute, whenever it's shown again, and before each stroke.
 - Undo, redo, starting afresh, erasing everything and opening a copy replace the whole household, so the rules about edits don't cover them. A copy is checked as it's read, for its shape and ranges, and is then believed.
 - They say that an answer is right, and not that there always is one. Replaying one night is proved never to crash, and the rest isn't. The page crashes on purpose if the device's clock is thousands of years out.
 

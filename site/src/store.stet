@@ -1,4 +1,5 @@
 // The household as it's saved in this browser, its undo history, and which nights are in view.
+import browser
 import locale
 import storage
 import time
@@ -112,10 +113,31 @@ fn fortnight_now() -> Fortnight {
   Fortnight.at(time.date(on_the_wall), time.time_of_day(on_the_wall).hour)
 }
 
-// A page like this one is left open by the bed, so it has to notice the nights go by.
+// Reads the clock, and returns whether the page was showing the wrong nights.
+pub fn catch_up() -> Bool {
+  now = fortnight_now()
+  was_behind = now != @fortnight
+  @fortnight = now
+  was_behind
+}
+
+// A page like this one is left open by the bed, so it has to notice the nights go by. They turn on
+// the minute.
 task follow_the_clock {
   loop {
-    await sleep(1m)
-    @fortnight = fortnight_now()
+    await sleep(1m - Duration.from_ms(Clock.now().ms().floor_mod(60_000)))
+    _ = catch_up()
   }
+}
+
+// While the device sleeps, timers stand still and other tabs' saves go unheard.
+task notice_waking {
+  document.on_visibilitychange(_ => wake())
+  window.on_pageshow(_ => wake())
+  window.on_focus(_ => wake())
+}
+
+fn wake() {
+  _ = catch_up()
+  @saved.read_again()
 }

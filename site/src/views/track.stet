@@ -3,6 +3,7 @@ import browser
 import ../lanes { Lane }
 import ../painting
 import ../rules/row { Quarter, Span, quarters }
+import ../store
 import ../stray { is_stray }
 import ../words
 import ./timeline { Block }
@@ -12,9 +13,11 @@ pub view Track(lane: Lane, children: view()) {
   var is_touched = false
 
   fn press(event: PointerEvent) {
-    if event.button == 0 and not is_stray(event) {
-      painting.begin(lane, event.id, quarter_under(event))
-    }
+    if event.button != 0 or is_stray(event) { return }
+
+    // A device may wake without telling the page, and this row may then not be the night it says.
+    if store.catch_up() { return }
+    painting.begin(lane, event.id, quarter_under(event))
   }
 
   fn move(event: PointerEvent) {
