@@ -1,0 +1,35 @@
+#!/usr/bin/env python3
+# What a form's select has chosen can be read in full. A page test can't see text that a select cuts.
+from chromium import FRIDAY, Tab, expect, household, run
+
+# The choices that are wider than the room in their select.
+CUT_OFF = """[...document.querySelectorAll("dialog select")].flatMap(select => {
+  const style = getComputedStyle(select), pen = new OffscreenCanvas(1, 1).getContext("2d")
+  pen.font = `${style.fontWeight} ${style.fontSize} ${style.fontFamily}`
+  const room = select.clientWidth - parseFloat(style.paddingLeft) - parseFloat(style.paddingRight)
+  return [...select.%s].map(it => it.text).filter(text => pen.measureText(text).width > room)
+})"""
+
+
+def choose(tab, index, text):
+    tab.run(f"""{{
+      const select = document.querySelectorAll("dialog select")[{index}]
+      select.value = [...select.options].find(it => it.text == "{text}").value
+      for (const name of ["input", "change"]) select.dispatchEvent(new Event(name, {{ bubbles: true }}))
+    }}""")
+    tab.draw()
+
+
+def the_editors_times_read_in_full(browser):
+    for width in (320, 360, 390):
+        with Tab(browser, household(), (width, 844)) as tab:
+            tab.edit(FRIDAY)
+            expect(tab.texts("dialog option:checked"), ["midnight", "12:30 am"])
+            expect(tab.run(CUT_OFF % "selectedOptions"), [], width)
+            choose(tab, 0, "11:15 pm")
+            choose(tab, 1, "11:45 pm")
+            expect(tab.texts("dialog option:checked"), ["11:15 pm", "11:45 pm"])
+            expect(tab.run(CUT_OFF % "selectedOptions"), [], width)
+
+
+run(the_editors_times_read_in_full)
