@@ -32,4 +32,19 @@ def the_editors_times_read_in_full(browser):
             expect(tab.run(CUT_OFF % "selectedOptions"), [], width)
 
 
-run(the_editors_times_read_in_full)
+def every_form_fits_at_every_width(browser):
+    faults = []
+    for opener in (f'[data-date="{FRIDAY}"] .name', "#duty .name", ".toolbar > :last-child"):
+        with Tab(browser, household()) as tab:
+            tab.run(f"{tab.element(opener)}.click()")
+            for width in [*range(320, 560, 10), 740, 1280]:
+                tab.call("Emulation.setDeviceMetricsOverride", width=width, height=844, deviceScaleFactor=1, mobile=True)
+                tab.draw()
+                if cut := tab.run(CUT_OFF % "options"):
+                    faults.append(f"{opener} cuts {cut[0]} at {width}")
+                if tab.run("[...document.querySelectorAll('dialog')].some(it => it.scrollWidth > it.clientWidth)"):
+                    faults.append(f"{opener} is too wide at {width}")
+    expect(faults, [])
+
+
+run(the_editors_times_read_in_full, every_form_fits_at_every_width)
