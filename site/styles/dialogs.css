@@ -1,21 +1,24 @@
 dialog h2 { margin-bottom: 0.75rem; outline: none; }
 dialog footer { display: flex; flex-wrap: wrap; gap: 0.4rem; }
 
-/* A row's editor. */
+/* A row's editor. Here and below, a field goes on a new line rather than cut off its choice. */
 .lane-editor form {
-  display: grid;
-  grid-template-columns: 1fr 1fr auto;
+  display: flex;
+  flex-flow: row wrap;
   align-items: end;
   gap: 0.6rem;
   padding: 0.75rem;
   border-radius: 10px;
   background: var(--panel);
 
-  .brushes { grid-column: 1 / -1; }
-  label, > button { align-self: end; margin: 0; }
+  .brushes { flex-basis: 100%; }
+  label { flex: 1 1 7.25rem; min-width: max-content; }
+  > button { margin-inline-start: auto; }
+  label, > button { align-self: end; margin-block: 0; }
 }
 
 .mark { display: grid; justify-items: start; gap: 0.3rem; margin-block: 0.75rem; }
+.mark .segmented { flex-wrap: wrap; }
 
 .entries {
   padding: 0;
@@ -30,8 +33,8 @@ dialog footer { display: flex; flex-wrap: wrap; gap: 0.4rem; }
 
 /* The family's names and settling times. */
 .family fieldset {
-  display: grid;
-  grid-template-columns: 1fr 1fr;
+  display: flex;
+  flex-flow: row wrap;
   align-items: end;
   gap: 0.75rem;
   min-width: 0;
@@ -40,5 +43,5 @@ dialog footer { display: flex; flex-wrap: wrap; gap: 0.4rem; }
   border-left: 4px solid var(--adult);
   border-radius: 0;
 
-  label { min-width: 0; margin: 0; }
+  label { flex: 1 1 8.5rem; min-width: 0; margin: 0; }
 }
