@@ -35,7 +35,7 @@ The brief leaves these open.
 - The time to fall asleep again starts at the end of each waking that an adult takes. It isn't added at bedtime, and the adult who's off duty is taken to sleep through the noise.
 - The plan in view is replayed against every compared night, whatever the day of the week.
 - The figures are averages, rounded to the minute. The worse-off adult is the one with less by the chosen measure, and a gap of under 10 minutes is called about even.
-- Suggestions change only the duty hours. They try one handover at every quarter hour, and two at every half hour. Half hours can miss a better rota, though seldom, and by under 20 minutes on generated nights. Whoever is at home stands in for someone who's away, which can add a handover.
+- Suggestions change only the duty hours. They try one handover at every quarter hour, and two at every half hour. Half hours can miss a better rota, though seldom. That's by under 20 minutes on generated nights, but can be over an hour if only a few nights are recorded. Whoever is at home stands in for someone who's away, which can add a handover.
 - A suggestion is fairer by the chosen measure alone, so it may cost the worse-off adult sleep by the other. Its card shows both.
 - An uncovered waking costs nobody any sleep, so a plan with holes looks too good. If nothing is fairer than such a plan, the page offers a way to fill its holes, and says that's what it is. Taking it often lowers the worse-off adult's figure.
 - A hand-edited copy isn't refused for blank, equal or very long names. Nor is one with a settling time that the form doesn't list, which is used, but leaves the form's field blank.
@@ -138,14 +138,17 @@ The compiler also checks that the page's code never uses the network, and that i
 - **That the page treats an unfinished night as the rules do.** Generated households are read back with some nights unfinished, and again with those erased. The verdict's counts, saving and copying the mark, and opening nights that were saved without one are tested too.
 - **That no button loses the focus.** focus.tests presses the page's buttons by the keyboard, and finds the focus in the window and uncovered. No test sees the ring that's drawn round it.
 - **That the week on the screen is the proved one.** Its figures, each evening's and the cards' are read back on generated households and compared with the model, and the week that each suggestion shows is compared with the one that it gives. The marked evening, the warning "Less fair over the week", and saving and copying the evenings are tested too, as is opening turns that were saved before there were swaps.
+- **That only a meant press paints.** Scripts in test/ drive Chromium with touches that it aims and flings as it does a finger's. They stop glides, press twice the buttons that can have a night behind them, and touch the corners of each kind of row. stray.tests checks the half second. No real phone has been tried, and nor has a pen.
+- **That a page which has slept shows what a fresh load would.** test/waking.py moves the clock on while the timers stand still.
+- **That a form's times can be read in full,** from 320 pixels up. test/reading.py measures every choice, in the fonts of the machine that runs it.
 - The order of the suggestions, how ties between them or between a card's hours are broken, and the words that describe them, the verdict and the week.
 - Reading the device's clock and time zone, and telling an edit which night is tonight.
-- That erasing leaves nothing behind, and that a tab which missed another's save doesn't overwrite it. A browser has no lock, so two saves within a few milliseconds can still lose one.
+- That erasing leaves nothing behind, and that a tab which missed another's save doesn't overwrite it. A browser has no lock, so two saves within a few milliseconds can still lose one. And a Family form saves all its fields, even one that another tab has changed since it was opened.
 - The chart, the plan's rows, painting by mouse and by one finger or two, undo, saving, and files.
 
 ## The code
 
-site/src/store.stet has the saved household and its history, painting.stet the brushes and the stroke, and findings.stet the comparison and the week. Each plan's rotas are tried once, for the suggestions, the chart and the cards alike. A card reads a swapped evening's figures from the trial of the same shift for the other adult, and rules/replayer.stet skips the nights that a rota doesn't change. The views are in site/src/views, and their styles in site/styles. The rules' lemmas are in site/src/rules/proofs. saved/ records the layout of what the browser keeps.
+site/src/store.stet has the saved household and its history, painting.stet the brushes and the stroke, stray.stet the rule for stray presses, and findings.stet the comparison and the week. Each plan's rotas are tried once, for the suggestions, the chart and the cards alike. A card reads a swapped evening's figures from the trial of the same shift for the other adult, and rules/replayer.stet skips the nights that a rota doesn't change. The views are in site/src/views, and their styles in site/styles. The rules' lemmas are in site/src/rules/proofs. saved/ records the layout of what the browser keeps. test/chromium.py drives the built page for the scripts beside it.
 
 The page uses Stet's look, icons, dialogs, toasts, tabs, tooltips, shortcuts, file button, data table and undo. It leaves these parts:
 
