@@ -1,7 +1,8 @@
 #!/usr/bin/env python3
-# On a page at rest, a finger that lands on a row paints that row, and presses nothing else.
+# On a page at rest, a finger that lands on a row paints that row, and presses nothing else. So does
+# a mouse, by its left button.
 import itertools
-from chromium import SATURDAY_ALONE, SUNDAY, Tab, expect, feeds, household, quarter, run, track
+from chromium import LAPTOP, SATURDAY_ALONE, SUNDAY, Tab, expect, feeds, household, quarter, run, track
 
 BEGUN = household({SUNDAY: feeds(2300, is_unfinished=True)})
 EARLY = "2027-03-01T05:10"
@@ -104,6 +105,19 @@ def a_finger_still_scrolls_from_a_row(browser):
         expect((painted(tab), tab.run("scrollY > 60")), ([], True))
 
 
+def only_the_left_mouse_button_paints(browser):
+    wednesday = "2027-02-24"
+    with Tab(browser, household(), LAPTOP) as tab:
+        point = tab.spot(track(wednesday), 45)
+        for button in ("right", "middle"):
+            tab.stroke(point, button=button)
+            expect(tab.wakings(), SATURDAY_ALONE, button)
+
+        tab.stroke(point)
+        expect(tab.wakings(), {**SATURDAY_ALONE, wednesday: [quarter(45)]})
+        expect((tab.texts(f"{track(wednesday)} .awake"), tab.figures()), ([""], ["6h 25m", "6h 30m"]))
+
+
 run(
     a_low_tap_leaves_tonight_unfinished,
     any_edge_of_any_row_paints_it,
@@ -111,4 +125,5 @@ run(
     a_touch_beside_a_row_paints_nothing,
     a_tap_does_not_press_what_it_brings_up,
     a_finger_still_scrolls_from_a_row,
+    only_the_left_mouse_button_paints,
 )

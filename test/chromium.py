@@ -188,7 +188,7 @@ class Tab:
         """Scrolls an element level with a point, as nearly as the page can."""
         self.scroll_to(f"scrollY + {self.middle(selector)[1] - point[1]}")
 
-    def stroke(self, *points, radius=1, at=None, clicks=1):
+    def stroke(self, *points, radius=1, at=None, clicks=1, button="left"):
         """Presses the first point, and lets go at the last. Each step is stamped 16 ms after the
         one before, from `at`, so a slow machine doesn't change how quick the hand was."""
         at = at or time.time()
@@ -201,7 +201,7 @@ class Tab:
                 self.call("Input.dispatchTouchEvent", type=kind, touchPoints=fingers, timestamp=stamp)
             else:
                 kind = "mousePressed" if i == 0 else "mouseReleased" if is_last else "mouseMoved"
-                self.call("Input.dispatchMouseEvent", type=kind, x=x, y=y, button="left", clickCount=clicks, timestamp=stamp)
+                self.call("Input.dispatchMouseEvent", type=kind, x=x, y=y, button=button, clickCount=clicks, timestamp=stamp)
         self.draw()
 
     def press(self, selector, text=""):

@@ -1,7 +1,7 @@
 #!/usr/bin/env python3
 # When the device wakes, the page shows what a fresh load would.
 import json, time
-from chromium import LAPTOP, MONDAY, SUNDAY, Tab, expect, feeds, household, quarter, run, track
+from chromium import LAPTOP, MONDAY, SATURDAY_ALONE, SUNDAY, Tab, expect, feeds, household, quarter, run, track
 
 TWO_NIGHTS = household({SUNDAY: feeds(200, 500)})
 MORNING, LATE = "2027-03-01T07:30", "2027-03-01T23:35"
@@ -60,4 +60,24 @@ def a_page_that_is_not_told_of_waking_paints_no_stale_night(browser):
         expect(tab.texts(".night .name")[-2:], ["Sun 28", "Tonight"])
 
 
-run(tonight_is_mondays, any_sleep_ends_as_a_fresh_load, a_page_that_is_not_told_of_waking_paints_no_stale_night)
+def an_open_editor_stays_on_its_night(browser):
+    with Tab(browser, household(), LAPTOP, now=MORNING) as tab:
+        tab.press(".night .name", "Tonight")
+        tab.sleep_until(LATE)
+        tab.draw()
+        expect(tab.texts("dialog h2"), ["Night of Sun, Feb 28"])
+        expect(tab.texts("dialog :is(.brushes [aria-pressed=true], option:checked)"), ["Awake", "midnight", "12:30 am"])
+
+        # Sunday is now a past night, so it counts at once.
+        tab.press("dialog button", "Paint")
+        expect(tab.wakings(), {**SATURDAY_ALONE, SUNDAY: [quarter(0), quarter(15)]})
+        expect(tab.texts(f"{track(MONDAY)} .remark"), ["Not recorded"])
+        expect(tab.figures(), ["6h 40m", "6h 30m"])
+
+
+run(
+    tonight_is_mondays,
+    any_sleep_ends_as_a_fresh_load,
+    a_page_that_is_not_told_of_waking_paints_no_stale_night,
+    an_open_editor_stays_on_its_night,
+)

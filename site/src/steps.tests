@@ -88,6 +88,11 @@ pub fn three_feeds() -> List<Change> {
   ]
 }
 
+// It's `three_feeds`, but Bo takes over at 1 am. Their longest stretches are 7h 10m and 4h.
+pub fn handover_at_one() -> List<Change> {
+  three_feeds() + [:paint(hours(100, 900), :duty(:second))]
+}
+
 // It's `three_feeds`, but Bo is on duty throughout on nights off. Work nights are in view.
 pub fn split_week() -> List<Change> {
   three_feeds()

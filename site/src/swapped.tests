@@ -4,7 +4,7 @@ import test_tabs { BrowserTab, css, open_blank_tab, open_tab, role }
 import ./rules/household { Change }
 import ./rules/samples { hours }
 import ./steps {
-  evening, figures, household_after, open_file, open_with, saved_household, three_feeds,
+  evening, figures, handover_at_one, household_after, open_file, open_with, saved_household,
   week_figures,
 }
 
@@ -13,10 +13,9 @@ with test_tabs
 const as_planned: List<Text> = ["Ana until 1 am, then Bo", "7h 10m", "8h 10m", "4h", "7h 40m"]
 const traded: List<Text> = ["Bo until 1 am, then Ana", "4h", "7h 20m", "7h 20m", "8h 20m"]
 
-// It's `three_feeds`, but Bo takes over at 1 am in both plans. Work nights are in view.
+// It's `handover_at_one` in both plans. Work nights are in view.
 fn split_night() -> List<Change> {
-  three_feeds()
-    + [:paint(hours(100, 900), :duty(:second)), :switch_to(:nights_off), :switch_to(:work_nights)]
+  handover_at_one() + [:switch_to(:nights_off), :switch_to(:work_nights)]
 }
 
 // The changes are made after the swap, so that it has to follow them.

@@ -1,6 +1,11 @@
 import json
 import test_tabs { css, open_blank_tab, open_tab }
-import ../steps { household_after, open_file, open_with, saved_household, two_nights }
+import ../rules/household { Change, Household }
+import ../rules/samples { hours }
+import ../steps {
+  february, figures, handover_at_one, household_after, night, open_file, open_with, saved_household,
+  two_nights,
+}
 
 with test_tabs
 
@@ -13,6 +18,21 @@ test "a copy that's saved on one device opens on another" {
   phone = open_tab("/", browser: "phone")
   open_file(phone, saved.body)
   expect phone.texts(css(".bars b")) == ["3h 55m", "9h", "7h 30m", "9h"]
+}
+
+test "a night that's too old to be shown isn't compared, but outlasts an edit and is in a copy" {
+  with_old_night: List<Change> =
+    handover_at_one() + [:paint(hours(2300, 2330), :baby(february(14), :feeding))]
+  tab = open_with(with_old_night)
+  expect (tab.count(css(night(14))), tab.count(css(night(15)))) == (0, 1)
+  expect figures(tab)[..2] == ["7h 10m", "4h"]
+
+  tab.click("Edit: Night of Fri, Feb 26")
+  tab.click("Slept through")
+  expect figures(tab)[..2] == ["8h 05m", "6h 30m"]
+  tab.click("Save a copy")
+  expect json.try_decode<Household>(tab.downloads()[0].body.utf8_lossy())
+    == household_after(with_old_night + [:mark_slept_through(february(26))])
 }
 
 test "a family's own nights are only replaced if they agree" {

@@ -1,6 +1,9 @@
 import test_tabs { css, wait }
 import ../rules/samples { hours }
-import ../steps { february, figures, open_with, two_nights }
+import ../steps {
+  february, figures, handover_at_one, household_after, open_household, open_with, two_nights,
+  week_figures,
+}
 
 with test_tabs
 
@@ -59,4 +62,47 @@ test "tonight is left out until it's over" {
   expect tab.is_visible("Counts from 9 am") and figures(tab)[0] == "3h 55m"
   wait(61m)
   expect figures(tab)[0] == "5h 10m"
+}
+
+test "a gap of 10 minutes is told, and one of 9 is about even" {
+  (settling, total, headline) = each(
+    (10, "8h 20m", "Ana gets 10m less sleep than Bo"),
+    (11, "8h 19m", "You get about as much sleep as each other"),
+  )
+  var household =
+    household_after(handover_at_one() + [:paint(hours(500, 530), :baby(february(27), :asleep))])
+  household.family.settling.second = settling
+  tab = open_household(household)
+  tab.click(css("button", text: "Total sleep"))
+  expect figures(tab)[2..] == ["8h 10m", total]
+  expect tab.texts(css("#verdict h2")) == [headline]
+}
+
+test "the verdict names no unrecorded night when there's none, and then the only one" {
+  var household = household_after(handover_at_one())
+  saturday = copy household.nights.get(february(27)) else panic("Saturday is recorded")
+  for day in 15..=28 { household.nights[february(day)] = saturday }
+  tab = open_household(household)
+  expect tab.texts(css("#verdict .basis")) == ["An average night, from 14 recorded nights."]
+  expect figures(tab)[..2] == ["7h 10m", "4h"]
+
+  tab.click("Edit: Night of Mon, Feb 15")
+  tab.click("Erase this night")
+  expect tab.texts(css("#verdict .basis"))
+    == ["An average night, from 13 recorded nights. The unrecorded one is left out."]
+  expect figures(tab)[..2] == ["7h 10m", "4h"]
+}
+
+test "with both adults away all night, nobody sleeps, all is uncovered and nothing is offered" {
+  tab = open_with(
+    handover_at_one() + [
+      :paint(hours(1900, 900), :place(:first, :away)),
+      :paint(hours(1900, 900), :place(:second, :away)),
+    ]
+  )
+  expect figures(tab) == ["0m", "0m", "0m", "0m"] and week_figures(tab) == figures(tab)
+  expect tab.texts(css(".shortfall b")) == ["1h 30m of waking is uncovered"]
+  expect tab.texts(css(".week-shortfall b")) == ["10h 30m of waking is uncovered"]
+  expect tab.count(css(".suggestion, .week-card")) == 0
+  expect tab.texts(css("#curves h3")) == ["Nobody is at home"]
 }
