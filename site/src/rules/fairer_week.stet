@@ -14,12 +14,12 @@ pub data Card { routine: Routine, trial: Trial }
 pub spec fn is_sound(week: Week, routine: Routine, trial: Trial) -> Bool {
   rota.is_staffed(trial.duty, week.plan(routine))
     and trial.duty == trial.rota.applied_to(week.plan(routine)).duty
-    and if week.following(routine, trial.rota).outcome() returns outcome {
+    and if week.with_rota(routine, trial.rota).outcome() returns outcome {
       outcome == trial.outcome
     }
 }
 
-// Whether the week's worse-off adult gets no more than this, if one plan follows a rota.
+// Whether the week's worse-off adult gets no more than this, if one plan has a rota's hours.
 spec fn gives_at_most(
   week: Week,
   routine: Routine,
@@ -27,7 +27,7 @@ spec fn gives_at_most(
   goal: Measure,
   minutes: Int,
 ) -> Bool {
-  if week.following(routine, rota).outcome() returns some(outcome) {
+  if week.with_rota(routine, rota).outcome() returns some(outcome) {
     outcome.least(goal) <= minutes
   }
 }
@@ -159,7 +159,7 @@ fn outcome_with(
 ) -> Comparison {
   proved require week.has_outcomes(evenings), week.evidence(routine).is_sound(trial)
   proved require week.evidence(routine).is_sound(opposite), opposite.rota == trial.rota.opposite()
-  spec changed = week.following(routine, trial.rota)
+  spec changed = week.with_rota(routine, trial.rota)
   claim if changed.outcome() returns outcome { outcome == result }
 
   outcomes: List<Comparison> = List.filled_by(days, day => {

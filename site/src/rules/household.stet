@@ -16,11 +16,16 @@ pub data Family { baby: Text, names: Pair<Text>, settling: Pair<Settling> }
 // The adults' hours differ with their work, though the baby's don't. So there's a plan for each.
 pub type Routine = work_nights | nights_off
 
+pub fn Routine.other(self) -> Routine {
+  if self is :work_nights { :nights_off } else { :work_nights }
+}
+
 pub data Household {
   family: Family,
   // A date that isn't here is unrecorded.
   nights: Map<Date, Night>,
-  // `plan` is for the routine that's in view. The other has none until it has first been viewed.
+  // `plan` is for the routine that's in view. The other has none until nights off are first
+  // viewed, or a card is taken.
   routine: Routine = :work_nights,
   plan: Plan,
   other_plan: Plan? = none,
@@ -81,27 +86,30 @@ pub fn Household.evidence(self, fortnight: Fortnight) -> Evidence {
 pub fn Household.week(self, fortnight: Fortnight) -> Week {
   claim result.nights == @evidence(fortnight).nights
   claim result.evenings == @evenings and result.settling == @family.settling
-  claim result.work_plan == (@plan_for(:work_nights) else @plan)
-  claim result.off_plan == (@plan_for(:nights_off) else result.work_plan)
+  claim result.work_plan == (@own_plan(:work_nights) else @plan)
+  claim result.off_plan == (@own_plan(:nights_off) else result.work_plan)
 
   @week_with(@plan, fortnight)
 }
 
-// The week as it would be if the plan in view followed a rota.
+// The week as it would be if the plan in view had a rota's duty hours.
 pub fn Household.week_after(self, rota: Rota, fortnight: Fortnight) -> Week {
   @week_with(rota.applied_to(@plan), fortnight)
 }
 
-// A routine that has no plan of its own follows the one in view.
 fn Household.week_with(self, in_view: Plan, fortnight: Fortnight) -> Week {
-  other = @other_plan else in_view
   Week {
     evenings: @evenings,
-    work_plan: if @routine is :work_nights { in_view } else { other },
-    off_plan: if @routine is :nights_off { in_view } else { other },
+    work_plan: @plan_for(:work_nights, in_view),
+    off_plan: @plan_for(:nights_off, in_view),
     nights: @evidence(fortnight).nights,
     settling: @family.settling,
   }
+}
+
+// A routine that has no plan of its own follows the one in view.
+fn Household.plan_for(self, routine: Routine, in_view: Plan) -> Plan {
+  if routine == @routine { in_view } else { @other_plan else in_view }
 }
 
 // Erasing an unfinished night changes nothing that the figures and suggestions are made from.
@@ -135,8 +143,9 @@ pub type Change =
   | mark_unfinished(Date)
   | mark_finished(Date)
   | forget_night(Date)
-  | follow(Rota)
-  | follow_on(Routine, Rota)
+  // The chart's handover is taken as a suggestion is.
+  | take_suggestion(Rota)
+  | take_card(Routine, Rota)
   | switch_to(Routine)
   | set_routine(Day, Routine)
   | set_turn(Day, Turn?)
@@ -152,8 +161,8 @@ pub fn Household.has_waking(self, date: Date) -> Bool {
   @nights.get(date) is some(night) and not night.is_peaceful()
 }
 
-// The plan that a routine has. One that has never been viewed has none.
-spec fn Household.plan_for(self, routine: Routine) -> Plan? {
+// A routine's own plan, which is none while it's following the other's.
+spec fn Household.own_plan(self, routine: Routine) -> Plan? {
   if routine == @routine { @plan } else { @other_plan }
 }
 
@@ -224,17 +233,17 @@ pub fn Household.apply(edit self, change: Change, tonight: Date?) {
   claim if change is :mark_finished(date) | :mark_slept_through(date) { not @is_unfinished(date) }
 
   // Taking a suggestion changes only the duty hours, and puts nobody on duty while they're away.
-  claim if change is :follow(_) {
+  claim if change is :take_suggestion(_) {
     rota.is_staffed(@plan.duty, @plan)
       and identical(self, Household { ..old self, plan: Plan { ..old @plan, duty: @plan.duty } })
   }
 
   // It gives the very hours and figures that the suggestion showed.
-  claim if change is :follow(rota) { @plan.duty == rota.applied_to(old @plan).duty }
+  claim if change is :take_suggestion(rota) { @plan.duty == rota.applied_to(old @plan).duty }
   claim every fortnight: Fortnight {
     if (old self).evidence(fortnight) returns evidence {
       every trial: Trial {
-        if change == :follow(trial.rota) and evidence.is_sound(trial) {
+        if change == :take_suggestion(trial.rota) and evidence.is_sound(trial) {
           @plan.duty == trial.duty
             and compare(evidence.nights, @plan, @family.settling) == trial.outcome
         }
@@ -244,14 +253,14 @@ pub fn Household.apply(edit self, change: Change, tonight: Date?) {
 
   // It gives the week that it showed too, and switching the plan in view never changes the week.
   claim every fortnight: Fortnight {
-    if change is :follow(rota) and (old self).week_after(rota, fortnight) returns shown {
+    if change is :take_suggestion(rota) and (old self).week_after(rota, fortnight) returns shown {
       @week(fortnight) == shown
     }
   }
 
   claim every fortnight: Fortnight {
-    if change is :follow_on(routine, rota) and (old self).week(fortnight) returns before {
-      @week(fortnight) == before.following(routine, rota)
+    if change is :take_card(routine, rota) and (old self).week(fortnight) returns before {
+      @week(fortnight) == before.with_rota(routine, rota)
     }
   }
 
@@ -289,15 +298,15 @@ pub fn Household.apply(edit self, change: Change, tonight: Date?) {
   // Switching routines loses neither plan, and a routine with no plan starts from the one in view.
   claim if change is :switch_to(routine) {
     @routine == routine
-      and @plan == ((old self).plan_for(routine) else old @plan)
+      and @plan == ((old self).own_plan(routine) else old @plan)
       and every each: Routine {
-        each == routine or @plan_for(each) == (old self).plan_for(each)
+        each == routine or @own_plan(each) == (old self).own_plan(each)
       }
-  } else if change is :follow_on(routine, rota) {
+  } else if change is :take_card(routine, rota) {
     // A card changes only its own plan's duty hours. The other routine keeps what it was following.
     @routine == routine and every each: Routine {
-      followed = (old self).plan_for(each) else old @plan
-      @plan_for(each) == if each == routine { rota.applied_to(followed) } else { followed }
+      followed = (old self).own_plan(each) else old @plan
+      @own_plan(each) == if each == routine { rota.applied_to(followed) } else { followed }
     }
   } else {
     @routine == old @routine and @other_plan == old @other_plan
@@ -337,28 +346,22 @@ pub fn Household.apply(edit self, change: Change, tonight: Date?) {
     :mark_unfinished(date) => if @has_waking(date) { @set_unfinished(date, true) }
     :mark_finished(date) => @set_unfinished(date, false)
     :forget_night(date) => @set_night(date, none)
-    :follow(rota) => @plan = rota.applied_to(@plan)
-    :follow_on(routine, rota) => @follow_on(routine, rota)
-    :switch_to(routine) => @switch_to(routine)
+    :take_suggestion(rota) => @plan = rota.applied_to(@plan)
+    :take_card(routine, rota) => {
+      @bring_into_view(routine)
+      @plan = rota.applied_to(@plan)
+    }
+    :switch_to(routine) => if routine != @routine { @bring_into_view(routine) }
     :set_routine(day, routine) => @evenings[day].routine = routine
     :set_turn(day, turn) => @evenings[day].turn = turn
     :set_family(family) => @family = family
   }
 }
 
-// The second plan begins as a copy of the first, since they'll mostly be alike.
-fn Household.switch_to(edit self, routine: Routine) {
-  if routine == @routine { return }
-  next = @other_plan else @plan
-  @other_plan = replace(edit @plan, next)
+// From here on each routine has a plan of its own, which is the one that it was using.
+fn Household.bring_into_view(edit self, routine: Routine) {
+  (@plan, @other_plan) = (@plan_for(routine, @plan), some(@plan_for(routine.other(), @plan)))
   @routine = routine
-}
-
-// If the other routine was following this one's plan, it keeps the hours that it had.
-fn Household.follow_on(edit self, routine: Routine, rota: Rota) {
-  if @other_plan is none { @other_plan = @plan }
-  @switch_to(routine)
-  @plan = rota.applied_to(@plan)
 }
 
 fn Household.set_night(edit self, date: Date, take night: Night?) {

@@ -60,7 +60,7 @@ pub fn Week.evidence(self, routine: Routine) -> Evidence {
 }
 
 // The week with a rota's duty hours in one of its plans, and nothing else changed.
-pub spec fn Week.following(self, routine: Routine, rota: Rota) -> Week {
+pub spec fn Week.with_rota(self, routine: Routine, rota: Rota) -> Week {
   match routine {
     :work_nights => Week { ..self, work_plan: rota.applied_to(@work_plan) }
     :nights_off => Week { ..self, off_plan: rota.applied_to(@off_plan) }

@@ -58,7 +58,7 @@ view Suggestion(trial: Trial, now: Comparison, is_foremost: Bool) {
         class="small"
         class.primary={is_foremost}
         aria-label="Use this: {describe(trial.duty)}"
-        on.click={follow(trial)}
+        on.click={take_suggestion(trial)}
       >
         "Use this"
       </button>
@@ -69,8 +69,8 @@ view Suggestion(trial: Trial, now: Comparison, is_foremost: Bool) {
   </article>
 }
 
-pub fn follow(trial: Trial) {
-  store.make(:follow(trial.rota))
+pub fn take_suggestion(trial: Trial) {
+  store.make(:take_suggestion(trial.rota))
   store.offer_undo("The duty hours have changed.")
 }
 

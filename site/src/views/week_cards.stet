@@ -32,7 +32,7 @@ view WeekCard(card: Card, now: Comparison) {
   <article class="week-card">
     <header>
       <h4>{title}</h4>
-      <button class="small" aria-label="Use this for {title}" on.click={follow(card)}>
+      <button class="small" aria-label="Use this for {title}" on.click={take_card(card)}>
         "Use this"
       </button>
     </header>
@@ -41,8 +41,8 @@ view WeekCard(card: Card, now: Comparison) {
   </article>
 }
 
-fn follow(card: Card) {
-  store.make(:follow_on(card.routine, card.trial.rota))
+fn take_card(card: Card) {
+  store.make(:take_card(card.routine, card.trial.rota))
   store.offer_undo("{words.routine(card.routine)} have new duty hours.")
   Window.focus("fairer-week-title")  // The card goes, with its button.
 }
