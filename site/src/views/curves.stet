@@ -48,7 +48,10 @@ pub view Curves(now: Comparison) {
         <Gains before={now} after={picked.outcome}/>
         <WeekAfter rota={picked.rota}/>
         is_in_use = picked.duty == store.plan.duty
-        <button aria-disabled={is_in_use} on.click={if not is_in_use { advice.take_suggestion(picked) }}>
+        <button
+          aria-disabled={is_in_use}
+          on.click={if not is_in_use { advice.take_suggestion(picked) }}
+        >
           "Use this handover"
         </button>
       </footer>
