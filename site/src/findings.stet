@@ -1,7 +1,7 @@
 // What the page makes of the household: the comparison, and the advice that follows from it.
 import ./rules/comparison { Measure }
 import ./rules/fairer_week
-import ./rules/suggestions { Search }
+import ./rules/search { Search }
 import ./store
 
 // The measure by which someone counts as worse off.

@@ -1,10 +1,10 @@
 // The figures that parents read are compared with the model's, on many households.
 import test_tabs { css }
+import ./rules/evidence { Evidence }
 import ./rules/model { goes_to_baby, live_through, quarters_alone }
 import ./rules/night { Night }
 import ./rules/plan { Adult }
 import ./rules/samples { lifelike }
-import ./rules/suggestions { Evidence }
 import ./steps { february, household_of, open_household, saved_household }
 import ./words
 

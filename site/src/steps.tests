@@ -2,10 +2,10 @@
 import json
 import test_tabs { BrowserTab, css, open_blank_tab }
 import time { Date }
+import ./rules/evidence { Evidence }
 import ./rules/household { Change, Family, Household }
 import ./rules/plan { Pair }
 import ./rules/samples { at, hours }
-import ./rules/suggestions { Evidence }
 import ./rules/week { Week }
 
 pub fn february(day: time.Day) -> Date { Date { year: 2027, month: 2, day } }

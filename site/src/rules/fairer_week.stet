@@ -2,10 +2,11 @@
 import ./comparison { Comparison, Measure }
 import ./household { Routine }
 import ./plan { Adult, Pair }
+import ./ranking { best, fairness, is_fairer }
 import ./rota { Rota }
-import ./suggestions { Search, Trial, best, has_one_handover, is_tried }
-import ./week { Evening, Week, days }
 import ./row
+import ./search { Search, Trial, are_opposites, has_one_handover, is_tried }
+import ./week { Evening, Week, days }
 
 // New duty hours for one plan. The trial's outcome is the whole week's.
 pub data Card { routine: Routine, trial: Trial }
@@ -67,11 +68,10 @@ pub fn cards(week: Week, work: Search, off: Search, goal: Measure) -> List<Card>
   now = week.outcome() else return []
   var found = [fairest(week, :work_nights, work, goal), fairest(week, :nights_off, off, goal)]
     .filter_map(card => card)
-    .filter(card => suggestions.is_fairer(card.trial.outcome, now, goal))
+    .filter(card => is_fairer(card.trial.outcome, now, goal))
 
   if found is [first, second]
-      and suggestions.fairness(second.trial.outcome, goal)
-        > suggestions.fairness(first.trial.outcome, goal) {
+      and fairness(second.trial.outcome, goal) > fairness(first.trial.outcome, goal) {
     found.reverse()
   }
 
@@ -128,7 +128,7 @@ fn over_the_week(
   trials: Pair<List<Trial>>,
 ) -> List<Trial> {
   proved require week.has_outcomes(evenings)
-  proved require week.evidence(routine).are_opposites(trials.first, trials.second)
+  proved require are_opposites(week.evidence(routine), trials.first, trials.second)
   claim result.size == 2 * trials.first.size
   claim every trial in result { is_sound(week, routine, trial) }
   claim every adult: Adult {
@@ -157,8 +157,8 @@ fn outcome_with(
   trial: Trial,
   opposite: Trial,
 ) -> Comparison {
-  proved require week.has_outcomes(evenings), week.evidence(routine).is_sound(trial)
-  proved require week.evidence(routine).is_sound(opposite), opposite.rota == trial.rota.opposite()
+  proved require week.has_outcomes(evenings), trial.is_sound(week.evidence(routine))
+  proved require opposite.is_sound(week.evidence(routine)), opposite.rota == trial.rota.opposite()
   spec changed = week.with_rota(routine, trial.rota)
   claim if changed.outcome() returns outcome { outcome == result }
 

@@ -3,12 +3,13 @@ import json { Json }
 import time { Date }
 import ./calendar { Fortnight }
 import ./comparison { compare }
+import ./evidence { Evidence }
 import ./night { Baby, Night }
 import ./plan { Adult, Pair, Place, Plan }
 import ./rota { Rota, is_staffed }
 import ./row { Quarter, Span, quarters }
+import ./search { Trial }
 import ./sleep { Settling }
-import ./suggestions { Evidence, Trial }
 import ./week { Day, Evening, Evenings, Turn, Week, first_evenings }
 
 part edits, promises

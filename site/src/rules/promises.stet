@@ -63,7 +63,7 @@ spec fn suggestion_promise(before: Household, after: Household, rota: Rota) -> B
   gives_its_figures = every fortnight: Fortnight {
     if before.evidence(fortnight) returns evidence {
       every trial: Trial {
-        if trial.rota == rota and evidence.is_sound(trial) {
+        if trial.rota == rota and trial.is_sound(evidence) {
           duty == trial.duty
             and compare(evidence.nights, after.plan, after.family.settling) == trial.outcome
         }

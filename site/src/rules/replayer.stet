@@ -1,11 +1,11 @@
 // Compares the same nights under one set of duty hours after another. Each set that a search tries
 // is much like the last, so a night is only replayed if it has a waking where they differ.
 import ./comparison { Comparison, compare, compare_each, compare_one, recorded_of }
+import ./evidence { Evidence }
 import ./night { Night }
 import ./plan { Duty, Pair, Plan }
 import ./row { Quarter, quarters }
 import ./sleep { Settling }
-import ./suggestions { Evidence }
 
 part proofs/replayer
 

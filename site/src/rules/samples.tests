@@ -1,10 +1,10 @@
 // Nights and plans for tests, written in clock times.
 import random { Rng }
+import ./evidence { Evidence }
 import ./night { Baby, Night }
 import ./plan { Adult, Duty, Pair, Place, Plan }
 import ./row { Quarter, Span, quarters }
 import ./sleep { Settling }
-import ./suggestions { Evidence }
 import ./week { Evening, Turn, Week, first_evenings }
 
 // The quarter hour that starts at a time such as 2315 or 130.

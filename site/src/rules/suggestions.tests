@@ -1,7 +1,9 @@
 import ./model { is_left_alone, quarters_alone, shared_out }
 import ./night { Baby }
-import ./plan { Place }
+import ./plan { Pair, Place }
+import ./row { quarters }
 import ./samples { NightSketch, PlanSketch, all_on, at, hours, lifelike, night_of }
+import ./sleep { Settling }
 
 // The baby feeds at midnight and at 4 am, and each adult takes a quarter of an hour to settle.
 fn two_feeds(on: Plan) -> Evidence {

@@ -1,12 +1,12 @@
 // The seven evenings of a week, each under one of the two plans.
 import ./comparison { Comparison, Measure, compare, is_rounded_average, replay, sum_of_recorded }
+import ./evidence { Evidence }
 import ./household { Routine }
 import ./night { Baby, Night }
 import ./plan { Adult, Pair, Plan }
 import ./rota { Rota }
 import ./row { Quarter, quarter_minutes, quarters }
 import ./sleep { Settling }
-import ./suggestions { Evidence }
 
 pub const days = 7
 

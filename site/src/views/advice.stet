@@ -4,9 +4,11 @@ import locale
 import ../findings
 import ../rules/comparison { Comparison, Measure }
 import ../rules/plan { Adult, Duty }
+import ../rules/ranking { worthwhile_minutes }
 import ../rules/rota { Rota }
 import ../rules/row
-import ../rules/suggestions { Trial, worthwhile_minutes }
+import ../rules/search { Trial }
+import ../rules/suggestions
 import ../store
 import ../words
 import ./duty_strip { DutyStrip }
@@ -119,7 +121,7 @@ pub view WeekAfter(rota: Rota) {
           "{store.name(adult)} {words.length(after.minutes(adult, findings.goal))}"
         </span>
       }
-      if suggestions.is_fairer(now, after, findings.goal) {
+      if ranking.is_fairer(now, after, findings.goal) {
         " "
         <strong><Icon name={icons.triangle_alert}/>"Less fair over the week"</strong>
       }

@@ -2,8 +2,9 @@
 import ../findings
 import ../rules/comparison { Comparison }
 import ../rules/plan { Adult }
+import ../rules/ranking
 import ../rules/row { quarter_minutes, quarters }
-import ../rules/suggestions { Trial }
+import ../rules/search { Trial }
 import ../store
 import ../words
 import ./advice { Gains, WeekAfter }
@@ -61,7 +62,7 @@ pub view Curves(now: Comparison) {
 
 fn handover(trial: Trial) -> Int { trial.rota.shift.to }
 
-fn fairest(trials: [Trial]) -> Trial? { suggestions.best(trials, store.plan.duty, findings.goal) }
+fn fairest(trials: [Trial]) -> Trial? { ranking.best(trials, store.plan.duty, findings.goal) }
 
 fn fairest_starter() -> Adult {
   fairest(findings.search.with_either_starter())?.rota.adult else :first

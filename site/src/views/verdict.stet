@@ -4,8 +4,8 @@ import ../findings
 import ../rules/calendar { nights_compared }
 import ../rules/comparison { Comparison, Measure }
 import ../rules/plan { Adult, Plan }
+import ../rules/ranking { worthwhile_minutes }
 import ../rules/row { quarter_minutes }
-import ../rules/suggestions { worthwhile_minutes }
 import ../store
 import ../words
 

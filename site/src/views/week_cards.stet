@@ -2,7 +2,7 @@
 import ../findings
 import ../rules/comparison { Comparison }
 import ../rules/fairer_week { Card }
-import ../rules/suggestions { worthwhile_minutes }
+import ../rules/ranking { worthwhile_minutes }
 import ../store
 import ../words
 import ./advice { Gains }
