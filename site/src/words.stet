@@ -2,8 +2,8 @@
 import locale
 import time { Date }
 import ./rules/comparison { Measure }
-import ./rules/household { Routine }
 import ./rules/row { Span, quarter_minutes }
+import ./rules/week { Routine }
 
 // The time at which a quarter hour begins, such as "1:15 am".
 pub fn clock(quarter: Int) -> Text {

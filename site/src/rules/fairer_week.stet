@@ -1,12 +1,11 @@
 // Finds the duty hours for each plan that are fairest over the whole week.
 import ./comparison { Comparison, Measure }
-import ./household { Routine }
 import ./plan { Adult, Pair }
 import ./ranking { best, fairness, is_fairer }
 import ./rota { Rota }
 import ./row
 import ./search { Search, Trial, are_opposites, has_one_handover, is_tried }
-import ./week { Evening, Week, days }
+import ./week { Evening, Routine, Week, days }
 
 // New duty hours for one plan. The trial's outcome is the whole week's.
 pub data Card { routine: Routine, trial: Trial }

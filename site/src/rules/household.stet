@@ -10,18 +10,11 @@ import ./rota { Rota, is_staffed }
 import ./row { Quarter, Span, quarters }
 import ./search { Trial }
 import ./sleep { Settling }
-import ./week { Day, Evening, Evenings, Turn, Week, first_evenings }
+import ./week { Day, Evening, Evenings, Routine, Turn, Week, first_evenings }
 
 part edits, promises
 
 pub data Family { baby: Text, names: Pair<Text>, settling: Pair<Settling> }
-
-// The adults' hours differ with their work, though the baby's don't. So there's a plan for each.
-pub type Routine = work_nights | nights_off
-
-pub fn Routine.other(self) -> Routine {
-  if self is :work_nights { :nights_off } else { :work_nights }
-}
 
 pub data Household {
   family: Family,

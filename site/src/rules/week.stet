@@ -1,7 +1,6 @@
 // The seven evenings of a week, each under one of the two plans.
 import ./comparison { Comparison, Measure, compare, is_rounded_average, replay, sum_of_recorded }
 import ./evidence { Evidence }
-import ./household { Routine }
 import ./night { Baby, Night }
 import ./plan { Adult, Pair, Plan }
 import ./rota { Rota }
@@ -12,6 +11,13 @@ pub const days = 7
 
 // Monday is 0.
 pub type Day = Int where 0 <= it < days
+
+// The adults' hours differ with their work, though the baby's don't. So there's a plan for each.
+pub type Routine = work_nights | nights_off
+
+pub fn Routine.other(self) -> Routine {
+  if self is :work_nights { :nights_off } else { :work_nights }
+}
 
 // The first adult's night, the second's, or one on which they trade shifts.
 pub type Turn = first | second | swapped

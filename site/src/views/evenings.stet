@@ -4,10 +4,9 @@ import locale
 import extra/data_table
 import ../findings
 import ../rules/comparison { Measure }
-import ../rules/household { Routine }
 import ../rules/plan { Adult, Duty }
 import ../rules/row
-import ../rules/week { Day, days }
+import ../rules/week { Day, Routine, days }
 import ../store
 import ../words
 import ./duty_strip { DutyStrip }

@@ -1,9 +1,9 @@
 // The adults' rows, which are painted beneath the baby's.
 import widgets/tabs
 import ../lanes { Lane }
-import ../rules/household { Routine }
 import ../rules/plan { Adult }
 import ../rules/row { Run }
+import ../rules/week { Routine }
 import ../store
 import ../words
 import ./family_form

@@ -1,8 +1,9 @@
 import test_tabs { BrowserTab, css, open_tab, role }
-import ../rules/model { average_over, minutes_alone_a_week }
 import ../rules/calendar { Fortnight }
-import ../rules/household { Change, Routine }
+import ../rules/household { Change }
+import ../rules/model { average_over, minutes_alone_a_week }
 import ../rules/samples { lifelike_week }
+import ../rules/week { Routine }
 import ../steps {
   february, household_of_week, open_file, open_household, open_with, saved_before_evenings,
   saved_household, split_week, three_feeds, week_figures,
