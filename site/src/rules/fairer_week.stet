@@ -1,22 +1,20 @@
 // Finds the duty hours for each plan that are fairest over the whole week.
 import ./comparison { Comparison, Measure }
-import ./plan { Adult, Pair }
-import ./ranking { best, fairness, is_fairer }
+import ./plan { Adult, Duty, Pair }
+import ./ranking { fairness, is_fairer, rank }
 import ./rota { Rota }
 import ./row
 import ./search { Search, Trial, are_opposites, has_one_handover, is_tried }
 import ./week { Evening, Routine, Week, days }
 
-// New duty hours for one plan. The trial's outcome is the whole week's.
-pub data Card { routine: Routine, trial: Trial }
+// New duty hours for one plan, and how the whole week would go with them.
+pub data Card { routine: Routine, rota: Rota, duty: Duty, week_outcome: Comparison }
 
-// The trial's hours are staffed, and its figures are those of the week that its rota would make.
-pub spec fn is_sound(week: Week, routine: Routine, trial: Trial) -> Bool {
-  rota.is_staffed(trial.duty, week.plan(routine))
-    and trial.duty == trial.rota.applied_to(week.plan(routine)).duty
-    and if week.with_rota(routine, trial.rota).outcome() returns outcome {
-      outcome == trial.outcome
-    }
+// The card's hours are staffed, and its figures are those of the week that its rota would make.
+pub spec fn Card.is_sound(self, week: Week) -> Bool {
+  rota.is_staffed(@duty, week.plan(@routine))
+    and @duty == @rota.applied_to(week.plan(@routine)).duty
+    and if week.with_rota(@routine, @rota).outcome() returns outcome { outcome == @week_outcome }
 }
 
 // Whether the week's worse-off adult gets no more than this, if one plan has a rota's hours.
@@ -34,24 +32,24 @@ spec fn gives_at_most(
 
 pub fn cards(week: Week, work: Search, off: Search, goal: Measure) -> List<Card> {
   require work.evidence == week.evidence(:work_nights), off.evidence == week.evidence(:nights_off)
-  claim every card in result { is_sound(week, card.routine, card.trial) }
+  claim every card in result { card.is_sound(week) }
 
   // There's at most one for each plan, and the fairer comes first.
   claim result.size <= 2
   claim if result is [first, second] {
     first.routine != second.routine
-      and first.trial.outcome.least(goal) >= second.trial.outcome.least(goal)
+      and first.week_outcome.least(goal) >= second.week_outcome.least(goal)
   }
 
   // A card gives the worse-off adult more, and doesn't just swap who suffers.
   claim every card in result {
     week.outcome() is some(now) and every adult: Adult {
-      card.trial.outcome.minutes(adult, goal) >= now.least(goal) + 10
+      card.week_outcome.minutes(adult, goal) >= now.least(goal) + 10
     }
   }
 
   // No rota that's tried beats a card, and one with two handovers beats every single one.
-  claim every card in result { is_fairest(week, card.routine, card.trial, goal) }
+  claim every card in result { card.is_fairest(week, goal) }
 
   // If a plan has no card, that's because no rota wins 10 minutes.
   claim every routine: Routine {
@@ -67,22 +65,22 @@ pub fn cards(week: Week, work: Search, off: Search, goal: Measure) -> List<Card>
   now = week.outcome() else return []
   var found = [fairest(week, :work_nights, work, goal), fairest(week, :nights_off, off, goal)]
     .filter_map(card => card)
-    .filter(card => is_fairer(card.trial.outcome, now, goal))
+    .filter(card => is_fairer(card.week_outcome, now, goal))
 
   if found is [first, second]
-      and fairness(second.trial.outcome, goal) > fairness(first.trial.outcome, goal) {
+      and fairness(second.week_outcome, goal) > fairness(first.week_outcome, goal) {
     found.reverse()
   }
 
   found
 }
 
-spec fn is_fairest(week: Week, routine: Routine, trial: Trial, goal: Measure) -> Bool {
-  least = trial.outcome.least(goal)
+spec fn Card.is_fairest(self, week: Week, goal: Measure) -> Bool {
+  least = @week_outcome.least(goal)
   every rota: Rota {
-    is_simpler = has_one_handover(rota) and not has_one_handover(trial.rota)
+    is_simpler = has_one_handover(rota) and not has_one_handover(@rota)
     if is_tried(rota) {
-      gives_at_most(week, routine, rota, goal, if is_simpler { least - 1 } else { least })
+      gives_at_most(week, @routine, rota, goal, if is_simpler { least - 1 } else { least })
     }
   }
 }
@@ -90,57 +88,65 @@ spec fn is_fairest(week: Week, routine: Routine, trial: Trial, goal: Measure) ->
 fn fairest(week: Week, routine: Routine, search: Search, goal: Measure) -> Card? {
   proved require search.evidence == week.evidence(routine)
   claim (result is none) == week.nights.all(night => night is none)
-  claim if result is some(card) {
-    card.routine == routine and is_sound(week, routine, card.trial)
-  }
-
-  claim if result is some(card) { is_fairest(week, routine, card.trial, goal) }
+  claim if result is some(card) { card.routine == routine and card.is_sound(week) }
+  claim if result is some(card) { card.is_fairest(week, goal) }
 
   evenings = try week.outcomes()
   singles = over_the_week(week, evenings, routine, search.one_handover)
   doubles = over_the_week(week, evenings, routine, search.two_handovers)
-  single = best(singles, week.plan(routine).duty, goal) else panic("no handover was tried")
+  single = best_card(singles, week.plan(routine).duty, goal) else panic("no handover was tried")
   prove every rota: Rota {
     if has_one_handover(rota) {
       singles[Int(rota.adult) * row.quarters + rota.shift.to - 1].rota == rota
-        and gives_at_most(week, routine, rota, goal, single.outcome.least(goal))
+        and gives_at_most(week, routine, rota, goal, single.week_outcome.least(goal))
     }
   }
 
-  double = best(doubles, week.plan(routine).duty, goal) else panic("no second handover was tried")
+  double =
+    best_card(doubles, week.plan(routine).duty, goal) else panic("no second handover was tried")
   prove every rota: Rota {
     if is_tried(rota) and not has_one_handover(rota) {
-      doubles.any(trial => trial.rota == rota)
-        and gives_at_most(week, routine, rota, goal, double.outcome.least(goal))
+      doubles.any(card => card.rota == rota)
+        and gives_at_most(week, routine, rota, goal, double.week_outcome.least(goal))
     }
   }
 
-  is_worth_it = double.outcome.least(goal) > single.outcome.least(goal)
-  Card { routine, trial: if is_worth_it { double } else { single } }
+  if double.week_outcome.least(goal) > single.week_outcome.least(goal) { double } else { single }
 }
 
-// Gives each of a plan's trials the week's outcome in place of its own.
+fn best_card(candidates: [Card], current: Duty, goal: Measure) -> Card? {
+  claim (result is none) == candidates.is_empty()
+  claim if result is some(chosen) {
+    candidates.any(card => identical(card, chosen))
+      and candidates.all(card => card.week_outcome.least(goal) <= chosen.week_outcome.least(goal))
+  }
+
+  candidates.max_by(card => rank(card.duty, card.week_outcome, current, goal))
+}
+
+// Makes a card of each of a plan's trials.
 fn over_the_week(
   week: Week,
   evenings: [Comparison],
   routine: Routine,
   trials: Pair<List<Trial>>,
-) -> List<Trial> {
+) -> List<Card> {
   proved require week.has_outcomes(evenings)
   proved require are_opposites(week.evidence(routine), trials.first, trials.second)
   claim result.size == 2 * trials.first.size
-  claim every trial in result { is_sound(week, routine, trial) }
+  claim every card in result { card.routine == routine and card.is_sound(week) }
   claim every adult: Adult {
     every i, trial in trials.of(adult) {
       result[Int(adult) * trials.first.size + i].rota == trial.rota
     }
   }
 
-  var found = List<Trial>()
+  var found = List<Card>()
   for adult in Adult.all {
     for i, trial in trials.of(adult) {
       opposite = trials.of(adult.other())[i]
-      found.push(Trial { ..trial, outcome: outcome_with(week, evenings, routine, trial, opposite) })
+      week_outcome = outcome_with(week, evenings, routine, trial, opposite)
+      found.push(Card { routine, rota: trial.rota, duty: trial.duty, week_outcome })
     }
   }
 

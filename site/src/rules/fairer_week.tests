@@ -49,14 +49,14 @@ test "a card has to win 10 minutes a night, and 9 won't do" {
   week.settling.first = 35
   expect cards_for(week, :total).is_empty()
   week.settling.first = 40
-  expect cards_for(week, :total).map(it => it.trial.outcome.least(:total)) == [480]
+  expect cards_for(week, :total).map(it => it.week_outcome.least(:total)) == [480]
 }
 
 test "a second handover is used when it does better than any one" {
   wakings = [hours(2300, 2330), hours(200, 315), hours(600, 630)].map(it => (it, Baby.awake))
   week = Week { ..one_sided(night_of(wakings)), evenings: [Evening { routine: :work_nights }; 7] }
   [card] = cards_for(week, :total) else panic("only work nights can change")
-  expect (rota.handovers(card.trial.duty).size, card.trial.outcome.least(:total)) == (2, 450)
+  expect (rota.handovers(card.duty).size, card.week_outcome.least(:total)) == (2, 450)
 }
 
 test "a plan whose evenings are all swapped has a card, whose hours are the other way round" {
@@ -69,11 +69,11 @@ test "a plan whose evenings are all swapped has a card, whose hours are the othe
   week.work_plan.duty = all_on(:first).duty
   for edit evening in week.evenings { evening.turn = :swapped }
   [swapped] = cards_for(week, :total) else panic("only work nights can change")
-  expect [planned, swapped].map(it => it.trial.duty[at(400)]) == [some(Adult.first), Adult.second]
-  expect swapped.trial.outcome == planned.trial.outcome
+  expect [planned, swapped].map(it => it.duty[at(400)]) == [some(Adult.first), Adult.second]
+  expect swapped.week_outcome == planned.week_outcome
 }
 
-// Replays the whole week for every set of hours, and ranks them as the ticket says.
+// Replays the whole week for every set of hours, and ranks them as README.md says.
 fn slowly_found(week: Week, routine: Routine, goal: Measure) -> (Duty, Comparison) {
   other_measure = if goal is :total { Measure.longest } else { :total }
   var ranked = List<(List<Int>, Duty, Comparison)>(), changed = copy week
@@ -107,7 +107,7 @@ test "the cards are those that replaying the whole week for every rota would fin
   now = week.outcome() else return
   found = cards_for(week, goal)
   for routine in Routine.all {
-    expect found.filter(it => it.routine == routine).map(it => (it.trial.duty, it.trial.outcome))
+    expect found.filter(it => it.routine == routine).map(it => (it.duty, it.week_outcome))
       == [slowly_found(week, routine, goal)].filter(it => it.1.least(goal) >= now.least(goal) + 10)
   }
 }

@@ -8,9 +8,6 @@ import ./search { Trial }
 // A change has to win this many minutes a night to be worth suggesting.
 pub const worthwhile_minutes = 10
 
-// The best trial leaves the worse-off adult with the most. Ties go to the one that's best for the
-// other adult, then to the kinder by the other measure, no needless handovers, the smallest
-// change, and the most even hours.
 pub fn best(trials: [Trial], current: Duty, goal: Measure) -> Trial? {
   claim (result is none) == trials.is_empty()
   claim if result is some(chosen) {
@@ -18,14 +15,24 @@ pub fn best(trials: [Trial], current: Duty, goal: Measure) -> Trial? {
       and trials.all(trial => trial.outcome.least(goal) <= chosen.outcome.least(goal))
   }
 
-  trials.max_by(trial => {
-    (
-      fairness(trial.outcome, goal),
-      -max(1, rota.handovers(trial.duty).size),
-      quarters_in_common(trial.duty, current),
-      min(trial.duty.count(it => it == Adult.first), trial.duty.count(it => it == Adult.second)),
-    )
-  })
+  trials.max_by(trial => rank(trial.duty, trial.outcome, current, goal))
+}
+
+// The hours that rank highest leave the worse-off adult with the most. Ties go to those that are
+// best for the other adult, then to the kinder by the other measure, no needless handovers, the
+// smallest change from the current hours, and the most even.
+pub fn rank(
+  duty: Duty,
+  outcome: Comparison,
+  current: Duty,
+  goal: Measure,
+) -> ((Int, Int, Int), Int, Int, Int) {
+  (
+    fairness(outcome, goal),
+    -max(1, rota.handovers(duty).size),
+    quarters_in_common(duty, current),
+    min(duty.count(it => it == Adult.first), duty.count(it => it == Adult.second)),
+  )
 }
 
 pub fn fairness(outcome: Comparison, goal: Measure) -> (Int, Int, Int) {
@@ -47,4 +54,8 @@ fn quarters_in_common(a: Duty, b: Duty) -> Int {
 
 pub fn is_fairer(outcome: Comparison, than: Comparison, goal: Measure) -> Bool {
   outcome.least(goal) >= than.least(goal) + worthwhile_minutes
+}
+
+pub fn is_less_fair(outcome: Comparison, than: Comparison, goal: Measure) -> Bool {
+  outcome.least(goal) <= than.least(goal) - worthwhile_minutes
 }

@@ -6,7 +6,7 @@ import ./replayer { Replayer }
 import ./rota { Rota }
 import ./row { Span, quarters }
 
-// A rota, its duty hours, and how the recorded nights would have gone under them.
+// A rota, its duty hours, and how the recorded nights would have gone under that one plan.
 pub data Trial { rota: Rota, duty: Duty, outcome: Comparison }
 
 pub spec fn is_tried(rota: Rota) -> Bool { has_one_handover(rota) or is_middle_shift(rota.shift) }

@@ -121,7 +121,7 @@ pub view WeekAfter(rota: Rota) {
           "{store.name(adult)} {words.length(after.minutes(adult, findings.goal))}"
         </span>
       }
-      if ranking.is_fairer(now, after, findings.goal) {
+      if ranking.is_less_fair(after, now, findings.goal) {
         " "
         <strong><Icon name={icons.triangle_alert}/>"Less fair over the week"</strong>
       }

@@ -27,7 +27,7 @@ pub view WeekCards(now: Comparison) {
 }
 
 view WeekCard(card: Card, now: Comparison) {
-  title = "{words.routine(card.routine)}: {advice.describe(card.trial.duty)}"
+  title = "{words.routine(card.routine)}: {advice.describe(card.duty)}"
 
   <article class="week-card">
     <header>
@@ -36,13 +36,13 @@ view WeekCard(card: Card, now: Comparison) {
         "Use this"
       </button>
     </header>
-    <DutyStrip duty={card.trial.duty}/>
-    <Gains before={now} after={card.trial.outcome}/>
+    <DutyStrip duty={card.duty}/>
+    <Gains before={now} after={card.week_outcome}/>
   </article>
 }
 
 fn take_card(card: Card) {
-  store.make(:take_card(card.routine, card.trial.rota))
+  store.make(:take_card(card.routine, card.rota))
   store.offer_undo("{words.routine(card.routine)} have new duty hours.")
   Window.focus("fairer-week-title")  // The card goes, with its button.
 }
