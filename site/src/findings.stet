@@ -10,6 +10,7 @@ pub var goal = Measure.longest
 pub fn choose_goal(measure: Measure) { @goal = measure }
 
 pub live evidence = store.household.evidence(store.fortnight)
+pub live compared = @evidence.nights.count(night => night is not none)
 pub live unfinished = store.fortnight.ended().count(date => store.household.is_unfinished(date))
 pub live outcome = @evidence.outcome()
 

@@ -92,9 +92,9 @@ pub fn Rest.by(self, measure: Measure) -> Int {
   if measure is :longest { @longest } else { @total }
 }
 
-// `rest` is an average night. `sums` adds up all of the nights, and so does `uncovered`, which
-// counts quarter hours.
-pub data Comparison { nights: Int, rest: Pair<Rest>, sums: Pair<Rest>, uncovered: Int }
+// The figures from some replays, each of one night under one plan. `rest` is their average. `sums`
+// adds them up, and so does `uncovered`, which counts quarter hours.
+pub data Comparison { replays: Int, rest: Pair<Rest>, sums: Pair<Rest>, uncovered: Int }
 
 pub spec fn sum_of_recorded(nights: [Night?], figure: fn(Night) -> Int) -> Int {
   nights.sum(it => if it is some(night) { figure(night) } else { 0 })
@@ -103,7 +103,7 @@ pub spec fn sum_of_recorded(nights: [Night?], figure: fn(Night) -> Int) -> Int {
 // There's no comparison until a night has been recorded.
 pub fn compare(nights: [Night?], plan: Plan, settling: Pair<Settling>) -> Comparison? {
   claim (result is none) == nights.all(night => night is none)
-  claim if result is some(found) { found.nights == nights.count(night => night is not none) }
+  claim if result is some(found) { found.replays == nights.count(night => night is not none) }
 
   // Each figure is the average of the recorded nights' own, and an unrecorded one adds nothing.
   claim if result is some(found) {
@@ -111,7 +111,7 @@ pub fn compare(nights: [Night?], plan: Plan, settling: Pair<Settling>) -> Compar
       every measure: Measure {
         slept = sum_of_recorded(nights, it => replay(it, plan, settling).minutes(adult, measure))
         found.sums.of(adult).by(measure) == slept
-          and is_rounded_average(found.minutes(adult, measure), slept, found.nights)
+          and is_rounded_average(found.minutes(adult, measure), slept, found.replays)
       }
     }
   }
@@ -129,8 +129,8 @@ pub fn compare(nights: [Night?], plan: Plan, settling: Pair<Settling>) -> Compar
   if recorded.is_empty() { return none }
   outcomes = compare_each(recorded, plan, settling)
 
-  prove every outcome in outcomes { outcome.nights == 1 }
-  prove outcomes.sum(it => it.nights) == recorded.size
+  prove every outcome in outcomes { outcome.replays == 1 }
+  prove outcomes.sum(it => it.replays) == recorded.size
 
   // A sum over these is a sum over all the nights, in which the unrecorded ones count for 0.
   prove every adult: Adult {
@@ -160,26 +160,30 @@ pub fn compare_each(nights: [Night], plan: Plan, settling: Pair<Settling>) -> Li
 pub fn compare_one(night: Night, plan: Plan, settling: Pair<Settling>) -> Comparison {
   replayed = replay(night, plan, settling)
   rest = Pair { first: replayed.rest(:first), second: replayed.rest(:second) }
-  Comparison { nights: 1, rest, sums: rest, uncovered: replayed.uncovered() }
+  Comparison { replays: 1, rest, sums: rest, uncovered: replayed.uncovered() }
 }
 
-// Several comparisons as one, of all their nights. It starts from their sums, so it only rounds
+// Several comparisons as one, of all their replays. It starts from their sums, so it only rounds
 // once.
 pub fn pooled(parts: [Comparison]) -> Comparison {
   claim every adult: Adult {
     every measure: Measure {
       slept = parts.sum(it => it.sums.of(adult).by(measure))
       result.sums.of(adult).by(measure) == slept
-        and if slept >= 0 and result.nights > 0 {
-          is_rounded_average(result.minutes(adult, measure), slept, result.nights)
+        and if slept >= 0 and result.replays > 0 {
+          is_rounded_average(result.minutes(adult, measure), slept, result.replays)
         }
     }
   }
 
   sums = Pair { first: pooled_rest(parts, :first), second: pooled_rest(parts, :second) }
-  nights = parts.sum(it => it.nights)
-  rest = Pair { first: average_rest(sums.first, nights), second: average_rest(sums.second, nights) }
-  Comparison { nights, rest, sums, uncovered: parts.sum(it => it.uncovered) }
+  replays = parts.sum(it => it.replays)
+  rest = Pair {
+    first: average_rest(sums.first, replays),
+    second: average_rest(sums.second, replays),
+  }
+
+  Comparison { replays, rest, sums, uncovered: parts.sum(it => it.uncovered) }
 }
 
 // An unrecorded night changes no figure, wherever it falls among the others.
@@ -206,8 +210,11 @@ fn pooled_rest(parts: [Comparison], adult: Adult) -> Rest {
   }
 }
 
-fn average_rest(sum: Rest, nights: Int) -> Rest {
-  Rest { longest: rounded_average(sum.longest, nights), total: rounded_average(sum.total, nights) }
+fn average_rest(sum: Rest, replays: Int) -> Rest {
+  Rest {
+    longest: rounded_average(sum.longest, replays),
+    total: rounded_average(sum.total, replays),
+  }
 }
 
 // It's the nearest whole number to the true average, and a half is rounded up.

@@ -7,7 +7,7 @@ test "the figures are averages of the recorded nights alone" {
   // The first adult sleeps for 3h and then 5h 10m, and on the peaceful night for 9h.
   nights = [some(night_of([(hours(100, 130), :feeding)])), none, some(Night.slept_through())]
   found = compare(nights, all_on(:first), settling) else panic("two nights are recorded")
-  expect found.nights == 2
+  expect found.replays == 2
   expect found.rest.first == Rest { longest: 425, total: 515 }
   expect found.rest.second == Rest { longest: 540, total: 540 }
   expect (found.worse_off(:longest), found.least(:longest)) == (some(Adult.first), 425)
@@ -44,7 +44,7 @@ fn expect_the_models_figures(nights: [Night?], plan: Plan, times: Pair<Settling>
   }
 
   alone = nights.filter_map(it => quarters_alone(try it, plan))
-  expect (found.nights, found.uncovered) == (alone.size, alone.sum())
+  expect (found.replays, found.uncovered) == (alone.size, alone.sum())
 
   for (adult, time) in [(Adult.first, times.first), (Adult.second, times.second)] {
     lived = nights.filter_map(it => live_through(try it, plan, adult, time))

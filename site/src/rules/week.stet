@@ -142,7 +142,7 @@ spec fn Week.uncovered_on(self, evening: Evening) -> Int {
   sum_of_recorded(@nights, it => comparison.quarters_uncovered(it, plan))
 }
 
-// An average night of the week. Each compared night counts seven times, once for each evening.
+// An average night of the week. Each compared night is replayed once for each evening.
 pub fn Week.outcome(self) -> Comparison? {
   spec compared = @nights.count(night => night is not none)
   claim (result is none) == @nights.all(night => night is none)
@@ -157,12 +157,12 @@ pub fn Week.outcome(self) -> Comparison? {
 
   claim if @outcomes() is some(each) { result == comparison.pooled(each) }
   claim if result is some(found) {
-    found.nights == 7 * compared and found.uncovered == @evenings.sum(it => @uncovered_on(it))
+    found.replays == 7 * compared and found.uncovered == @evenings.sum(it => @uncovered_on(it))
   }
 
   outcomes = try @outcomes()
-  prove every day in 0..days { outcomes[day].nights == compared }
-  prove outcomes.sum(it => it.nights) == 7 * compared
+  prove every day in 0..days { outcomes[day].replays == compared }
+  prove outcomes.sum(it => it.replays) == 7 * compared
   prove every day in 0..days { outcomes[day].uncovered == @uncovered_on(@evenings[day]) }
   prove outcomes.sum(it => it.uncovered) == @evenings.sum(it => @uncovered_on(it))
   prove every adult: Adult {
@@ -187,9 +187,9 @@ pub fn Week.outcome(self) -> Comparison? {
 
 // The minutes that are uncovered in an average week, given the week's outcome.
 pub fn uncovered_minutes(outcome: Comparison) -> Int {
-  claim if outcome.uncovered >= 0 and outcome.nights > 0 {
-    is_rounded_average(result, outcome.uncovered * 15 * 7, outcome.nights)
+  claim if outcome.uncovered >= 0 and outcome.replays > 0 {
+    is_rounded_average(result, outcome.uncovered * 15 * 7, outcome.replays)
   }
 
-  comparison.rounded_average(outcome.uncovered * quarter_minutes * days, outcome.nights)
+  comparison.rounded_average(outcome.uncovered * quarter_minutes * days, outcome.replays)
 }

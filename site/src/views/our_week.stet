@@ -1,7 +1,7 @@
 // The whole week, in which one adult's bad nights may be made up for by their good ones.
 import ../findings
 import ../rules/comparison { Comparison, Measure }
-import ../rules/week { days }
+import ../rules/week
 import ./evenings { Evenings }
 import ./verdict { Bars, Uncovered }
 import ./week_cards { WeekCards }
@@ -30,7 +30,7 @@ pub view OurWeek() {
 }
 
 view Average(now: Comparison) {
-  compared = (now.nights / days).with_noun("compared night", "compared nights")
+  compared = findings.compared.with_noun("compared night", "compared nights")
 
   <h3 class="headline" aria-live="polite">{verdict.week_headline(now)}</h3>
   <p class="basis">"An average night, from all seven evenings over {compared}."</p>

@@ -16,7 +16,7 @@ pub view Verdict() {
       <h2 id="verdict-title" aria-live="polite">
         {headline(outcome, [store.plan], findings.goal)}
       </h2>
-      <p class="basis">{basis(outcome.nights)}</p>
+      <p class="basis">{basis()}</p>
       for measure in Measure.all {
         <Bars outcome={outcome} measure={measure} class="bars" id="bars-{measure.name}"/>
       }
@@ -36,7 +36,7 @@ pub view Verdict() {
       }
     } else {
       <h2 id="verdict-title">"No nights to compare yet"</h2>
-      if findings.unfinished > 0 { <p class="basis">{left_out(0).join(" ")}</p> }
+      if findings.unfinished > 0 { <p class="basis">{left_out().join(" ")}</p> }
       <ol class="steps">
         <li>"Paint the nights that you remember, even roughly."</li>
         <li>"Beneath them, paint who is on duty and when each of you can be in bed."</li>
@@ -66,21 +66,21 @@ fn headline(outcome: Comparison, plans: [Plan], goal: Measure) -> Text {
   "You get about as much {what} as each other"
 }
 
-fn basis(compared: Int) -> Text {
+fn basis() -> Text {
   kind = if findings.unfinished == 0 { "recorded" } else { "finished" }
-  average = "An average night, from {compared.with_noun("{kind} night", "{kind} nights")}."
-  ([average] + left_out(compared)).join(" ")
+  average = "An average night, from {findings.compared.with_noun("{kind} night", "{kind} nights")}."
+  ([average] + left_out()).join(" ")
 }
 
 // A sentence for each kind of night that isn't compared, if there are any of it.
-fn left_out(compared: Int) -> List<Text> {
+fn left_out() -> List<Text> {
   var sentences = List<Text>()
   if findings.unfinished > 0 {
     nights = findings.unfinished.with_noun("night is", "nights are")
     sentences.push("{nights} unfinished, and won’t count until you say so.")
   }
 
-  unrecorded = nights_compared - compared - findings.unfinished
+  unrecorded = nights_compared - findings.compared - findings.unfinished
   if unrecorded == 1 { sentences.push("The unrecorded one is left out.") }
   if unrecorded > 1 {
     sentences.push("The {unrecorded} unrecorded ones are left out.")
