@@ -214,7 +214,7 @@ class Tab:
         self.stroke(point, at=at + 0.15, clicks=2)
         self.rest()
 
-    def sleep_until(self, now, events=("document.visibilitychange", "window.pageshow", "window.focus")):
+    def suspend_until(self, now, events=("document.visibilitychange", "window.pageshow", "window.focus")):
         """The clock moves on while the timers stand still, and the page is then shown again."""
         self.run(f"ahead += Date.parse('{now}Z') - Date.now()")
         for target, name in (event.split(".") for event in events):

@@ -5,6 +5,7 @@ import widgets/toasts
 import widgets/tooltips
 import ./findings
 import ./painting
+import ./replacing
 import ./store
 import ./views/advice { Advice }
 import ./views/curves { Curves }
@@ -33,7 +34,7 @@ claim never uses Storage.set except [
 
 // Nothing that a family has made is replaced unless they agree.
 claim before store.replace_all(_) {
-  dialog.confirm returned true or store.is_untouched() returned true
+  dialog.confirm returned true or replacing.is_untouched() returned true
 }
 
 claim before store.erase() { dialog.confirm returned true }

@@ -1,4 +1,5 @@
 // What the page makes of the household: the comparison, and the advice that follows from it.
+import ./clock
 import ./rules/comparison { Measure }
 import ./rules/fairer_week
 import ./rules/search { Search }
@@ -9,12 +10,12 @@ pub var goal = Measure.longest
 
 pub fn choose_goal(measure: Measure) { @goal = measure }
 
-pub live evidence = store.household.evidence(store.fortnight)
+pub live evidence = store.household.evidence(clock.fortnight)
 pub live compared = @evidence.nights.count(night => night is not none)
-pub live unfinished = store.fortnight.ended().count(date => store.household.is_unfinished(date))
+pub live unfinished = clock.fortnight.ended().count(date => store.household.is_unfinished(date))
 pub live outcome = @evidence.outcome()
 
-pub live week = store.household.week(store.fortnight)
+pub live week = store.household.week(clock.fortnight)
 pub live week_outcome = @week.outcome()
 pub live evening_outcomes = @week.outcomes()
 

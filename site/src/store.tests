@@ -75,18 +75,6 @@ test "a suggestion isn't forced on someone whom another tab has just marked as a
   expect saved_household(tab) == out and tab.is_disabled("Undo")
 }
 
-test "the fortnight moves on while the page is open, by the clock on the wall" {
-  tab = open_blank_tab()
-  tab.set_time_zone("Asia/Tokyo")  // It's 6 pm there.
-  tab.visit("/")
-  expect tab.count(css(".night")) == 14
-  wait(61m)
-  expect tab.texts(css(".night .name")).last() == "Tonight"
-  wait(14h)
-  names = tab.texts(css(".night .name"))
-  expect (names.size, names[0], names[13]) == (14, "Tue 16", "Mon 1")
-}
-
 test "the page says so if a stroke couldn't be saved" {
   tab = open_with([])
   tab.set_storage_full(true)
@@ -101,7 +89,7 @@ test "the page says so if a stroke couldn't be saved" {
   }
 }
 
-test "a tab that slept through another's painting doesn't undo it" {
+test "a tab that missed another's painting doesn't undo it" {
   tab = open_with([])
   for label in ["Edit: Night of Mon, Feb 15", "Paint", "Done"] { tab.click(label) }
   theirs = household_after(two_nights())

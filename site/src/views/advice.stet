@@ -1,6 +1,7 @@
 // The suggested handovers, each with what it would do for both adults.
 import icons { Icon }
 import locale
+import ../clock
 import ../findings
 import ../rules/comparison { Comparison, Measure }
 import ../rules/plan { Adult, Duty }
@@ -110,7 +111,7 @@ pub view Gains(before: Comparison, after: Comparison) {
 
 // What's fairer for the plan in view may take away the nights that make up for the other's.
 pub view WeekAfter(rota: Rota) {
-  live outcome = store.household.week_after(rota, store.fortnight).outcome()
+  live outcome = store.household.week_after(rota, clock.fortnight).outcome()
 
   if findings.week_outcome is some(now) and @outcome is some(after) {
     <p class="week-after">

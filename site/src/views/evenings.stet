@@ -2,6 +2,7 @@
 import fields
 import locale
 import extra/data_table
+import ../clock
 import ../findings
 import ../rules/comparison { Measure }
 import ../rules/plan { Adult, Duty }
@@ -37,7 +38,7 @@ pub view Evenings() {
         index={index}
         row={line}
         cell={Cell}
-        class.marked={line.record.day == store.fortnight.coming_evening()}
+        class.marked={line.record.day == clock.fortnight.coming_evening()}
       />
     }
   </data_table.Table>
@@ -50,10 +51,10 @@ view Cell(line: Line, field: Text) {
   match field {
     "evening" => <div class="day">
       <b>{@name}</b>
-      if line.day == store.fortnight.coming_evening() {
+      if line.day == clock.fortnight.coming_evening() {
         " "
         <span class="badge primary">
-          if store.fortnight.tonight is none { "Next" } else { "Tonight" }
+          if clock.fortnight.tonight is none { "Next" } else { "Tonight" }
         </span>
       }
     </div>

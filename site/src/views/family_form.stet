@@ -2,6 +2,7 @@
 import icons { Icon }
 import unicode
 import widgets/dialog
+import ../replacing
 import ../rules/household { Family, Household }
 import ../rules/plan { Adult, Pair }
 import ../rules/sleep { Settling }
@@ -114,7 +115,7 @@ action save(family: Family) {
   skip if running
 
   if @purpose == :start {
-    if not await store.may_replace("Start from a blank page?") { return }
+    if not await replacing.may_replace("Start from a blank page?") { return }
     store.replace_all(Household(family))
     Window.focus("nights-title")  // The button that opened this form goes with the example.
   } else {

@@ -4,6 +4,8 @@ import icons { Icon }
 import json
 import uploads
 import widgets/toasts
+import ../clock
+import ../replacing
 import ../rules/household { Household }
 import ../store
 
@@ -39,7 +41,7 @@ pub view UnreadableNotice() {
 }
 
 fn save_copy() {
-  name = "night-shift-{store.fortnight.last_night}.json"
+  name = "night-shift-{clock.fortnight.last_night}.json"
   Files.download(File([json.encode(store.household)], name))
 }
 
@@ -52,7 +54,7 @@ action open_copy(file: File) {
     return
   }
 
-  if await store.may_replace("Open this copy?") {
+  if await replacing.may_replace("Open this copy?") {
     store.replace_all(opened)
     stay_in_view()
   }
@@ -61,7 +63,7 @@ action open_copy(file: File) {
 action erase() {
   skip if running
 
-  if await store.agrees_to_lose_all("Erase everything?", "Erase") {
+  if await replacing.agrees_to_lose_all("Erase everything?", "Erase") {
     store.erase()
     stay_in_view()
   }

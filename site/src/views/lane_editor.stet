@@ -3,6 +3,7 @@
 import icons { Icon }
 import time { Date }
 import widgets/dialog
+import ../clock
 import ../lanes { Lane }
 import ../painting
 import ../rules/household { Change }
@@ -18,7 +19,7 @@ var editing: Lane? = none
 fn name_id(date: Date) -> HtmlName { "night-{date}" }
 
 // Gives the focus to a night's name, or to the earliest if that night is now too old to be shown.
-pub fn focus_night(date: Date) { Window.focus(name_id(max(date, store.fortnight.ended()[0]))) }
+pub fn focus_night(date: Date) { Window.focus(name_id(max(date, clock.fortnight.ended()[0]))) }
 
 // The browser can't give the focus back to a night whose row was redrawn at 9 am.
 fn close() {
@@ -161,7 +162,7 @@ view WholeNight(date: Date) {
   live is_slept_through = @night == Night.slept_through()
 
   // Nobody can know yet that the baby will sleep through tonight.
-  if date != store.fortnight.tonight {
+  if date != clock.fortnight.tonight {
     <button
       class="ghost"
       aria-disabled={@is_slept_through}

@@ -2,6 +2,7 @@
 import fields
 import time { Date }
 import extra/data_table
+import ../clock
 import ../rules/comparison
 import ../rules/night { Night }
 import ../rules/row { quarter_minutes }
@@ -42,7 +43,7 @@ pub view NightTable() {
     data_table.column("second_total", "{store.name(:second)} in all", cell_class: "second"),
     data_table.column("uncovered", "Uncovered"),
   ]
-  live rows = store.fortnight.ended().filter_map(figures_for)
+  live rows = clock.fortnight.ended().filter_map(figures_for)
   live table = data_table.table(@rows, it => "{it.date}", @columns, default_sort: "date")
 
   <section id="night-table" aria-labelledby="table-title">

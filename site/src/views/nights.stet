@@ -1,5 +1,6 @@
 // The baby's nights, each replayed under the plan.
 import time { Date }
+import ../clock
 import ../rules/comparison { Replay }
 import ../rules/night { Night }
 import ../rules/plan { Adult }
@@ -19,7 +20,7 @@ pub view Nights() {
         <h2 id="nights-title" tabindex="-1">"{store.family.baby}’s nights"</h2>
         <p>"Drag along a night to paint it, or press its date to enter times."</p>
       </hgroup>
-      <Brushes lane={:night(store.fortnight.last_night)} label="Brush for the baby"/>
+      <Brushes lane={:night(clock.fortnight.last_night)} label="Brush for the baby"/>
     </header>
     <div class="line"><span></span><Hours/></div>
     <div class="line">
@@ -27,8 +28,8 @@ pub view Nights() {
       <a href="#duty" aria-label="Go to the duty hours"><DutyStrip duty={store.plan.duty}/></a>
       <small class="aside">"Longest stretch"</small>
     </div>
-    for date in store.fortnight.ended() key date { <NightLine date={date}/> }
-    if store.fortnight.tonight is some(date) {
+    for date in clock.fortnight.ended() key date { <NightLine date={date}/> }
+    if clock.fortnight.tonight is some(date) {
       <NightLine date={date} is_tonight={true} key={date}/>
     }
     <Legend/>

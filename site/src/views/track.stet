@@ -1,5 +1,6 @@
 // A row that takes paint, and the brushes to paint it with.
 import browser
+import ../clock
 import ../lanes { Lane }
 import ../painting
 import ../rules/row { Quarter, Span, quarters }
@@ -15,8 +16,12 @@ pub view Track(lane: Lane, children: view()) {
   fn press(event: PointerEvent) {
     if event.button != 0 or is_stray(event) { return }
 
-    // A device may wake without telling the page, and this row may then not be the night it says.
-    if store.catch_up() { return }
+    // A device may resume without telling the page, and this row may then not be the night it says.
+    if clock.is_behind() {
+      clock.catch_up()
+      return
+    }
+
     painting.begin(lane, event.id, quarter_under(event))
   }
 

@@ -1,5 +1,5 @@
 #!/usr/bin/env python3
-# When the device wakes, the page shows what a fresh load would.
+# When a suspended device resumes, the page shows what a fresh load would.
 import json, time
 from chromium import LAPTOP, MONDAY, SATURDAY_ALONE, SUNDAY, Tab, expect, feeds, household, quarter, run, track
 
@@ -10,7 +10,7 @@ MORNING, LATE = "2027-03-01T07:30", "2027-03-01T23:35"
 def tonight_is_mondays(browser):
     with Tab(browser, TWO_NIGHTS, now=MORNING) as tab:
         before = tab.wakings()
-        tab.sleep_until(LATE)
+        tab.suspend_until(LATE)
         time.sleep(3)
         expect(tab.texts(".night .name")[-2:], ["Sun 28", "Tonight"])
         expect(tab.texts(f"{track(MONDAY)} .remark"), ["Not recorded"])
@@ -26,9 +26,9 @@ def shown(tab):
     return tab.run("document.querySelector('main').innerText")
 
 
-def any_sleep_ends_as_a_fresh_load(browser):
+def any_suspension_ends_as_a_fresh_load(browser):
     # They cross 9 am, 7 pm, both and a whole month, and one clock is put back.
-    sleeps = [
+    suspensions = [
         (MORNING, "2027-03-01T09:00"),
         ("2027-03-01T18:00", "2027-03-01T19:00"),
         (MORNING, LATE),
@@ -40,21 +40,21 @@ def any_sleep_ends_as_a_fresh_load(browser):
 
     # The second is the example, and in the third another tab saves while this one is frozen.
     for i, (before, after) in enumerate([(TWO_NIGHTS, TWO_NIGHTS), (None, None), (TWO_NIGHTS, theirs)]):
-        for j, (start, end) in enumerate(sleeps):
+        for j, (start, end) in enumerate(suspensions):
             with Tab(browser, after, now=end) as tab:
                 fresh = shown(tab)
             with Tab(browser, before, now=start) as tab:
                 if after != before:
                     tab.run(f"localStorage.household = {json.dumps(json.dumps(after))}")
                 event = events[(i + j) % len(events)]
-                tab.sleep_until(end, [event])
+                tab.suspend_until(end, [event])
                 tab.draw()
                 assert shown(tab) == fresh, f"household {i}, from {start} to {end}, with {event}"
 
 
-def a_page_that_is_not_told_of_waking_paints_no_stale_night(browser):
+def a_page_that_is_not_told_of_resuming_paints_no_stale_night(browser):
     with Tab(browser, TWO_NIGHTS, LAPTOP, now=MORNING) as tab:
-        tab.sleep_until(LATE, events=[])
+        tab.suspend_until(LATE, events=[])
         tab.stroke(tab.spot(track(SUNDAY), 2300))
         expect(tab.saved()["nights"], TWO_NIGHTS["nights"])
         expect(tab.texts(".night .name")[-2:], ["Sun 28", "Tonight"])
@@ -63,7 +63,7 @@ def a_page_that_is_not_told_of_waking_paints_no_stale_night(browser):
 def an_open_editor_stays_on_its_night(browser):
     with Tab(browser, household(), LAPTOP, now=MORNING) as tab:
         tab.press(".night .name", "Tonight")
-        tab.sleep_until(LATE)
+        tab.suspend_until(LATE)
         tab.draw()
         expect(tab.texts("dialog h2"), ["Night of Sun, Feb 28"])
         expect(tab.texts("dialog :is(.brushes [aria-pressed=true], option:checked)"), ["Awake", "midnight", "12:30 am"])
@@ -77,7 +77,7 @@ def an_open_editor_stays_on_its_night(browser):
 
 run(
     tonight_is_mondays,
-    any_sleep_ends_as_a_fresh_load,
-    a_page_that_is_not_told_of_waking_paints_no_stale_night,
+    any_suspension_ends_as_a_fresh_load,
+    a_page_that_is_not_told_of_resuming_paints_no_stale_night,
     an_open_editor_stays_on_its_night,
 )
