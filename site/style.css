@@ -1,6 +1,7 @@
 @import "stet/look";
 @import "./styles/page.css";
 @import "./styles/timeline.css";
+@import "./styles/presses.css";
 @import "./styles/nights.css";
 @import "./styles/plan.css";
 @import "./styles/painting.css";

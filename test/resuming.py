@@ -1,7 +1,7 @@
 #!/usr/bin/env python3
 # When a suspended device resumes, the page shows what a fresh load would.
 import json, time
-from chromium import LAPTOP, MONDAY, SATURDAY_ALONE, SUNDAY, Tab, expect, feeds, household, quarter, run, track
+from chromium import LAPTOP, MONDAY, PHONE, SATURDAY_ALONE, SUNDAY, Tab, expect, feeds, household, quarter, run, track
 
 TWO_NIGHTS = household({SUNDAY: feeds(200, 500)})
 MORNING, LATE = "2027-03-01T07:30", "2027-03-01T23:35"
@@ -53,11 +53,14 @@ def any_suspension_ends_as_a_fresh_load(browser):
 
 
 def a_page_that_is_not_told_of_resuming_paints_no_stale_night(browser):
-    with Tab(browser, TWO_NIGHTS, LAPTOP, now=MORNING) as tab:
-        tab.suspend_until(LATE, events=[])
-        tab.stroke(tab.spot(track(SUNDAY), 2300))
-        expect(tab.saved()["nights"], TWO_NIGHTS["nights"])
-        expect(tab.texts(".night .name")[-2:], ["Sun 28", "Tonight"])
+    """Nor does it paint the night that moves under the finger as the page catches up."""
+    for size in (LAPTOP, PHONE):
+        with Tab(browser, TWO_NIGHTS, size, now=MORNING) as tab:
+            tab.center(track(SUNDAY))
+            tab.suspend_until(LATE, events=[])
+            tab.stroke(tab.spot(track(SUNDAY), 2300))
+            expect(tab.saved()["nights"], TWO_NIGHTS["nights"], size)
+            expect(tab.texts(".night .name")[-2:], ["Sun 28", "Tonight"], size)
 
 
 def an_open_editor_stays_on_its_night(browser):

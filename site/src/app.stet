@@ -5,6 +5,7 @@ import widgets/toasts
 import widgets/tooltips
 import ./findings
 import ./painting
+import ./presses
 import ./replacing
 import ./store
 import ./views/advice { Advice }
@@ -61,11 +62,9 @@ fn run(action: Action) {
 view Page() {
   var listener = shortcuts.Listener()
 
-  <div
+  <presses.Surface
     class="page dark"
     on.keydown={if @listener.press(event, @commands) is some(id) { run(id) }}
-    on.pointerup={painting.let_go(event.id)}
-    on.pointercancel={painting.let_go(event.id)}
   >
     <header class="masthead">
       <Icon name={icons.moon_star}/>
@@ -95,5 +94,5 @@ view Page() {
     <dialog.ConfirmDialog/>
     <tooltips.Tooltips/>
     <toasts.ToastList/>
-  </div>
+  </presses.Surface>
 }

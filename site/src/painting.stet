@@ -1,4 +1,5 @@
 // The brushes, and the stroke that's being painted. Nothing changes until a stroke is finished.
+// presses.stet says which presses make one.
 import ./lanes { Lane }
 import ./rules/household { Ink }
 import ./rules/row { Quarter, Span }

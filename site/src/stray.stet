@@ -1,5 +1,6 @@
-// Tells a stray press on a row from a meant one. A press is stray if the page moved under it less
-// than half a second before: it scrolled, or a button that had been pressed there went away.
+// Tells a stray press on a row from a meant one, for presses.stet. A press is stray if the page
+// moved under it less than half a second before: it scrolled, or a button that had been pressed
+// there went away.
 import browser
 
 const limit_ms = 500.0

@@ -84,10 +84,6 @@ main, .board, .findings { display: grid; grid-template-columns: minmax(0, 1fr); 
 
 .page > .alert { margin-bottom: 0.75rem; }
 
-/* The clear margin round the toasts would take the presses that are meant for a row. */
-.toasts { pointer-events: none; }
-.toast { pointer-events: auto; }
-
 .keeping {
   display: flex;
   flex-wrap: wrap;

@@ -45,18 +45,9 @@
   height: 2rem;
   border-radius: 5px;
   background: linear-gradient(to right, #ffffff12 1px, transparent 0) 0 0 / calc(100% / 14) var(--track);
-  cursor: crosshair;
-  user-select: none;
 
-  > span { position: absolute; pointer-events: none; }
-
-  /* Its rounded corners take paint too. */
-  &::before { content: ""; position: absolute; inset: 0; }
+  > span { position: absolute; }
 }
-
-/* A finger paints along a row, and scrolls across it. At a row's edge, the browser goes by the rule
-   of any button that's near. */
-.track, :is(.nights, .plan, .glance, .toast) :is(button, a) { touch-action: pan-y pinch-zoom; }
 
 @media (width < 46rem) {
   .line { grid-template-columns: 3.3rem minmax(0, 1fr); column-gap: 0.25rem; }
