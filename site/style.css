@@ -9,6 +9,7 @@
 @import "./styles/advice.css";
 @import "./styles/week.css";
 @import "./styles/curves.css";
+@import "./styles/night_table.css";
 @import "./styles/dialogs.css";
 
 @palette { color: #8d8cf0 }
@@ -42,6 +43,7 @@
   --awake: #8570d0;
   --feeding: #fbf6ea;
   --uncovered: #ff5d7a;
+  --warning-text: #ff9aac;
 }
 
 .first { --adult: var(--first); }

@@ -31,7 +31,7 @@ test "the verdict, the table and each night's line give the model's figures" {
   set_time_limit(120s)
   sample = lifelike(each(100..124), 14)
   tab = open_household(household_of(sample))
-  expect tab.texts(css(".bars b")) == averages(sample)
+  expect tab.texts(css("#verdict .bars b")) == averages(sample)
 
   var cells = List<Text>(), lines = List<Text>(), alone = 0
   for i, entry in sample.nights {
@@ -54,7 +54,7 @@ test "the verdict, the table and each night's line give the model's figures" {
     ["{words.length(alone)} of waking is uncovered"]
   }
 
-  expect tab.texts(css(".shortfall b")) == warnings
+  expect tab.texts(css("#verdict .shortfall b")) == warnings
 }
 
 test "a night's editor names the adult for each waking, or says that it's uncovered" {

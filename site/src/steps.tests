@@ -66,11 +66,11 @@ pub fn two_nights() -> List<Change> {
 }
 
 // Ana's and Bo's longest stretches, and then their totals.
-pub fn figures(tab: BrowserTab) -> List<Text> { tab.texts(css(".bars b")) }
+pub fn figures(tab: BrowserTab) -> List<Text> { tab.texts(css("#verdict .bars b")) }
 
 // Ana's longest stretch and her total, and then Bo's.
 pub fn week_figures(tab: BrowserTab) -> List<Text> {
-  tab.texts(css(".week-bars .first b")) + tab.texts(css(".week-bars .second b"))
+  tab.texts(css("#week .bars .first b")) + tab.texts(css("#week .bars .second b"))
 }
 
 // An evening's duty hours, and then its figures as `week_figures` has them. Monday is 1.

@@ -32,7 +32,7 @@ fn turns(tab: BrowserTab) -> List<Text> {
 test "a swap changes its own evening and the week, and nothing else, until it's undone" {
   tab = open_with(split_night())
   about_the_plan =
-    css("#verdict h2, .bars, .nights, .plan, .gains:is(#advice *, #curves *), #night-table")
+    css("#verdict :is(h2, .bars), .nights, .plan, .gains:is(#advice *, #curves *), #night-table")
   (shown, before) = (tab.texts(about_the_plan), saved_household(tab))
   expect tab.texts(css(`[aria-label="Turn: Tuesday"] option`))
     == ["As planned", "Ana’s night", "Bo’s night", "Swapped"]
@@ -101,7 +101,7 @@ test "nobody's hours stay nobody's, and as much is uncovered as without the swap
 
   for turn in ["Swapped", "As planned"] {
     tab.type("Turn: Tuesday", turn)
-    expect tab.texts(css(".week-shortfall b")) == ["2h 30m of waking is uncovered"]
+    expect tab.texts(css("#week .shortfall b")) == ["2h 30m of waking is uncovered"]
   }
 }
 
@@ -119,7 +119,7 @@ test "Ana keeps the hours in which Bo is away, so her 11 pm feed is still covere
   expect evening(tab, 2)
     == ["Ana until midnight, Bo until 1 am, then Ana", "2h 10m", "6h 30m", "7h", "7h"]
 
-  expect tab.count(css(".week-shortfall")) == 0
+  expect tab.count(css("#week .shortfall")) == 0
 }
 
 test "turns that were saved or copied before there were swaps open as they were" {

@@ -194,7 +194,7 @@ test "nights that were saved or copied before there were marks open as finished"
 
 // All that the page says of the comparison, apart from how many nights it leaves out.
 fn findings(tab: BrowserTab) -> List<Text> {
-  parts = "#verdict h2, .bars, .shortfall, #advice, #curves, #night-table, .figure"
+  parts = "#verdict :is(h2, .bars, .shortfall), #advice, #curves, #night-table, .figure"
   lines = ["first", "second"].map(it => tab.attribute(css("polyline.{it}"), "points") else "")
   tab.texts(css(parts)) + lines + ["{tab.count(css(".sleep"))} sleep lines"]
 }

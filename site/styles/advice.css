@@ -40,5 +40,5 @@
   color: var(--quiet);
 
   :is(.first, .second) { color: var(--adult); font-weight: 600; }
-  strong { display: flex; flex-basis: 100%; align-items: center; gap: 0.35rem; font-size: 0.85rem; color: #ff9aac; }
+  strong { display: flex; flex-basis: 100%; align-items: center; gap: 0.35rem; font-size: 0.85rem; color: var(--warning-text); }
 }

@@ -55,7 +55,7 @@
   background: repeating-linear-gradient(135deg, var(--uncovered) 0 2px, #0e1126cc 2px 6px);
 }
 
-.clash-remark { margin: 0 0 0 5.2rem; font-size: 0.78rem; color: #ff9aac; }
+.clash-remark { margin: 0 0 0 5.2rem; font-size: 0.78rem; color: var(--warning-text); }
 
 @media (width < 46rem) {
   .prompt, .clash-remark { margin-inline: 0; }

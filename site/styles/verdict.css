@@ -7,7 +7,7 @@
   .basis { margin: 0.35rem 0 0; font-size: 0.82rem; color: var(--quiet); }
 }
 
-.bars, .week-bars {
+.bars {
   margin-top: 0.7rem;
 
   h3 { font-size: 0.8rem; font-weight: 600; }
@@ -19,10 +19,10 @@
 }
 
 @media (prefers-reduced-motion: no-preference) {
-  :is(.bars, .week-bars) i { transition: width 0.4s; }
+  .bars i { transition: width 0.4s; }
 }
 
-.shortfall, .week-shortfall {
+.shortfall {
   display: flex;
   gap: 0.5rem;
   margin: 0.8rem 0 0;
@@ -62,7 +62,7 @@
 
   a { margin-inline-start: 0.7rem; font-size: 0.85rem; line-height: 1.25; text-decoration: none; }
   small { display: block; font-size: 0.68rem; }
-  em { font-style: normal; color: #ff9aac; }
+  em { font-style: normal; color: var(--warning-text); }
   span { margin-inline-end: 0.7rem; color: var(--adult); }
 }
 
@@ -74,5 +74,3 @@
 @media (width >= 70rem) {
   .glance { display: none; }
 }
-
-#night-table td:is(.first, .second) { color: var(--adult); }

@@ -14,8 +14,6 @@ pub fn Span.between(a: Quarter, b: Quarter) -> Span { Span { from: min(a, b), to
 
 pub fn Span.has(self, quarter: Int) -> Bool { @from <= quarter < @to }
 
-pub fn Span.minutes(self) -> Int { (@to - @from) * quarter_minutes }
-
 pub fn paint<T: Copy + Equal>(edit row: [T; quarters], span: Span, value: T) {
   from value
 

@@ -1,7 +1,7 @@
 test "a drag covers both of its ends, in either direction" {
   expect Span.between(9, 4) == Span { from: 4, to: 10 }
   expect Span.between(4, 9) == Span { from: 4, to: 10 }
-  expect Span.between(55, 55).minutes() == 15
+  expect Span.between(55, 55) == Span { from: 55, to: 56 }
 }
 
 test "runs spell out the row that they came from" (strokes: List<(Quarter, Quarter, Bool)>) {

@@ -25,7 +25,7 @@ test "a suggestion shows what each adult gains or loses, and taking it gives tho
 
   tab.click(swap_at_two)
   expect tab.texts(css(".nights .strip .block")) == ["Bo", "Ana"]
-  expect tab.texts(css(".bars b")) == ["7h 30m", "5h 35m", "8h 35m", "8h 05m"]
+  expect tab.texts(css("#verdict .bars b")) == ["7h 30m", "5h 35m", "8h 35m", "8h 05m"]
   expect drawn(tab, "#duty", ".second") == ["19:00-2:00"]
   tab.click("Undo that")
   expect drawn(tab, "#duty", ".first") == ["19:00-9:00"]

@@ -38,7 +38,7 @@ test "a longer time to fall asleep again costs only that adult's sleep" {
   tab.click("Asleep again in 20m")
   tab.type(css("fieldset.first select"), "60 minutes")
   tab.click("Save")
-  expect tab.texts(css(".bars b")) == ["3h 15m", "9h", "6h 30m", "9h"]
+  expect tab.texts(css("#verdict .bars b")) == ["3h 15m", "9h", "6h 30m", "9h"]
 }
 
 test "two adults can't share a name, and a form that's canceled is forgotten" {

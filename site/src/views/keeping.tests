@@ -17,7 +17,7 @@ test "a copy that's saved on one device opens on another" {
 
   phone = open_tab("/", browser: "phone")
   open_file(phone, saved.body)
-  expect phone.texts(css(".bars b")) == ["3h 55m", "9h", "7h 30m", "9h"]
+  expect phone.texts(css("#verdict .bars b")) == ["3h 55m", "9h", "7h 30m", "9h"]
 }
 
 test "a night that's too old to be shown isn't compared, but outlasts an edit and is in a copy" {

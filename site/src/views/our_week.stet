@@ -36,14 +36,10 @@ view Average(now: Comparison) {
   <p class="basis">"An average night, from all seven evenings over {compared}."</p>
   <div class="measures">
     for measure in Measure.all {
-      <Bars outcome={now} measure={measure} class="week-bars"/>
+      <Bars outcome={now} measure={measure}/>
     }
   </div>
   if now.uncovered > 0 {
-    <Uncovered
-      minutes={week.uncovered_minutes(now)}
-      period="in an average week"
-      class="week-shortfall"
-    />
+    <Uncovered minutes={week.uncovered_minutes(now)} period="in an average week"/>
   }
 }

@@ -11,7 +11,7 @@ with test_tabs
 
 const as_planned: List<Text> = ["4h 07m", "7h 13m", "7h 06m", "8h 26m"]
 
-fn warnings(tab: BrowserTab) -> List<Text> { tab.texts(css(".week-shortfall b")) }
+fn warnings(tab: BrowserTab) -> List<Text> { tab.texts(css("#week .shortfall b")) }
 
 // The one under the verdict, and then the section's own.
 fn headlines(tab: BrowserTab) -> List<Text> {
@@ -36,7 +36,7 @@ test "the week averages its evenings, with either plan in view" {
 test "a turn changes the week, and nothing that's about the plan in view" {
   tab = open_with(split_week())
   about_the_plan =
-    css("#verdict h2, .bars, .nights, .plan, .gains:is(#advice *, #curves *), #night-table")
+    css("#verdict :is(h2, .bars), .nights, .plan, .gains:is(#advice *, #curves *), #night-table")
   before = tab.texts(about_the_plan)
   tab.type("Turn: Wednesday", "Bo’s night")
   expect week_figures(tab) == ["5h 06m", "7h 34m", "6h 09m", "8h 09m"]
@@ -57,7 +57,7 @@ test "on Bo's night, Ana still gives her own feeds, and stands in once he has le
 
 test "a week's uncovered time is warned of, and a turn fills its own evening's hole" {
   tab = open_with(split_week() + [:switch_to(:nights_off), :paint(hours(400, 900), :duty(none))])
-  expect tab.texts(css(".week-shortfall")) == [
+  expect tab.texts(css("#week .shortfall")) == [
     "1h of waking is uncovered in an average week. It costs nobody any sleep in these figures, so they may look too good.",
   ]
   expect week_figures(tab) == ["4h 07m", "7h 13m", "7h 40m", "8h 37m"]

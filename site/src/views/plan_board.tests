@@ -30,5 +30,5 @@ test "a feed stays uncovered while the only one who can give it is away, and the
   expect tab.is_visible("Bo is away from 3 am to 9 am, so no handover can cover a feed then.")
   expect drawn(tab, "#feeds", ".clash") == ["3:00-9:00"]
   expect drawn(tab, night(27), ".uncovered") == ["4:00-4:30"]
-  expect tab.texts(css(".shortfall b")) == ["30m of waking is uncovered"]
+  expect tab.texts(css("#verdict .shortfall b")) == ["30m of waking is uncovered"]
 }

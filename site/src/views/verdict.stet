@@ -18,14 +18,10 @@ pub view Verdict() {
       </h2>
       <p class="basis">{basis()}</p>
       for measure in Measure.all {
-        <Bars outcome={outcome} measure={measure} class="bars" id="bars-{measure.name}"/>
+        <Bars outcome={outcome} measure={measure} id="bars-{measure.name}"/>
       }
       if outcome.uncovered > 0 {
-        <Uncovered
-          minutes={outcome.uncovered * quarter_minutes}
-          period="over those nights"
-          class="shortfall"
-        />
+        <Uncovered minutes={outcome.uncovered * quarter_minutes} period="over those nights"/>
       }
       if findings.week_outcome is some(week) {
         <a class="weekly" href="#week">
@@ -93,7 +89,7 @@ fn left_out() -> List<Text> {
 pub view Bars(outcome: Comparison, measure: Measure, ...div) {
   live full = max(9 * 60, max(outcome.rest.first.total, outcome.rest.second.total))
 
-  <div ...>
+  <div class="bars" ...>
     <h3>{words.measure(measure)}</h3>
     for adult in Adult.all {
       minutes = outcome.minutes(adult, measure)
@@ -106,8 +102,8 @@ pub view Bars(outcome: Comparison, measure: Measure, ...div) {
   </div>
 }
 
-pub view Uncovered(minutes: Int, period: Str, ...p) {
-  <p ...>
+pub view Uncovered(minutes: Int, period: Str) {
+  <p class="shortfall">
     <Icon name={icons.triangle_alert}/>
     <span>
       <b>"{words.length(minutes)} of waking is uncovered"</b>

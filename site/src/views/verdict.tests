@@ -15,7 +15,7 @@ test "the verdict averages the recorded nights, and says how many it left out" {
   expect tab.is_visible(
     "An average night, from 2 recorded nights. The 12 unrecorded ones are left out."
   )
-  expect not tab.is_visible(css(".shortfall"))
+  expect not tab.is_visible(css("#verdict .shortfall"))
 
   widths = tab.bounding_boxes(css("#bars-total i")).map(box => box.width)
   expect (widths[0] / widths[1] * 540.0).round() == 450.0
@@ -37,7 +37,7 @@ test "with no nights there are no figures" {
 
 test "uncovered wakings are added up, with a warning" {
   tab = open_with(two_nights() + [:paint(hours(1900, 900), :duty(none))])
-  expect tab.texts(css(".shortfall b")) == ["2h of waking is uncovered"]
+  expect tab.texts(css("#verdict .shortfall b")) == ["2h of waking is uncovered"]
   expect tab.is_visible("Nobody is on duty yet")
   tab.resize(390, 800)
   expect tab.texts(css(".glance em")) == ["2h uncovered"]
@@ -101,8 +101,8 @@ test "with both adults away all night, nobody sleeps, all is uncovered and nothi
     ]
   )
   expect figures(tab) == ["0m", "0m", "0m", "0m"] and week_figures(tab) == figures(tab)
-  expect tab.texts(css(".shortfall b")) == ["1h 30m of waking is uncovered"]
-  expect tab.texts(css(".week-shortfall b")) == ["10h 30m of waking is uncovered"]
+  expect tab.texts(css("#verdict .shortfall b")) == ["1h 30m of waking is uncovered"]
+  expect tab.texts(css("#week .shortfall b")) == ["10h 30m of waking is uncovered"]
   expect tab.count(css(".suggestion, .week-card")) == 0
   expect tab.texts(css("#curves h3")) == ["Nobody is at home"]
 }
