@@ -140,7 +140,7 @@ The compiler also checks that the page's code never uses the network, and that i
 - **That the week on the screen is the proved one.** Its figures, each evening's and the cards' are read back on generated households and compared with the model, and the week that each suggestion shows is compared with the one that it gives. The marked evening, the warning "Less fair over the week", and saving and copying the evenings are tested too, as is opening turns that were saved before there were swaps.
 - **That only a meant press paints.** Scripts in test/ drive Chromium with touches that it aims and flings as it does a finger's. They stop glides, press twice the buttons that can have a night behind them, and touch the corners of each kind of row. stray.tests checks the half second. No real phone has been tried, and nor has a pen.
 - **That a page which has slept shows what a fresh load would.** test/resuming.py moves the clock on while the timers stand still.
-- **That a form's times can be read in full,** from 320 pixels up. test/reading.py measures every choice, in the fonts of the machine that runs it.
+- **That a form's times can be read in full,** from 320 pixels up. test/forms_fit.py measures every choice, in the fonts of the machine that runs it.
 - The order of the suggestions, how ties between them or between a card's hours are broken, and the words that describe them, the verdict and the week.
 - Reading the device's clock and time zone, and telling an edit which night is tonight.
 - That erasing leaves nothing behind, and that a tab which missed another's save doesn't overwrite it. A browser has no lock, so two saves within a few milliseconds can still lose one. And a Family form saves all its fields, even one that another tab has changed since it was opened.

@@ -17,10 +17,10 @@ def a_low_tap_leaves_tonight_unfinished(browser):
             saved = tab.saved()
 
         with Tab(browser, saved) as tab:
-            expect(tab.figures(), ["7h 10m", "4h"])
+            expect(tab.longest_stretches(), ["7h 10m", "4h"])
             tab.center(track(SUNDAY))
             tab.press(".night button", "That’s the whole night")
-            expect(tab.figures(), ["7h 10m", "5h 30m"])
+            expect(tab.longest_stretches(), ["7h 10m", "5h 30m"])
 
 
 def painted(tab):
@@ -115,7 +115,7 @@ def only_the_left_mouse_button_paints(browser):
 
         tab.stroke(point)
         expect(tab.wakings(), {**SATURDAY_ALONE, wednesday: [quarter(45)]})
-        expect((tab.texts(f"{track(wednesday)} .awake"), tab.figures()), ([""], ["6h 25m", "6h 30m"]))
+        expect((tab.texts(f"{track(wednesday)} .awake"), tab.longest_stretches()), ([""], ["6h 25m", "6h 30m"]))
 
 
 run(

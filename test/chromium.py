@@ -57,6 +57,9 @@ class Site(http.server.SimpleHTTPRequestHandler):
 
 
 class Chromium:
+    def __init__(self, *flags):
+        self.flags = flags
+
     def __enter__(self):
         site = functools.partial(Site, directory=os.environ["SITE"])
         self.server = http.server.ThreadingHTTPServer(("127.0.0.1", 0), site)
@@ -67,7 +70,7 @@ class Chromium:
         self.folder = tempfile.TemporaryDirectory(ignore_cleanup_errors=True)
         self.process = subprocess.Popen([
             "sh", "-c", 'exec "$@" 3<&0 4>&1 </dev/null >/dev/null 2>&1', "sh", chromium, "--headless",
-            "--no-sandbox", "--remote-debugging-pipe", f"--user-data-dir={self.folder.name}",
+            "--no-sandbox", "--remote-debugging-pipe", f"--user-data-dir={self.folder.name}", *self.flags,
         ], stdin=subprocess.PIPE, stdout=subprocess.PIPE)
         self.watchdog = threading.Timer(600, self.process.kill)
         self.watchdog.start()
@@ -79,6 +82,7 @@ class Chromium:
         self.process.terminate()
         self.process.wait()
         self.folder.cleanup()
+        self.server.shutdown()
 
     def call(self, method, session={}, **params):
         self.sent += 1
@@ -150,7 +154,10 @@ class Tab:
     def texts(self, selector):
         return self.run(f"[...document.querySelectorAll({json.dumps(selector)})].map(it => it.textContent)")
 
-    def figures(self):
+    def finish_animating(self):
+        self.run("Promise.allSettled(document.getAnimations().map(it => it.finished))")
+
+    def longest_stretches(self):
         return self.texts("#bars-longest b")
 
     def saved(self):

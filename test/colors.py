@@ -1,8 +1,8 @@
 #!/usr/bin/env python3
 # Photographs the example family in Chromium, and reads the colors back. A page test can measure
 # where a piece is, but not whether it can be seen.
-import functools, http.server, itertools, json, math, os, shutil, struct, subprocess, tempfile
-import threading, zlib
+import base64, itertools, json, math, struct, zlib
+from chromium import Chromium, Tab
 
 THEMES = {
     "the page's own colors": [],
@@ -33,14 +33,17 @@ ALIKE, DISTINCT = 12, 60
 PROBE = """
 const adults = %s
 const all = selector => [...document.querySelectorAll(selector)]
-const boxes = selector => all(selector).map(it => it.getBoundingClientRect())
+const boxes = selector => all(selector).map(it => it.getBoundingClientRect().toJSON())
 const spot = (selector, box) =>
   selector.endsWith(".track") ? [box.right - 4, box.top + 4]
   : selector.includes("key-care") ? [box.left + box.width / 2, box.bottom - 2]
   : [box.left + box.width / 2, Math.round(box.top) + 1]
 const is_warned_of = ([x, y]) =>
   boxes(".uncovered, .clash").some(it => it.left <= x && x <= it.right && it.top <= y && y <= it.bottom)
-setTimeout(() => fetch("/spots", { method: "POST", body: JSON.stringify({
+// The chart is drawn from the nearest whole pixel, wherever it's laid out.
+const [chart] = boxes(".chart svg")
+const as_drawn = ({ x, y }) => [x + Math.round(chart.x) - chart.x, y + Math.round(chart.y) - chart.y]
+;({
   inks: Object.entries(%s).flatMap(([ink, selectors]) => selectors.map(selector => [
     ink, selector,
     boxes(selector).map(box => spot(selector, box)).filter(it => ink == "uncovered" || !is_warned_of(it)),
@@ -49,44 +52,18 @@ setTimeout(() => fetch("/spots", { method: "POST", body: JSON.stringify({
     date, adult, boxes(`[data-date="${date}"] .sleep.${adult}`),
   ])),
   lines: adults.map(adult => all(`polyline.${adult}`).flatMap(line =>
-    [...line.points].map(point => point.matrixTransform(line.getScreenCTM())).map(({ x, y }) => [x, y])
+    [...line.points].map(point => point.matrixTransform(line.getScreenCTM())).map(as_drawn)
   )),
   needle: boxes(".needle")[0].x,
   away: boxes(".block.away"),
   in_bed: boxes(".block.in-bed"),
   quarter_width: boxes(".plan .track")[0].width / 56,
-}) }), 1500)
+})
 """ % (json.dumps(ADULTS), json.dumps(INKS))
 
 
-class Site(http.server.SimpleHTTPRequestHandler):
-    def do_GET(self):
-        if self.path == "/":
-            with open(os.path.join(self.directory, "index.html")) as page:
-                self.reply("text/html", page.read() + '<script src="/probe.js"></script>')
-        elif self.path == "/probe.js":
-            self.reply("text/javascript", PROBE)
-        else:
-            super().do_GET()
-
-    def do_POST(self):
-        self.server.spots = json.loads(self.rfile.read(int(self.headers["Content-Length"])))
-        self.reply("text/plain", "")
-
-    def reply(self, kind, text):
-        self.send_response(200)
-        self.send_header("Content-Type", kind)
-        self.end_headers()
-        self.wfile.write(text.encode())
-
-    def log_message(self, *_):
-        pass
-
-
-def read_png(path):
+def read_png(data):
     """Returns a function from a point to its color, for the 8-bit pictures that Chromium saves."""
-    with open(path, "rb") as file:
-        data = file.read()
     width, height, _, kind = struct.unpack(">IIBB", data[16:26])
     step = {2: 3, 6: 4}[kind]
     packed, at = b"", 8
@@ -112,18 +89,13 @@ def read_png(path):
     return lambda x, y: tuple(rows[int(y)][int(x) * step:int(x) * step + 3])
 
 
-def photograph(server, flags):
+def photograph(flags):
     """Returns what the probe reported, and a function from a point to its color."""
-    chromium = os.environ.get("CHROME") or os.environ.get("CHROME_PATH") or shutil.which("chromium")
-    server.spots = None
-    with tempfile.TemporaryDirectory(ignore_cleanup_errors=True) as folder:
-        picture = os.path.join(folder, "page.png")
-        subprocess.run([
-            chromium, "--headless", "--no-sandbox", "--hide-scrollbars", "--window-size=1280,3000",
-            "--virtual-time-budget=4000", f"--user-data-dir={folder}", f"--screenshot={picture}",
-            *flags, f"http://127.0.0.1:{server.server_port}/",
-        ], check=True, capture_output=True, timeout=120)
-        return server.spots, read_png(picture)
+    with Chromium("--hide-scrollbars", *flags) as browser, Tab(browser, None, (1280, 3000)) as tab:
+        assert tab.run("matchMedia('(forced-colors: active)').matches") == bool(flags), "the theme isn't in use"
+        tab.finish_animating()
+        tab.draw()
+        return tab.run(PROBE), read_png(base64.b64decode(tab.call("Page.captureScreenshot")["data"]))
 
 
 def faults_in(spots, color_at):
@@ -187,13 +159,10 @@ def faults_in_places(away, in_bed, quarter_width, color_at):
             yield "being away can't be told from being in bed"
 
 
-site = functools.partial(Site, directory=os.environ["SITE"])
-server = http.server.ThreadingHTTPServer(("127.0.0.1", 0), site)
-threading.Thread(target=server.serve_forever, daemon=True).start()
 faults = [
     f"In {theme}, {fault}."
     for theme, flags in THEMES.items()
-    for fault in dict.fromkeys(faults_in(*photograph(server, flags)))
+    for fault in dict.fromkeys(faults_in(*photograph(flags)))
 ]
 if faults:
     raise SystemExit("\n".join(faults))

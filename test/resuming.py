@@ -19,7 +19,7 @@ def tonight_is_mondays(browser):
         tab.stroke(*[tab.spot(track(MONDAY), clock) for clock in (2300, 100, 2315)])
         expect(tab.wakings(), {**before, MONDAY: [quarter(2300), quarter(2315)]})
         expect([date for date, it in tab.saved()["nights"].items() if it["is_unfinished"]], [MONDAY])
-        expect(tab.figures(), ["8h 05m", "4h"])
+        expect(tab.longest_stretches(), ["8h 05m", "4h"])
 
 
 def shown(tab):
@@ -75,7 +75,7 @@ def an_open_editor_stays_on_its_night(browser):
         tab.press("dialog button", "Paint")
         expect(tab.wakings(), {**SATURDAY_ALONE, SUNDAY: [quarter(0), quarter(15)]})
         expect(tab.texts(f"{track(MONDAY)} .remark"), ["Not recorded"])
-        expect(tab.figures(), ["6h 40m", "6h 30m"])
+        expect(tab.longest_stretches(), ["6h 40m", "6h 30m"])
 
 
 run(

@@ -24,7 +24,7 @@ def a_touch_stops_the_page_and_the_next_one_paints(browser):
         tab.center(track("2027-02-24"))
         tab.stroke(tab.spot(track("2027-02-24"), 45))
         expect(tab.wakings(), {**SATURDAY_ALONE, "2027-02-24": [quarter(45)]})
-        expect(tab.figures(), ["6h 25m", "6h 30m"])
+        expect(tab.longest_stretches(), ["6h 25m", "6h 30m"])
 
 
 def no_touch_paints_during_any_glide(browser):

@@ -1,5 +1,6 @@
 #!/usr/bin/env python3
-# What a form's select has chosen can be read in full. A page test can't see text that a select cuts.
+# Every form fits the window, and cuts off none of its selects' choices. A page test can't see text
+# that a select cuts.
 from chromium import FRIDAY, Tab, expect, household, run
 
 # The choices that are wider than the room in their select.
