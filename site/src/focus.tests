@@ -2,46 +2,41 @@
 import json
 import test_tabs { BrowserTab, css, open_blank_tab, open_tab, wait }
 import ./rules/household { Household }
-import ./steps { february, household_after, open_file, two_nights }
+import ./steps { february, household_after, load, open_file, open_household, two_nights }
 
 with test_tabs
 
 const height = 700
 
 // Each has the presses that lead to it, and the part of the page whose buttons are then tried.
-const scenes: List<(Text, Text)> = [
-  ("", ".masthead, .banner, .keeping"),
-  ("", ".nights header, .night:not(.unrecorded)"),
-  ("", ".plan"),
-  ("", ".findings, #curves, #night-table"),
-  ("", "#week"),
-  ("Use this handover", ".masthead, .glance, #curves"),
-  ("Use this handover|Undo", ".masthead"),
-  ("Edit: Night of Sat, Feb 27|Unfinished|Done|That’s the whole night: Sun, Feb 28", ".glance"),
-  ("Edit: Night of Sun, Feb 28", "dialog"),
-  ("Edit: Who is on duty", "dialog"),
-  ("Family", "dialog"),
-  ("Start with our own nights", "dialog"),
-  ("Start with our own nights|Start painting", "dialog.confirm"),
-  ("Erase everything", "dialog"),
+const scenes: List<(List<Text>, Text)> = [
+  ([], ".masthead, .banner, .keeping"),
+  ([], ".nights header, .night:not(.unrecorded)"),
+  ([], ".plan"),
+  ([], ".findings, #curves, #night-table"),
+  ([], "#week"),
+  (["Use this handover"], ".masthead, .glance, #curves"),
+  (["Use this handover", "Undo"], ".masthead"),
+  (
+    ["Edit: Night of Sat, Feb 27", "Unfinished", "Done", "That’s the whole night: Sun, Feb 28"],
+    ".glance",
+  ),
+  (["Edit: Night of Sun, Feb 28"], "dialog"),
+  (["Edit: Who is on duty"], "dialog"),
+  (["Family"], "dialog"),
+  (["Start with our own nights"], "dialog"),
+  (["Start with our own nights", "Start painting"], "dialog.confirm"),
+  (["Erase everything"], "dialog"),
 ]
 
 // It's an example that has been painted on, so that it has the banner.
-fn painted_example() -> Text {
+fn painted_example() -> Household {
   household = household_after(two_nights() + [:mark_unfinished(february(28))])
-  json.encode(Household { ..household, is_example: true })
+  Household { ..household, is_example: true }
 }
 
-fn press_each(tab: BrowserTab, labels: Str) {
-  for label in labels.split('|') {
-    if not label.is_empty() { tab.press_in(label, "enter") }
-  }
-}
-
-fn set_up(tab: BrowserTab, presses: Str) {
-  tab.store(:local, "household", painted_example())
-  tab.visit("/")
-  press_each(tab, presses)
+fn press_each(tab: BrowserTab, labels: [Text]) {
+  for label in labels { tab.press_in(label, "enter") }
 }
 
 // A target for each button in a part of the page, found by tabbing back from the page's end.
@@ -82,13 +77,13 @@ fn is_focus_in_sight(tab: BrowserTab) -> Bool {
 test "after any button is pressed, the focus is somewhere that can be seen" {
   set_time_limit(240s)
   (presses, part) = scenes[each(0..scenes.size)]
-  tab = open_blank_tab()
-  tab.resize(900, height)
-  set_up(tab, presses)
+  tab = open_household(painted_example(), window: (900, height))
+  press_each(tab, presses)
 
   var lost = List<Text>()
   for button in buttons_in(tab, part) {
-    set_up(tab, presses)
+    load(tab, json.encode(painted_example()))
+    press_each(tab, presses)
     tab.press_in(button, "enter")
     if not is_focus_in_sight(tab) { lost.push(button) }
   }
@@ -113,40 +108,41 @@ test "it's in sight after the example is replaced" {
   set_time_limit(120s)
   tab = open_tab("/")
   tab.resize(900, height)
-  press_each(tab, "Start with our own nights|Start painting")
+  press_each(tab, ["Start with our own nights", "Start painting"])
   expect is_focus_in_sight(tab)
 
   tab.focus("Open a copy")
-  open_file(tab, painted_example())
-  press_each(tab, "Replace")
+  open_file(tab, json.encode(painted_example()))
+  press_each(tab, ["Replace"])
   expect is_focus_in_sight(tab)
 }
 
 test "it's in sight after closing an editor whose row has moved or gone at 9 am" {
   set_time_limit(120s)
-  tab = open_blank_tab()
-  tab.set_time_zone("Atlantic/Azores")  // It's 8 am there.
-  tab.resize(900, height)
-  set_up(tab, each("Edit: Night of Sun, Feb 28", "Edit: Night of Sun, Feb 14"))
+
+  // It's 8 am there.
+  tab = open_household(painted_example(), window: (900, height), time_zone: "Atlantic/Azores")
+  press_each(tab, [each("Edit: Night of Sun, Feb 28", "Edit: Night of Sun, Feb 14")])
   wait(61m)
-  press_each(tab, "Done")
+  press_each(tab, ["Done"])
   expect is_focus_in_sight(tab)
 }
 
 test "a button that has nothing to do does nothing, and offers no undo" {
   set_time_limit(120s)
-  (presses, idle) = each(
-    ("Use this handover|Nights off", "Use this handover"),
-    ("Edit: Night of Mon, Feb 15", "Erase this night"),
-    ("Edit: Night of Mon, Feb 15", "Unfinished"),
+  cases: List<(List<Text>, Text)> = [
+    (["Use this handover", "Nights off"], "Use this handover"),
+    (["Edit: Night of Mon, Feb 15"], "Erase this night"),
+    (["Edit: Night of Mon, Feb 15"], "Unfinished"),
     (
-      "Edit: Night of Mon, Feb 15|Slept through|Nights off|Edit: Night of Mon, Feb 15",
+      ["Edit: Night of Mon, Feb 15", "Slept through", "Nights off", "Edit: Night of Mon, Feb 15"],
       "Slept through",
     ),
-  )
-  tab = open_blank_tab()
-  set_up(tab, presses)
+  ]
+  (presses, idle) = cases[each(0..cases.size)]
+  tab = open_household(painted_example())
+  press_each(tab, presses)
   before = tab.screen()
-  press_each(tab, idle)
+  press_each(tab, [idle])
   expect tab.is_disabled(idle) and tab.screen() == before
 }

@@ -1,9 +1,8 @@
-import json
 import test_tabs { BrowserTab, css, open_blank_tab, wait }
 import ./rules/samples { hours }
 import ./steps {
-  drag, drawn, february, household_after, night, open_with, point, saved_household, two_nights,
-  x_of,
+  drag, drawn, february, household_after, night, open_household, open_with, point, saved_household,
+  two_nights, x_of,
 }
 
 with test_tabs
@@ -89,10 +88,7 @@ test "a finger paints, unless it's interrupted" {
 
 // A finger is down on the 18th, and has been dragged from 1 am to 3 am.
 fn in_mid_stroke() -> BrowserTab {
-  tab = open_blank_tab()
-  tab.add_touch_screen()
-  tab.store(:local, "household", json.encode(household_after([])))
-  tab.visit("/")
+  tab = open_household(household_after([]), has_touch_screen: true)
   tab.finger_down(css("{night(18)} .track"), x_of(tab, night(18), 100), 10.0)
   tab.finger_move(css("{night(18)} .track"), x_of(tab, night(18), 245), 10.0)
   tab
@@ -120,11 +116,8 @@ test "a stroke paints just its own span, wherever a second finger lands and whic
 }
 
 test "a stroke whose row goes at 9 am doesn't stop the next finger from painting" {
-  tab = open_blank_tab()
-  tab.add_touch_screen()
-  tab.set_time_zone("Atlantic/Azores")  // It's 8 am there.
-  tab.store(:local, "household", json.encode(household_after([])))
-  tab.visit("/")
+  // It's 8 am there.
+  tab = open_household(household_after([]), has_touch_screen: true, time_zone: "Atlantic/Azores")
   tab.finger_down(css("{night(14)} .track"), 40.0, 10.0)
   wait(61m)
   tab.finger_move(css("{night(15)} .track"), -30.0, 10.0)

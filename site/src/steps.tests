@@ -1,6 +1,6 @@
 // What the page tests share. Their clock starts at 9 am on Monday, March 1, 2027.
 import json
-import test_tabs { BrowserTab, css, open_blank_tab }
+import test_tabs { BrowserTab, css, open_blank_tab, open_tab }
 import time { Date }
 import ./rules/evidence { Evidence }
 import ./rules/household { Change, Family, Household }
@@ -44,11 +44,48 @@ pub fn saved_before_evenings(changes: [Change]) -> Text {
 
 pub fn open_with(changes: [Change]) -> BrowserTab { open_household(household_after(changes)) }
 
-pub fn open_household(household: Household) -> BrowserTab {
+pub fn open_household(
+  household: Household,
+  has_touch_screen: Bool = false,
+  window: (Int, Int)? = none,
+  time_zone: Str? = none,
+) -> BrowserTab {
   tab = open_blank_tab()
-  tab.store(:local, "household", json.encode(household))
-  tab.visit("/")
+  if has_touch_screen { tab.add_touch_screen() }
+  if window is some((width, height)) { tab.resize(width, height) }
+  if time_zone is some(zone) { tab.set_time_zone(zone) }
+  load(tab, json.encode(household))
   tab
+}
+
+// Loads the page afresh, with this text as what the browser has saved.
+pub fn load(tab: BrowserTab, saved: Str) {
+  tab.store(:local, "household", saved)
+  tab.visit("/")
+}
+
+// Another tab saves this, and the page never hears of it.
+pub fn save_unheard(tab: BrowserTab, household: Household) {
+  tab.store(:local, "household", json.encode(household), is_heard: false)
+}
+
+// Saves a copy, and returns a second device that has opened it.
+pub fn copy_to_phone(laptop: BrowserTab) -> BrowserTab {
+  laptop.click("Save a copy")
+  open_on_phone(laptop.downloads()[0].body)
+}
+
+// One device has this text as what it saved, and a second opens it as a copy.
+pub fn open_as_save_and_as_copy(text: Str) -> List<BrowserTab> {
+  laptop = open_blank_tab()
+  load(laptop, text)
+  [laptop, open_on_phone(text)]
+}
+
+fn open_on_phone(contents: [u8]) -> BrowserTab {
+  phone = open_tab("/", browser: "phone")
+  open_file(phone, contents)
+  phone
 }
 
 pub fn saved_household(tab: BrowserTab) -> Household {
@@ -116,6 +153,10 @@ pub fn drag(tab: BrowserTab, line: Str, first: Int, last: Int) {
   tab.pointer_down()
   point(tab, line, last)
   tab.pointer_up()
+}
+
+pub fn click_each(tab: BrowserTab, labels: [Text]) {
+  for label in labels { tab.click(label) }
 }
 
 // Paints by the form in the editor that's open.

@@ -2,7 +2,8 @@ import json
 import test_tabs { css, open_blank_tab, open_tab, role, wait }
 import ./rules/samples { hours }
 import ./steps {
-  drag, drawn, february, household_after, night, open_with, saved_household, two_nights,
+  click_each, drag, drawn, february, household_after, night, open_with, save_unheard,
+  saved_household, two_nights,
 }
 
 with test_tabs
@@ -32,19 +33,21 @@ test "two tabs paint the same household, and neither can undo the other's work" 
 
 test "undo and redo bring back the whole household, after each kind of change" {
   tab = open_with(two_nights())
+  edits: List<List<Text>> = [
+    ["Use this: Bo until 2 am, then Ana"],
+    ["Nights off"],
+    ["Edit: Who can give a feed", "Paint", "Done"],
+    ["Edit: Night of Fri, Feb 26", "Slept through"],
+    ["Edit: Night of Sun, Feb 28", "Unfinished", "Done"],
+    ["Edit: Night of Sun, Feb 28", "That’s the whole night", "Done"],
+    ["Edit: Night of Sat, Feb 27", "Erase this night"],
+    ["Erase everything", "Erase"],
+  ]
+
   var before = List<Household>()
-  for presses in [
-    "Use this: Bo until 2 am, then Ana",
-    "Nights off",
-    "Edit: Who can give a feed|Paint|Done",
-    "Edit: Night of Fri, Feb 26|Slept through",
-    "Edit: Night of Sun, Feb 28|Unfinished|Done",
-    "Edit: Night of Sun, Feb 28|That’s the whole night|Done",
-    "Edit: Night of Sat, Feb 27|Erase this night",
-    "Erase everything|Erase",
-  ] {
+  for presses in edits {
     before.push(saved_household(tab))
-    for label in presses.split('|') { tab.click(label) }
+    click_each(tab, presses)
   }
 
   last = saved_household(tab)
@@ -65,7 +68,7 @@ test "a suggestion isn't forced on someone whom another tab has just marked as a
   out = household_after(
     two_nights() + [:switch_to(:nights_off), :paint(hours(1900, 100), :place(:second, :away))]
   )
-  tab.store(:local, "household", json.encode(out), is_heard: false)
+  save_unheard(tab, out)
   tab.click("Use this: Bo until 2 am, then Ana")
   expect drawn(tab, "#place-second", ".away") == ["19:00-1:00"]
   expect drawn(tab, "#duty", ".second") == ["1:00-2:00"]
@@ -91,30 +94,30 @@ test "the page says so if a stroke couldn't be saved" {
 
 test "a tab that missed another's painting doesn't undo it" {
   tab = open_with([])
-  for label in ["Edit: Night of Mon, Feb 15", "Paint", "Done"] { tab.click(label) }
+  click_each(tab, ["Edit: Night of Mon, Feb 15", "Paint", "Done"])
   theirs = household_after(two_nights())
-  tab.store(:local, "household", json.encode(theirs), is_heard: false)
+  save_unheard(tab, theirs)
   tab.click("Undo")
   expect saved_household(tab) == theirs and tab.count(css(".waking")) == 3
 }
 
 // Each way in which a person can save. A file's name stands for opening that copy.
-const ways_to_save: List<Text> = [
-  "Undo",
-  "Redo",
-  "Nights off|Undo",
-  "Edit: Night of Tue, Feb 16|Slept through|Undo that",
-  "Edit: Who is on duty|Paint",
-  "Use this handover",
-  "Family|Save",
-  "Start with our own nights|Start painting",
-  "copy.json",
-  "Erase everything",
+const ways_to_save: List<List<Text>> = [
+  ["Undo"],
+  ["Redo"],
+  ["Nights off", "Undo"],
+  ["Edit: Night of Tue, Feb 16", "Slept through", "Undo that"],
+  ["Edit: Who is on duty", "Paint"],
+  ["Use this handover"],
+  ["Family", "Save"],
+  ["Start with our own nights", "Start painting"],
+  ["copy.json"],
+  ["Erase everything"],
 ]
 
 test "another tab's nights are only replaced after a question, and Undo then brings them back" {
   set_time_limit(120s)
-  presses = ways_to_save[each(0..ways_to_save.size)]
+  labels = ways_to_save[each(0..ways_to_save.size)]
   tab = open_tab("/")
   tab.add_file("copy.json", "application/json", json.encode(household_after([])))
 
@@ -129,12 +132,9 @@ test "another tab's nights are only replaced after a question, and Undo then bri
 
   // The other tab saves before any one of the presses, and this one never hears of it.
   theirs = household_after(two_nights())
-  labels = presses.split('|').list()
   moment = each(0..labels.size)
   for i, label in labels {
-    if i == moment {
-      tab.store(:local, "household", json.encode(theirs), is_heard: false)
-    }
+    if i == moment { save_unheard(tab, theirs) }
 
     if label == "copy.json" { tab.type(css("input[type=file]"), label) } else { tab.click(label) }
   }
@@ -144,7 +144,7 @@ test "another tab's nights are only replaced after a question, and Undo then bri
   // It goes on saving while the question is up.
   if ["Replace", "Erase"].first_where(it => tab.count(role(:button, it)) == 1) is some(yes) {
     latest = household_after(two_nights() + [:mark_slept_through(february(20))])
-    tab.store(:local, "household", json.encode(latest), is_heard: false)
+    save_unheard(tab, latest)
     tab.click(yes)
     expect saved_household(tab) != latest
     tab.click("Undo")

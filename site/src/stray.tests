@@ -1,25 +1,18 @@
 // A row takes no paint just after the page has moved, and takes it as ever at any other time.
-import json
 import test_tabs { BrowserTab, css, open_blank_tab, wait }
-import ./steps { drag, drawn, household_after, night, open_with, saved_household, x_of }
+import ./steps {
+  drag, drawn, household_after, night, open_household, open_with, saved_household, x_of,
+}
 
 with test_tabs
-
-// The window is tall enough to show every row.
-fn open_phone() -> BrowserTab {
-  tab = open_blank_tab()
-  tab.add_touch_screen()
-  tab.resize(390, 1600)
-  tab.store(:local, "household", json.encode(household_after([])))
-  tab.visit("/")
-  tab
-}
 
 test "a finger paints a row only if it lands once the page has been still for half a second" {
   set_time_limit(120s)
   line = each(night(24), "#duty", "#place-second", "#feeds")
   (pause, is_meant) = each((0ms, false), (400ms, false), (500ms, true))
-  tab = open_phone()
+
+  // The window is tall enough to show every row.
+  tab = open_household(household_after([]), has_touch_screen: true, window: (390, 1600))
   tab.finger_down(css("{night(20)} .track"), 100.0, 10.0)
   tab.finger_move(css("{night(20)} .track"), 100.0, -60.0)
   tab.finger_up()

@@ -4,8 +4,8 @@ import test_tabs { BrowserTab, css, open_blank_tab, open_tab, role }
 import ./rules/household { Change }
 import ./rules/samples { hours }
 import ./steps {
-  evening, figures, handover_at_one, household_after, open_file, open_with, saved_household,
-  week_figures,
+  copy_to_phone, evening, figures, handover_at_one, household_after, open_as_save_and_as_copy,
+  open_with, saved_household, week_figures,
 }
 
 with test_tabs
@@ -57,11 +57,7 @@ test "three swaps leave no card, and are the same after a reload and in a copy" 
   shown = week_figures(laptop)
   expect shown == ["5h 49m", "7h 49m", "5h 26m", "7h 57m"]
   laptop.reload()
-  laptop.click("Save a copy")
-
-  phone = open_tab("/", browser: "phone")
-  open_file(phone, laptop.downloads()[0].body)
-  for tab in [laptop, phone] {
+  for tab in [laptop, copy_to_phone(laptop)] {
     expect week_figures(tab) == shown and tab.has_text(css("#fairer-week"), "No duty hours")
     expect turns(tab) == ["", "swapped", "", "swapped", "", "swapped", ""]
   }
@@ -130,12 +126,7 @@ test "turns that were saved or copied before there were swaps open as they were"
       + `{"routine":"work_nights","turn":"second"},{"routine":"work_nights"},`
       + `{"routine":"nights_off"},{"routine":"nights_off"},{"routine":"work_nights"}],"is_example"`,
   )
-  laptop = open_blank_tab()
-  laptop.store(:local, "household", earlier)
-  laptop.visit("/")
-  phone = open_tab("/", browser: "phone")
-  open_file(phone, earlier)
-  for tab in [laptop, phone] {
+  for tab in open_as_save_and_as_copy(earlier) {
     expect turns(tab) == ["first", "", "second", "", "", "", ""]
     expect [1, 2, 3].map(day => evening(tab, day)[0])
       == ["Ana all night", "Ana until 1 am, then Bo", "Bo all night"]

@@ -4,8 +4,9 @@ import test_tabs { BrowserTab, css, open_blank_tab, open_tab, wait }
 import ./rules/household { Change }
 import ./rules/samples { hours, lifelike }
 import ./steps {
-  drag, drawn, enter, february, figures, household_after, household_of, night, open_file,
-  open_household, open_with, saved_household, three_feeds,
+  click_each, copy_to_phone, drag, drawn, enter, february, figures, household_after, household_of,
+  load, night, open_as_save_and_as_copy, open_file, open_household, open_with, save_unheard,
+  saved_household, three_feeds,
 }
 
 with test_tabs
@@ -20,10 +21,8 @@ const finish_sunday = "That’s the whole night: Sun, Feb 28"
 
 // It's 11:40 pm on Sunday, and the 11 pm feed has just been painted on "Tonight".
 fn after_sundays_first_feed() -> BrowserTab {
-  tab = open_blank_tab()
-  tab.set_time_zone("Pacific/Honolulu")  // It's 11 pm there.
-  tab.store(:local, "household", json.encode(household_after(three_feeds())))
-  tab.visit("/")
+  // It's 11 pm there.
+  tab = open_household(household_after(three_feeds()), time_zone: "Pacific/Honolulu")
   wait(40m)
   tab.click("Feeding")
   drag(tab, night(28), 2300, 2315)
@@ -100,13 +99,8 @@ test "a night that's marked unfinished is shown but not compared, here or in a c
   set_time_limit(120s)
   laptop = open_with(three_feeds())
   wait(1h)
-  for label in ["Edit: Night of Sat, Feb 27", "Unfinished", "Done", "Save a copy"] {
-    laptop.click(label)
-  }
-
-  phone = open_tab("/", browser: "phone")
-  open_file(phone, laptop.downloads()[0].body)
-  for tab in [laptop, phone] {
+  click_each(laptop, ["Edit: Night of Sat, Feb 27", "Unfinished", "Done"])
+  for tab in [laptop, copy_to_phone(laptop)] {
     expect tab.is_visible("No nights to compare yet")
     expect basis(tab)
       == "1 night is unfinished, and won’t count until you say so. The 13 unrecorded ones are left out."
@@ -115,9 +109,11 @@ test "a night that's marked unfinished is shown but not compared, here or in a c
     expect drawn(tab, night(27), ".care.first") == ["23:00-23:30", "2:00-2:30", "5:00-5:30"]
   }
 
-  for label in ["Edit: Night of Sat, Feb 27", "Erase this night", "Edit: Night of Sat, Feb 27"] {
-    laptop.click(label)
-  }
+  click_each(laptop, [
+    "Edit: Night of Sat, Feb 27",
+    "Erase this night",
+    "Edit: Night of Sat, Feb 27",
+  ])
 
   enter(laptop, "Feeding", "11 pm", "11:30 pm")
   enter(laptop, "Feeding", "2 am", "2:30 am")
@@ -160,12 +156,12 @@ test "a tab that missed another's mark keeps it as it paints, and keeps their fe
   tab = open_with(three_feeds())
   tab.click("Edit: Night of Sat, Feb 27")
   marked: List<Change> = three_feeds() + [:mark_unfinished(february(27))]
-  tab.store(:local, "household", json.encode(household_after(marked)), is_heard: false)
+  save_unheard(tab, household_after(marked))
   tab.click("Paint")
   expect saved_household(tab).is_unfinished(february(27))
 
   fed: Change = :paint(hours(700, 730), :baby(february(27), :feeding))
-  tab.store(:local, "household", json.encode(household_after(marked + [fed])), is_heard: false)
+  save_unheard(tab, household_after(marked + [fed]))
   tab.click("That’s the whole night")
   expect saved_household(tab) == household_after(three_feeds() + [fed])
 }
@@ -175,7 +171,7 @@ test "a hand-edited night that's unfinished with no waking isn't counted as peac
   tab = open_tab("/")
   open_file(tab, peaceful.replace(`"is_unfinished":false`, `"is_unfinished":true`))
   expect figures(tab).is_empty() and tab.texts(css("{night(27)} .remark")) == ["Unfinished"]
-  for label in ["Edit: Night of Sat, Feb 27", "Slept through"] { tab.click(label) }
+  click_each(tab, ["Edit: Night of Sat, Feb 27", "Slept through"])
   expect figures(tab) == ["9h", "9h", "9h", "9h"]
 }
 
@@ -184,12 +180,9 @@ test "nights that were saved or copied before there were marks open as finished"
   unmarked = json.encode(household).replace(`,"is_unfinished":false`, "")
   expect not unmarked.contains("finished")
 
-  laptop = open_blank_tab()
-  laptop.store(:local, "household", unmarked)
-  laptop.visit("/")
-  phone = open_tab("/", browser: "phone")
-  open_file(phone, unmarked)
-  for tab in [laptop, phone] { expect figures(tab) == ["4h 40m", "9h", "7h 20m", "9h"] }
+  for tab in open_as_save_and_as_copy(unmarked) {
+    expect figures(tab) == ["4h 40m", "9h", "7h 20m", "9h"]
+  }
 }
 
 // All that the page says of the comparison, apart from how many nights it leaves out.
@@ -215,7 +208,6 @@ test "unfinished nights leave every figure, table, chart and suggestion as unrec
   expect basis(tab)
     .contains("from {erased.nights.size} finished nights. {unfinished} nights are unf")
   expect tab.count(css(".remark", text: "Unfinished")) == unfinished
-  tab.store(:local, "household", json.encode(erased))
-  tab.reload()
+  load(tab, json.encode(erased))
   expect findings(tab) == shown
 }

@@ -33,7 +33,7 @@ pub fn all_on(adult: Adult?) -> Plan {
 // Generated rows are made of strokes, so that they have long blocks as real ones do.
 pub type Strokes<T> = List<(Quarter, Quarter, T)>
 
-pub fn drawn<T: Copy + Equal>(usual: T, strokes: Strokes<T>) -> [T; quarters] {
+pub fn row_from_strokes<T: Copy + Equal>(usual: T, strokes: Strokes<T>) -> [T; quarters] {
   row_of(usual, strokes.map(((a, b, value)) => (Span.between(a, b), value)))
 }
 
@@ -46,9 +46,12 @@ pub data PlanSketch {
 
 pub fn PlanSketch.plan(self) -> Plan {
   Plan {
-    duty: drawn(some(Adult.first), @duty),
-    places: Pair { first: drawn(Place.in_bed, @first), second: drawn(Place.in_bed, @second) },
-    only_feeder: drawn(none, @only_feeder),
+    duty: row_from_strokes(some(Adult.first), @duty),
+    places: Pair {
+      first: row_from_strokes(Place.in_bed, @first),
+      second: row_from_strokes(Place.in_bed, @second),
+    },
+    only_feeder: row_from_strokes(none, @only_feeder),
   }
 }
 

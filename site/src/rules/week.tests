@@ -4,7 +4,7 @@ import ./row { Span }
 import ./samples { all_on, hours, lifelike_week, night_of, row_of }
 
 // The first adult has the work nights, and the second the nights off.
-fn split_week(nights: List<Night?>) -> Week {
+fn week_of(nights: List<Night?>) -> Week {
   Week {
     evenings: first_evenings,
     work_plan: all_on(:first),
@@ -15,13 +15,13 @@ fn split_week(nights: List<Night?>) -> Week {
 }
 
 test "at first, Friday and Saturday follow the plan for nights off" {
-  week = split_week([])
+  week = week_of([])
   expect week.evenings.map(it => week.plan_on(it) == week.off_plan)
     == [false, false, false, false, true, true, false]
 }
 
 test "on a turn, the other adult stands in for one who's away, and nobody does if both are" {
-  var week = split_week([])
+  var week = week_of([])
   row.paint(edit week.work_plan.places.second, hours(430, 900), Place.away)
   row.paint(edit week.work_plan.places.first, hours(800, 900), Place.away)
 
@@ -33,7 +33,7 @@ test "on a turn, the other adult stands in for one who's away, and nobody does i
 const swapped_work_night = Evening { routine: :work_nights, turn: :swapped }
 
 test "a swapped evening trades the duty hours, but not nobody's, the beds or the feeds" {
-  var week = split_week([])
+  var week = week_of([])
   (early, late) = (hours(1900, 100), hours(100, 400))
   week.work_plan.duty = row_of(none, [(early, some(Adult.first)), (late, some(Adult.second))])
   row.paint(edit week.work_plan.places.first, hours(2100, 2200), Place.in_bed)
@@ -45,7 +45,7 @@ test "a swapped evening trades the duty hours, but not nobody's, the beds or the
 
 test "a swap passes no hours to someone who's away" {
   // The plan has the first adult all night, even while she's away.
-  var week = split_week([])
+  var week = week_of([])
   row.paint(edit week.work_plan.places.first, hours(1900, 2000), Place.away)
   row.paint(edit week.work_plan.places.second, hours(430, 900), Place.away)
   row.paint(edit week.work_plan.places.first, hours(800, 900), Place.away)
@@ -60,7 +60,7 @@ fn figures(outcome: Comparison) -> List<Int> {
 
 test "the week is rounded once, halves up, and not evening by evening" {
   // Five evenings of 522.5 minutes and two of 540 make 527.5.
-  var week = split_week([night_of([(hours(100, 115), :awake)]), Night.slept_through()])
+  var week = week_of([night_of([(hours(100, 115), :awake)]), Night.slept_through()])
   expect week.outcome()?.rest.first.total == 528
 
   // Five of 528.33 make 531.67, where five of 528 would make 531.43.

@@ -7,7 +7,7 @@ import ../steps {
 
 with test_tabs
 
-const swap_at_two = "Use this: Bo until 2 am, then Ana"
+const use_handover_at_two = "Use this: Bo until 2 am, then Ana"
 
 fn suggested(tab: BrowserTab) -> List<Text> { tab.texts(css(".suggestion h3")) }
 
@@ -23,7 +23,7 @@ test "a suggestion shows what each adult gains or loses, and taking it gives tho
 
   expect tab.texts(css(".suggestion:first-of-type .block")) == ["Bo", "Ana"]
 
-  tab.click(swap_at_two)
+  tab.click(use_handover_at_two)
   expect tab.texts(css(".nights .strip .block")) == ["Bo", "Ana"]
   expect tab.texts(css("#verdict .bars b")) == ["7h 30m", "5h 35m", "8h 35m", "8h 05m"]
   expect drawn(tab, "#duty", ".second") == ["19:00-2:00"]
@@ -33,7 +33,7 @@ test "a suggestion shows what each adult gains or loses, and taking it gives tho
 
 test "the offer to undo a suggestion goes with the next change" {
   tab = open_with(two_nights())
-  tab.click(swap_at_two)
+  tab.click(use_handover_at_two)
   expect tab.is_visible("Undo that")
   drag(tab, night(15), 100, 100)
   expect not tab.is_visible("Undo that")

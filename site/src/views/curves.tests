@@ -22,7 +22,7 @@ test "the lines are drawn from each adult's own figures, over the right time" {
   tab = open_with(two_nights())
   expect tab.texts(css(".scale span")) == ["2h", "4h", "6h", "8h", "10h"]
 
-  // A swap at 2 am is halfway across. 7h 30m and 5h 35m are 150 and 265 minutes below the top.
+  // A handover at 2 am is halfway across. 7h 30m and 5h 35m are 150 and 265 minutes below the top.
   for (adult, below) in [("first", 150.0), ("second", 265.0)] {
     points = tab.attribute(css("polyline.{adult}"), "points") else ""
     expect points.contains(" 50,{below * 100.0 / 480.0} ")

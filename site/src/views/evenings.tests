@@ -3,8 +3,8 @@ import test_tabs { BrowserTab, css, open_blank_tab, open_tab, wait }
 import ../rules/plan { Pair }
 import ../rules/samples { hours }
 import ../steps {
-  household_after, open_file, open_household, open_with, saved_before_evenings, saved_household,
-  split_week, three_feeds,
+  household_after, open_as_save_and_as_copy, open_file, open_household, open_with, save_unheard,
+  saved_before_evenings, saved_household, split_week, three_feeds,
 }
 
 with test_tabs
@@ -85,12 +85,7 @@ test "the marked evening is the one that's under way, or else the next" {
 
 test "what was saved or copied before there were evenings opens with the first settings" {
   earlier = saved_before_evenings(split_week())
-  laptop = open_blank_tab()
-  laptop.store(:local, "household", earlier)
-  laptop.visit("/")
-  phone = open_tab("/", browser: "phone")
-  open_file(phone, earlier)
-  for tab in [laptop, phone] {
+  for tab in open_as_save_and_as_copy(earlier) {
     expect duty_hours(tab) == [ana, ana, ana, ana, bo, bo, ana]
     expect day_names.all(day => tab.value("Turn: {day}") == "")
   }
@@ -105,8 +100,7 @@ test "a copy with six evenings is refused" {
 
 test "a tab that missed another's turn keeps it as it changes that evening's kind" {
   tab = open_with([])
-  theirs = json.encode(household_after([:set_turn(0, :second)]))
-  tab.store(:local, "household", theirs, is_heard: false)
+  save_unheard(tab, household_after([:set_turn(0, :second)]))
   tab.type("Kind: Monday", "Night off")
   expect saved_household(tab)
     == household_after([:set_turn(0, :second), :set_routine(0, :nights_off)])

@@ -3,20 +3,16 @@ import test_tabs { css, open_blank_tab, open_tab }
 import ../rules/household { Change, Household }
 import ../rules/samples { hours }
 import ../steps {
-  february, figures, handover_at_one, household_after, night, open_file, open_with, saved_household,
-  two_nights,
+  click_each, copy_to_phone, february, figures, handover_at_one, household_after, load, night,
+  open_file, open_with, saved_household, two_nights,
 }
 
 with test_tabs
 
 test "a copy that's saved on one device opens on another" {
   laptop = open_with(two_nights())
-  laptop.click("Save a copy")
-  saved = laptop.downloads()[0]
-  expect saved.name == "night-shift-2027-02-28.json"
-
-  phone = open_tab("/", browser: "phone")
-  open_file(phone, saved.body)
+  phone = copy_to_phone(laptop)
+  expect laptop.downloads()[0].name == "night-shift-2027-02-28.json"
   expect phone.texts(css("#verdict .bars b")) == ["3h 55m", "9h", "7h 30m", "9h"]
 }
 
@@ -48,8 +44,7 @@ test "a family's own nights are only replaced if they agree" {
 
 test "what a family has made of the example is only replaced by a copy if they agree" {
   tab = open_tab("/")
-  tab.click("Edit: Night of Thu, Feb 18")
-  for label in ["Paint", "Done"] { tab.click(label) }
+  click_each(tab, ["Edit: Night of Thu, Feb 18", "Paint", "Done"])
   painted = saved_household(tab)
   open_file(tab, json.encode(household_after([])))
   expect saved_household(tab) == painted
@@ -81,18 +76,14 @@ test "erasing asks first, and leaves nothing of the family behind" {
 
 test "the page says so if what was saved can't be read" {
   tab = open_blank_tab()
-  tab.store(:local, "household", "[")
-  tab.visit("/")
+  load(tab, "[")
   expect tab.has_text(css(".alert"), "couldn’t be read") and tab.is_visible("Juno’s nights")
 }
 
 test "erasing removes the text that was kept when the family's nights couldn't be read" {
   tab = open_blank_tab()
-  tab.store(:local, "household", json.encode(household_after(two_nights())) + "?")
-  tab.visit("/")
-  for label in ["Start with our own nights", "Start painting", "Erase everything", "Erase"] {
-    tab.click(label)
-  }
+  load(tab, json.encode(household_after(two_nights())) + "?")
+  click_each(tab, ["Start with our own nights", "Start painting", "Erase everything", "Erase"])
 
   expect tab.stored(:local, "household.unread") is none
 }

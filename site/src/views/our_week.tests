@@ -2,8 +2,8 @@ import test_tabs { BrowserTab, css, open_tab, role }
 import ../rules/model { average_over, minutes_alone_a_week }
 import ../rules/samples { hours, lifelike_week }
 import ../steps {
-  evening, february, figures, household_of_week, open_file, open_household, open_with, split_week,
-  week_figures,
+  copy_to_phone, evening, february, figures, household_of_week, open_household, open_with,
+  split_week, week_figures,
 }
 import ../words
 
@@ -100,11 +100,7 @@ test "the evenings and their figures are the same after a reload, and in a copy"
   laptop.type("Turn: Saturday", "Ana’s night")
   expect week_figures(laptop) == as_planned
   laptop.reload()
-  laptop.click("Save a copy")
-
-  phone = open_tab("/", browser: "phone")
-  open_file(phone, laptop.downloads()[0].body)
-  for tab in [laptop, phone] {
+  for tab in [laptop, copy_to_phone(laptop)] {
     expect week_figures(tab) == as_planned
     expect tab.value("Kind: Sunday") == "nights_off" and tab.value("Turn: Saturday") == "first"
   }
