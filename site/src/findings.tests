@@ -5,7 +5,9 @@ import ./rules/model { goes_to_baby, live_through, quarters_alone }
 import ./rules/night { Night }
 import ./rules/plan { Adult }
 import ./rules/samples { lifelike }
-import ./steps { february, household_of, open_household, saved_household }
+import ./steps {
+  Figures, february, figures, household_of, offered_figures, open_household, saved_household,
+}
 import ./words
 
 with test_tabs
@@ -19,29 +21,31 @@ fn lived(sample: Evidence, night: Night) -> List<Int> {
   [ana.0, bo.0, ana.1, bo.1]
 }
 
-fn averages(sample: Evidence) -> List<Text> {
+fn averages(sample: Evidence) -> Figures {
   nights = sample.nights.filter_map(night => lived(sample, try night))
-  List.filled_by(4, i => {
-    average = F64(nights.sum(figures => figures[i])) / F64(nights.size)
+  averaged = List.filled_by(4, i => {
+    average = F64(nights.sum(it => it[i])) / F64(nights.size)
     words.length(average.round().to_int() else panic("no night is recorded"))
   })
+
+  Figures { longest: averaged[..2], total: averaged[2..] }
 }
 
 test "the verdict, the table and each night's line give the model's figures" {
   set_time_limit(120s)
   sample = lifelike(each(100..124), 14)
   tab = open_household(household_of(sample))
-  expect tab.texts(css("#verdict .bars b")) == averages(sample)
+  expect figures(tab) == averages(sample)
 
   var cells = List<Text>(), lines = List<Text>(), alone = 0
   for i, entry in sample.nights {
     night = entry else continue
-    figures = lived(sample, night).map(words.length)
+    lengths = lived(sample, night).map(words.length)
     minutes = quarters_alone(night, sample.plan) * 15
     cells.push("{weekdays[i % 7]}, Feb {15 + i}")
-    cells.extend(figures)
+    cells.extend(lengths)
     cells.push(if minutes == 0 { "None" } else { words.length(minutes) })
-    lines.extend(["Ana {figures[0]}", "Bo {figures[1]}"])
+    lines.extend(["Ana {lengths[0]}", "Bo {lengths[1]}"])
     alone += minutes
   }
 
@@ -96,11 +100,11 @@ test "each suggestion gives the hours and the figures that it shows, and asks no
   tab = open_household(household_of(sample))
   for i in 0..tab.count(css(".suggestion")) {
     card = ".suggestion:nth-of-type({i + 1})"
-    (shown, shifts) = (tab.texts(css("{card} dd b")), tab.texts(css("{card} .block")))
+    (shown, shifts) = (offered_figures(tab, card), tab.texts(css("{card} .block")))
     tab.click(css("{card} button"))
 
     plan = saved_household(tab).plan
-    expect [shown[0], shown[2], shown[1], shown[3]] == averages(Evidence { ..sample, plan })
+    expect shown == averages(Evidence { ..sample, plan })
     expect tab.texts(css("#duty .block")) == shifts
     for quarter, on_duty in plan.duty {
       if on_duty is some(adult) { expect sample.plan.places.of(adult)[quarter] is not :away }

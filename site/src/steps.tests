@@ -4,9 +4,11 @@ import test_tabs { BrowserTab, css, open_blank_tab, open_tab }
 import time { Date }
 import ./rules/evidence { Evidence }
 import ./rules/household { Change, Family, Household }
+import ./rules/model { average_over }
 import ./rules/plan { Pair }
 import ./rules/samples { at, hours }
-import ./rules/week { Week }
+import ./rules/week { Evening, Week }
+import ./words
 
 pub fn february(day: time.Day) -> Date { Date { year: 2027, month: 2, day } }
 
@@ -102,17 +104,43 @@ pub fn two_nights() -> List<Change> {
   ]
 }
 
-// Ana's and Bo's longest stretches, and then their totals.
-pub fn figures(tab: BrowserTab) -> List<Text> { tab.texts(css("#verdict .bars b")) }
+// Each list has Ana's figure, and then Bo's.
+pub data Figures { longest: List<Text>, total: List<Text> }
 
-// Ana's longest stretch and her total, and then Bo's.
-pub fn week_figures(tab: BrowserTab) -> List<Text> {
-  tab.texts(css("#week .bars .first b")) + tab.texts(css("#week .bars .second b"))
+pub fn Figures.is_empty(self) -> Bool { @longest.is_empty() and @total.is_empty() }
+
+fn read_figures(tab: BrowserTab, longest: Str, total: Str) -> Figures {
+  Figures { longest: tab.texts(css("{longest} b")), total: tab.texts(css("{total} b")) }
 }
 
-// An evening's duty hours, and then its figures as `week_figures` has them. Monday is 1.
-pub fn evening(tab: BrowserTab, day: Int) -> List<Text> {
-  tab.texts(css(".evenings tbody tr:nth-of-type({day}) :is(.shifts, .slept b)"))
+// The verdict's.
+pub fn figures(tab: BrowserTab) -> Figures { read_figures(tab, "#bars-longest", "#bars-total") }
+
+pub fn week_figures(tab: BrowserTab) -> Figures {
+  read_figures(tab, "#week .bars:first-child", "#week .bars:last-child")
+}
+
+// Those of a suggestion, a card or the chart's handover.
+pub fn offered_figures(tab: BrowserTab, offer: Str) -> Figures {
+  read_figures(tab, "{offer} dd:first-of-type", "{offer} dd:last-of-type")
+}
+
+// Monday is 1.
+fn evening(day: Int) -> Text { ".evenings tbody tr:nth-of-type({day})" }
+
+pub fn evening_figures(tab: BrowserTab, day: Int) -> Figures {
+  read_figures(tab, "{evening(day)} .slept:not(:last-child)", "{evening(day)} .slept:last-child")
+}
+
+pub fn evening_hours(tab: BrowserTab, day: Int) -> Text {
+  tab.texts(css("{evening(day)} .shifts")).join("")
+}
+
+// What the model says that these evenings of a week should show.
+pub fn model_figures(week: Week, evenings: [Evening]) -> Figures {
+  [ana_longest, ana_total, bo_longest, bo_total] =
+    average_over(week, evenings).map(words.length) else panic("the model gives four figures")
+  Figures { longest: [ana_longest, bo_longest], total: [ana_total, bo_total] }
 }
 
 // Ana is on duty throughout. Kit feeds at 11 pm, 2 am and 5 am on Saturday the 27th.

@@ -4,14 +4,14 @@ import test_tabs { BrowserTab, css, open_blank_tab, open_tab, wait }
 import ./rules/household { Change }
 import ./rules/samples { hours, lifelike }
 import ./steps {
-  click_each, copy_to_phone, drag, drawn, enter, february, figures, household_after, household_of,
-  load, night, open_as_save_and_as_copy, open_file, open_household, open_with, save_unheard,
-  saved_household, three_feeds,
+  Figures, click_each, copy_to_phone, drag, drawn, enter, february, figures, household_after,
+  household_of, load, night, open_as_save_and_as_copy, open_file, open_household, open_with,
+  save_unheard, saved_household, three_feeds,
 }
 
 with test_tabs
 
-const saturday_alone: List<Text> = ["2h 10m", "9h", "6h 30m", "9h"]
+const saturday_alone = Figures { longest: ["2h 10m", "9h"], total: ["6h 30m", "9h"] }
 
 fn basis(tab: BrowserTab) -> Text { tab.texts(css("#verdict .basis"))[0] }
 
@@ -51,7 +51,7 @@ test "more painting doesn't finish it, but one press does, and that can be undon
   drag(tab, night(28), 300, 315)
   expect figures(tab) == saturday_alone
   tab.click(finish_sunday)
-  expect figures(tab) == ["2h 40m", "9h", "6h 55m", "9h"]
+  expect figures(tab) == Figures { longest: ["2h 40m", "9h"], total: ["6h 55m", "9h"] }
   tab.click("Undo")
   expect figures(tab) == saturday_alone
   expect drawn(tab, night(28), ".feeding") == ["23:00-23:30", "3:00-3:30"]
@@ -66,7 +66,7 @@ test "a night that's finished early counts from 9 am" {
   wait(89m)
   expect figures(tab) == saturday_alone and tab.is_visible("Counts from 9 am")
   wait(1m)
-  expect figures(tab) == ["2h 40m", "9h", "6h 55m", "9h"]
+  expect figures(tab) == Figures { longest: ["2h 40m", "9h"], total: ["6h 55m", "9h"] }
 }
 
 test "a past night that's painted from blank counts at once, by day or while tonight is under way" {
@@ -76,7 +76,7 @@ test "a past night that's painted from blank counts at once, by day or while ton
   tab.click("Edit: Night of Sun, Feb 28")
   enter(tab, "Feeding", "11 pm", "11:30 pm")
   tab.click("Done")
-  expect figures(tab) == ["4h 40m", "9h", "7h 20m", "9h"]
+  expect figures(tab) == Figures { longest: ["4h 40m", "9h"], total: ["7h 20m", "9h"] }
 }
 
 test "the row's button fits any window and hides no waking, and a double click paints nothing" {
@@ -149,7 +149,7 @@ test "saying that the baby slept through finishes a night" {
   tab = open_with(three_feeds() + [:mark_unfinished(february(27))])
   tab.click("Edit: Night of Sat, Feb 27")
   tab.click("Slept through")
-  expect figures(tab) == ["9h", "9h", "9h", "9h"]
+  expect figures(tab) == Figures { longest: ["9h", "9h"], total: ["9h", "9h"] }
 }
 
 test "a tab that missed another's mark keeps it as it paints, and keeps their feed as it marks" {
@@ -172,7 +172,7 @@ test "a hand-edited night that's unfinished with no waking isn't counted as peac
   open_file(tab, peaceful.replace(`"is_unfinished":false`, `"is_unfinished":true`))
   expect figures(tab).is_empty() and tab.texts(css("{night(27)} .remark")) == ["Unfinished"]
   click_each(tab, ["Edit: Night of Sat, Feb 27", "Slept through"])
-  expect figures(tab) == ["9h", "9h", "9h", "9h"]
+  expect figures(tab) == Figures { longest: ["9h", "9h"], total: ["9h", "9h"] }
 }
 
 test "nights that were saved or copied before there were marks open as finished" {
@@ -181,7 +181,7 @@ test "nights that were saved or copied before there were marks open as finished"
   expect not unmarked.contains("finished")
 
   for tab in open_as_save_and_as_copy(unmarked) {
-    expect figures(tab) == ["4h 40m", "9h", "7h 20m", "9h"]
+    expect figures(tab) == Figures { longest: ["4h 40m", "9h"], total: ["7h 20m", "9h"] }
   }
 }
 

@@ -1,8 +1,8 @@
 import test_tabs { BrowserTab, css, role }
 import ../rules/samples { at, hours, lifelike_week }
 import ../steps {
-  drag, drawn, household_of_week, night, open_household, open_with, split_week, two_nights,
-  week_figures,
+  Figures, drag, drawn, figures, household_of_week, night, offered_figures, open_household,
+  open_with, split_week, two_nights, week_figures,
 }
 
 with test_tabs
@@ -17,7 +17,8 @@ test "a suggestion shows what each adult gains or loses, and taking it gives tho
     == ["Bo until 2 am, then Ana", "Ana until 1 am, then Bo", "Ana takes 12:30 am to 4 am"]
 
   // Ana's longest stretches would be 6h and 9h, and Bo's would be 6h 20m and 4h 50m.
-  expect tab.texts(css(".suggestion:first-of-type b")) == ["7h 30m", "8h 35m", "5h 35m", "8h 05m"]
+  expect offered_figures(tab, ".suggestion:first-of-type")
+    == Figures { longest: ["7h 30m", "5h 35m"], total: ["8h 35m", "8h 05m"] }
   expect tab.texts(css(".suggestion:first-of-type small"))
     == ["+3h 35m", "+1h 05m", "−3h 25m", "−55m"]
 
@@ -25,7 +26,7 @@ test "a suggestion shows what each adult gains or loses, and taking it gives tho
 
   tab.click(use_handover_at_two)
   expect tab.texts(css(".nights .strip .block")) == ["Bo", "Ana"]
-  expect tab.texts(css("#verdict .bars b")) == ["7h 30m", "5h 35m", "8h 35m", "8h 05m"]
+  expect figures(tab) == Figures { longest: ["7h 30m", "5h 35m"], total: ["8h 35m", "8h 05m"] }
   expect drawn(tab, "#duty", ".second") == ["19:00-2:00"]
   tab.click("Undo that")
   expect drawn(tab, "#duty", ".first") == ["19:00-9:00"]
@@ -75,12 +76,12 @@ test "a plan with nobody on duty is offered a way to cover the wakings" {
 test "a suggestion that's less fair over the week says so, and can still be taken" {
   tab = open_with(split_week() + [:switch_to(:nights_off)])
   offer = each(".suggestion:first-of-type", "#curves footer")
-  expect tab.texts(css("{offer} dd:first-of-type b")) == ["7h", "4h 20m"]
+  expect offered_figures(tab, offer).longest == ["7h", "4h 20m"]
   expect tab.texts(css("{offer} .week-after"))
     == ["Our week, unbroken: Ana 3h 33m Bo 7h 40m Less fair over the week"]
 
   tab.click(css("{offer} button"))
-  expect week_figures(tab)[0] == "3h 33m" and week_figures(tab)[2] == "7h 40m"
+  expect week_figures(tab).longest == ["3h 33m", "7h 40m"]
 }
 
 test "the warning comes when the week's lower figure would fall by 10 minutes, and not by 9" {
@@ -95,7 +96,7 @@ test "the warning comes when the week's lower figure would fall by 10 minutes, a
   tab = open_household(household)
   for label in ["Total sleep", "Ana first"] { tab.click(css("button", text: label)) }
   tab.type("Handover time", "{at(100)}")
-  expect week_figures(tab)[1] == before
+  expect week_figures(tab).total[0] == before
   expect tab.texts(css("#curves .week-after")) == ["Our week, in all: {after}"]
 }
 
@@ -106,14 +107,15 @@ test "each suggestion, and the chart's handover, gives the week that it showed" 
   if seed % 3 == 0 { household.other_plan = none }
   tab = open_household(household)
   if seed % 3 == 1 { tab.click(role(:tab, "Nights off")) }
-  if seed % 2 == 1 { tab.click(css("button", text: "Total sleep")) }
+  is_by_total = seed % 2 == 1
+  if is_by_total { tab.click(css("button", text: "Total sleep")) }
 
   cards = List.filled_by(tab.count(css(".suggestion")), i => ".suggestion:nth-of-type({i + 1})")
   for offer in cards + ["#curves footer"] {
     shown = tab.texts(css("{offer} .week-after :is(.first, .second)"))
     tab.click(css("{offer} button"))
-    given = week_figures(tab)
-    expect shown == ["Ana {given[seed % 2]}", "Bo {given[2 + seed % 2]}"]
+    given = if is_by_total { week_figures(tab).total } else { week_figures(tab).longest }
+    expect shown == ["Ana {given[0]}", "Bo {given[1]}"]
     tab.click("Undo")
   }
 }

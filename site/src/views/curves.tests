@@ -1,18 +1,22 @@
 import test_tabs { BrowserTab, css }
 import ../rules/samples { at, hours }
-import ../steps { drawn, open_with, two_nights }
+import ../steps { Figures, drawn, offered_figures, open_with, two_nights }
 
 with test_tabs
 
-fn picked(tab: BrowserTab) -> List<Text> { tab.texts(css("#curves :is(h3, dd b)")) }
+fn picked(tab: BrowserTab) -> Text { tab.texts(css("#curves h3"))[0] }
 
 test "the chart opens on the fairest handover, and any other can be tried and used" {
   tab = open_with(two_nights())
-  expect picked(tab) == ["Bo until 2 am, then Ana", "7h 30m", "8h 35m", "5h 35m", "8h 05m"]
+  expect picked(tab) == "Bo until 2 am, then Ana"
+  expect offered_figures(tab, "#curves")
+    == Figures { longest: ["7h 30m", "5h 35m"], total: ["8h 35m", "8h 05m"] }
 
   tab.click("Ana first")
   tab.type("Handover time", "{at(300)}")
-  expect picked(tab) == ["Ana until 3 am, then Bo", "5h 25m", "7h 55m", "7h 30m", "8h 40m"]
+  expect picked(tab) == "Ana until 3 am, then Bo"
+  expect offered_figures(tab, "#curves")
+    == Figures { longest: ["5h 25m", "7h 30m"], total: ["7h 55m", "8h 40m"] }
   tab.click("Use this handover")
   expect drawn(tab, "#duty", ".first") == ["19:00-3:00"]
   expect tab.is_disabled("Use this handover")
@@ -52,14 +56,14 @@ test "a press on the chart picks the time that's under it" {
   tab.point_at(css(".chart"), width * F64(at(2300)) / 56.0, 30.0)
   tab.pointer_down()
   tab.pointer_up()
-  expect picked(tab)[0] == "Bo until 11 pm, then Ana"
+  expect picked(tab) == "Bo until 11 pm, then Ana"
 }
 
 test "a handover that's tried by hand doesn't put anyone on duty while they're away either" {
   tab = open_with(two_nights() + [:paint(hours(300, 900), :place(:second, :away))])
   tab.click("Ana first")
   tab.type("Handover time", "{at(2300)}")
-  expect picked(tab)[0] == "Bo takes 11 pm to 3 am"
+  expect picked(tab) == "Bo takes 11 pm to 3 am"
   tab.click("Use this handover")
   expect drawn(tab, "#duty", ".second") == ["23:00-3:00"]
 }

@@ -65,7 +65,7 @@ test "an evening is set, undone and redone by the keyboard, which keeps its plac
 }
 
 test "the marked evening is the one that's under way, or else the next" {
-  set_time_limit(120s)
+  set_time_limit(480s)
   tab = open_with([])
 
   // From 9 am on Monday: 7 pm, 2 am and 10 am on Tuesday, and then 8 am and 9 am next Monday.

@@ -1,5 +1,5 @@
 import test_tabs { css, open_tab, wait }
-import ../steps { drag, night, open_with, saved_household, two_nights }
+import ../steps { Figures, drag, figures, night, open_with, saved_household, two_nights }
 
 with test_tabs
 
@@ -38,7 +38,7 @@ test "a longer time to fall asleep again costs only that adult's sleep" {
   tab.click("Asleep again in 20m")
   tab.type(css("fieldset.first select"), "60 minutes")
   tab.click("Save")
-  expect tab.texts(css("#verdict .bars b")) == ["3h 15m", "9h", "6h 30m", "9h"]
+  expect figures(tab) == Figures { longest: ["3h 15m", "9h"], total: ["6h 30m", "9h"] }
 }
 
 test "two adults can't share a name, and a form that's canceled is forgotten" {

@@ -3,8 +3,8 @@ import test_tabs { css, open_blank_tab, open_tab }
 import ../rules/household { Change, Household }
 import ../rules/samples { hours }
 import ../steps {
-  click_each, copy_to_phone, february, figures, handover_at_one, household_after, load, night,
-  open_file, open_with, saved_household, two_nights,
+  Figures, click_each, copy_to_phone, february, figures, handover_at_one, household_after, load,
+  night, open_file, open_with, saved_household, two_nights,
 }
 
 with test_tabs
@@ -13,7 +13,7 @@ test "a copy that's saved on one device opens on another" {
   laptop = open_with(two_nights())
   phone = copy_to_phone(laptop)
   expect laptop.downloads()[0].name == "night-shift-2027-02-28.json"
-  expect phone.texts(css("#verdict .bars b")) == ["3h 55m", "9h", "7h 30m", "9h"]
+  expect figures(phone) == Figures { longest: ["3h 55m", "9h"], total: ["7h 30m", "9h"] }
 }
 
 test "a night that's too old to be shown isn't compared, but outlasts an edit and is in a copy" {
@@ -21,11 +21,11 @@ test "a night that's too old to be shown isn't compared, but outlasts an edit an
     handover_at_one() + [:paint(hours(2300, 2330), :baby(february(14), :feeding))]
   tab = open_with(with_old_night)
   expect (tab.count(css(night(14))), tab.count(css(night(15)))) == (0, 1)
-  expect figures(tab)[..2] == ["7h 10m", "4h"]
+  expect figures(tab).longest == ["7h 10m", "4h"]
 
   tab.click("Edit: Night of Fri, Feb 26")
   tab.click("Slept through")
-  expect figures(tab)[..2] == ["8h 05m", "6h 30m"]
+  expect figures(tab).longest == ["8h 05m", "6h 30m"]
   tab.click("Save a copy")
   expect json.try_decode<Household>(tab.downloads()[0].body.utf8_lossy())
     == household_after(with_old_night + [:mark_slept_through(february(26))])

@@ -1,15 +1,15 @@
 import test_tabs { BrowserTab, css, open_tab, role }
-import ../rules/model { average_over, minutes_alone_a_week }
+import ../rules/model { minutes_alone_a_week }
 import ../rules/samples { hours, lifelike_week }
 import ../steps {
-  copy_to_phone, evening, february, figures, household_of_week, open_household, open_with,
-  split_week, week_figures,
+  Figures, copy_to_phone, evening_figures, evening_hours, february, figures, household_of_week,
+  model_figures, open_household, open_with, split_week, week_figures,
 }
 import ../words
 
 with test_tabs
 
-const as_planned: List<Text> = ["4h 07m", "7h 13m", "7h 06m", "8h 26m"]
+const as_planned = Figures { longest: ["4h 07m", "7h 06m"], total: ["7h 13m", "8h 26m"] }
 
 fn warnings(tab: BrowserTab) -> List<Text> { tab.texts(css("#week .shortfall b")) }
 
@@ -23,8 +23,10 @@ test "the week averages its evenings, with either plan in view" {
   for routine in ["Work nights", "Nights off"] {
     tab.click(role(:tab, routine))
     expect week_figures(tab) == as_planned and warnings(tab).is_empty()
-    expect evening(tab, 1) == ["Ana all night", "2h 10m", "6h 30m", "9h", "9h"]
-    expect evening(tab, 5) == ["Bo all night", "9h", "9h", "2h 20m", "7h"]
+    expect evening_hours(tab, 1) == "Ana all night"
+    expect evening_figures(tab, 1) == Figures { longest: ["2h 10m", "9h"], total: ["6h 30m", "9h"] }
+    expect evening_hours(tab, 5) == "Bo all night"
+    expect evening_figures(tab, 5) == Figures { longest: ["9h", "2h 20m"], total: ["9h", "7h"] }
     expect headlines(tab) == List.filled(2, "Ana gets 2h 59m less unbroken sleep than Bo")
   }
 
@@ -39,7 +41,7 @@ test "a turn changes the week, and nothing that's about the plan in view" {
     css("#verdict :is(h2, .bars), .nights, .plan, .gains:is(#advice *, #curves *), #night-table")
   before = tab.texts(about_the_plan)
   tab.type("Turn: Wednesday", "Bo’s night")
-  expect week_figures(tab) == ["5h 06m", "7h 34m", "6h 09m", "8h 09m"]
+  expect week_figures(tab) == Figures { longest: ["5h 06m", "6h 09m"], total: ["7h 34m", "8h 09m"] }
   expect tab.texts(about_the_plan) == before
 }
 
@@ -51,8 +53,11 @@ test "on Bo's night, Ana still gives her own feeds, and stands in once he has le
       :paint(hours(200, 300), :only_feeder(:first)),
     ]
   )
-  expect evening(tab, 3) == ["Bo until 4:30 am, then Ana", "4h", "7h 20m", "4h 50m", "5h 50m"]
-  expect week_figures(tab) == ["4h 23m", "7h 20m", "5h 04m", "6h 33m"] and warnings(tab).is_empty()
+  expect evening_hours(tab, 3) == "Bo until 4:30 am, then Ana"
+  expect evening_figures(tab, 3)
+    == Figures { longest: ["4h", "4h 50m"], total: ["7h 20m", "5h 50m"] }
+  expect week_figures(tab) == Figures { longest: ["4h 23m", "5h 04m"], total: ["7h 20m", "6h 33m"] }
+    and warnings(tab).is_empty()
 }
 
 test "a week's uncovered time is warned of, and a turn fills its own evening's hole" {
@@ -60,7 +65,7 @@ test "a week's uncovered time is warned of, and a turn fills its own evening's h
   expect tab.texts(css("#week .shortfall")) == [
     "1h of waking is uncovered in an average week. It costs nobody any sleep in these figures, so they may look too good.",
   ]
-  expect week_figures(tab) == ["4h 07m", "7h 13m", "7h 40m", "8h 37m"]
+  expect week_figures(tab) == Figures { longest: ["4h 07m", "7h 40m"], total: ["7h 13m", "8h 37m"] }
   tab.type("Turn: Friday", "Bo’s night")
   expect warnings(tab) == ["30m of waking is uncovered"]
 }
@@ -83,14 +88,15 @@ test "a night joins the week once it's finished, and with none there are only th
   )
   expect week_figures(tab) == as_planned
   tab.click("That’s the whole night: Sun, Feb 28")
-  expect week_figures(tab) == ["4h 29m", "7h 31m", "7h 14m", "8h 31m"]
+  expect week_figures(tab) == Figures { longest: ["4h 29m", "7h 14m"], total: ["7h 31m", "8h 31m"] }
 
   for night in ["Sat, Feb 27", "Sun, Feb 28"] {
     tab.click("Edit: Night of {night}")
     tab.click("Erase this night")
   }
 
-  expect evening(tab, 1) == ["Ana all night"] and evening(tab, 5) == ["Bo all night"]
+  expect [1, 5].map(day => evening_hours(tab, day)) == ["Ana all night", "Bo all night"]
+  expect [1, 5].all(day => evening_figures(tab, day).is_empty())
   expect week_figures(tab).is_empty() and headlines(tab).is_empty()
 }
 
@@ -108,7 +114,7 @@ test "the evenings and their figures are the same after a reload, and in a copy"
 
 test "the example has a week, all of whose evenings follow its one plan" {
   tab = open_tab("/")
-  expect week_figures(tab) == [0, 2, 1, 3].map(i => figures(tab)[i])
+  expect week_figures(tab) == figures(tab) and not figures(tab).is_empty()
 
   // 45 minutes over 12 nights is 26.25 over seven.
   expect warnings(tab) == ["26m of waking is uncovered"]
@@ -121,9 +127,9 @@ test "the week and each of its evenings show the model's figures" {
   tab = open_household(household_of_week(sample))
   if seed % 2 == 1 { tab.click(role(:tab, "Nights off")) }
 
-  expect week_figures(tab) == average_over(sample, sample.evenings).map(words.length)
+  expect week_figures(tab) == model_figures(sample, sample.evenings)
   for day, it in sample.evenings {
-    expect evening(tab, day + 1)[1..] == average_over(sample, [it]).map(words.length)
+    expect evening_figures(tab, day + 1) == model_figures(sample, [it])
   }
 
   alone = [minutes_alone_a_week(sample)].filter(minutes => minutes > 0)

@@ -1,6 +1,6 @@
 import test_tabs { css, role }
 import ../rules/samples { hours }
-import ../steps { drawn, night, open_with, two_nights }
+import ../steps { drawn, figures, night, open_with, two_nights }
 
 with test_tabs
 
@@ -12,12 +12,12 @@ test "nights off have a plan of their own, which begins as a copy" {
 
   tab.click(role(:tab, "Work nights"))
   expect drawn(tab, "#duty", ".first") == ["19:00-9:00"]
-  expect tab.texts(css("#bars-longest b")) == ["3h 55m", "9h"]
+  expect figures(tab).longest == ["3h 55m", "9h"]
 
   tab.reload()
   tab.click(role(:tab, "Nights off"))
   expect drawn(tab, "#duty", ".first") == ["2:00-9:00"]
-  expect tab.texts(css("#bars-longest b")) == ["7h 30m", "5h 35m"]
+  expect figures(tab).longest == ["7h 30m", "5h 35m"]
 }
 
 test "a feed stays uncovered while the only one who can give it is away, and the plan says why" {
