@@ -1,7 +1,7 @@
 import test_tabs { BrowserTab, css, open_tab }
 import ./rules/household { Family }
 import ./rules/plan { Pair }
-import ./steps { drag, night, open_with, two_nights }
+import ./steps { Figures, click_each, drag, enter, figures, night, open_with, two_nights }
 
 with test_tabs
 
@@ -59,4 +59,32 @@ fn covered_stops(tab: BrowserTab) -> List<Text> {
   }
 
   panic("Tab never reached the figures")
+}
+
+test "README.md's worked example gives the figures that it says" {
+  set_time_limit(120s)
+  tab = open_tab("/")
+  tab.click("Start with our own nights")
+  tab.type("Baby’s name", "Kit")
+  tab.type("Parent 1’s name", "Ana")
+  tab.type("Parent 2’s name", "Bo")
+  tab.type(css("fieldset.first select"), "20 minutes")
+  tab.type(css("fieldset.second select"), "10 minutes")
+  tab.click("Start painting")
+
+  tab.click("Edit: Night of Sun, Feb 28")
+  enter(tab, "Feeding", "11 pm", "11:30 pm")
+  enter(tab, "Feeding", "2 am", "2:30 am")
+  enter(tab, "Feeding", "5 am", "5:30 am")
+  click_each(tab, ["Done", "Edit: Who is on duty"])
+  enter(tab, "Ana", "7 pm", "9 am")
+  tab.click("Done")
+  expect tab.texts(css("#verdict h2")) == ["Ana gets 6h 50m less unbroken sleep than Bo"]
+  expect figures(tab) == Figures { longest: ["2h 10m", "9h"], total: ["6h 30m", "9h"] }
+
+  expect tab.texts(css(".suggestion h3"))[0] == "Bo until 2:30 am, then Ana"
+  tab.click("Use this: Bo until 2:30 am, then Ana")
+  expect tab.texts(css("#verdict h2")) == ["Bo gets 2h 40m less unbroken sleep than Ana"]
+  expect figures(tab) == Figures { longest: ["7h", "4h 20m"], total: ["8h 10m", "7h 40m"] }
+  expect tab.has_text(css("#advice"), "No handover that was tried is fairer")
 }
